@@ -1,0 +1,55 @@
+// One site's list of the sites that are nearest to it. A site is a spot that holds one item, or
+// several exact duplicates.
+
+pub type Site = Size
+pub type Distance = F64 where 0.0 <= it <= F64.max_value()
+
+// How many items make a neighborhood.
+pub type NeighborCount = Size where it >= 1
+
+pub data Link { site: Site, distance: Distance }
+
+// The list has every site that it was offered within its horizon, and no other. So it never has
+// just some of the sites that tie. The horizon is infinite until a site has been left out.
+pub type Nearest { pub readonly links: List<Link> = [], pub readonly horizon: F64 = F64.infinity() }
+  claim is_closest_first(@links)
+  claim every link in @links { link.distance <= @horizon }
+
+pub spec fn is_closest_first(links: [Link]) -> Bool {
+  every j in 0..links.size {
+    every i in 0..j { links[i].distance <= links[j].distance }
+  }
+}
+
+pub fn Nearest.new() -> Nearest { Nearest {} }
+
+// Adds a link that's within the horizon, and returns those that this crowds out.
+pub fn Nearest.admit(edit self, link: Link, k: NeighborCount) -> List<Link> {
+  require link.distance <= @horizon
+
+  claim @links.size >= min(k, old @links.size + 1)
+  claim @horizon <= old @horizon
+  claim every dropped in result { dropped.distance > @horizon }
+  claim is_permutation(@links + result, old @links + [link])
+
+  at = @links.partition_point(other => other.distance <= link.distance)
+  @links.insert(at, link)
+  if @links.size <= k { return [] }
+
+  edge = @links[k - 1].distance
+  kept = @links.partition_point(other => other.distance <= edge)
+  @horizon = edge
+  @links.split_off(kept)
+}
+
+pub fn Nearest.forget(edit self, site: Site) {
+  claim @links == (old @links).filter(link => link.site != site)
+  claim identical(@horizon, old @horizon)
+
+  @links.retain(link => link.site != site)
+}
+
+// Whether losing one link would leave too few, while there may be others beyond the horizon.
+pub fn Nearest.has_none_to_spare(self, k: NeighborCount) -> Bool {
+  @links.size <= k and @horizon.is_finite()
+}

@@ -1,0 +1,31 @@
+fn offered(distances: [F64], k: NeighborCount) -> Nearest {
+  var nearest = Nearest.new()
+  for site, distance in distances {
+    if distance <= nearest.horizon { _ = nearest.admit(Link { site, distance }, k) }
+  }
+
+  nearest
+}
+
+fn Nearest.sites(self) -> List<Site> { @links.map(link => link.site) }
+
+test "the closest sites are kept, with all that tie at the edge" {
+  expect offered([5.0, 3.0, 9.0, 1.0, 3.0, 3.0], 2).sites() == [3, 1, 4, 5]
+}
+
+test "a closer site crowds out a whole tie" {
+  var nearest = offered([3.0, 3.0, 3.0], 1)
+  expect nearest.admit(Link { site: 3, distance: 1.0 }, 1).size == 3
+  expect nearest.sites() == [3]
+}
+
+test "a list that has every site never runs short" {
+  var nearest = offered([1.0, 2.0], 2)
+  expect not nearest.has_none_to_spare(2)
+  nearest.forget(0)
+  expect nearest.sites() == [1] and not nearest.has_none_to_spare(2)
+}
+
+test "a list that left a site out can run short" {
+  expect offered([1.0, 2.0, 3.0], 2).has_none_to_spare(2)
+}
