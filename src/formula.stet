@@ -1,0 +1,78 @@
+// The arithmetic of the local outlier factor (Breunig, Kriegel, Ng and Sander, 2000).
+//
+// The paper works with density. This works with its reciprocal, sparseness, because that's a mean
+// of distances and so is finite whenever they are.
+
+import ./nearest { Distance, Site }
+import ./neighborhood { Neighbor, Neighborhood }
+
+// A value outside this range, or outside Distance's, would cause a panic. So the `never panics`
+// claims below say that no result is infinite or undefined.
+pub type Score = F64 where 0.0 <= it <= F64.max_value()
+
+// The mean reachability distance of the neighbors. Each counts as at least its own radius away,
+// which steadies the estimate inside a cluster.
+pub fn sparseness_of(around: Neighborhood, radius_of: fn(Site) -> Distance) -> Distance {
+  claim never panics
+
+  // A pile's mean is 0, which would give an infinite score to anything that has it as a neighbor.
+  if around.pile_spread is some(spread) { return spread }
+
+  mean(around.neighbors, neighbor => max(neighbor.distance, radius_of(neighbor.site))) else 0.0
+}
+
+// An item that has no neighbors has nothing to differ from, so it scores 1.
+pub fn score_of(own: Distance, neighbors: [Neighbor], sparseness: fn(Site) -> Distance) -> Score {
+  claim never panics
+
+  mean(neighbors, neighbor => density_ratio(own, sparseness(neighbor.site))) else 1.0
+}
+
+// How many times denser a neighbor's surroundings are than an item's, given the sparseness of each.
+// A ratio that's too large for an F64 is given as the largest one.
+pub fn density_ratio(own: Distance, neighbor: Distance) -> Score {
+  claim never panics
+  claim if own == neighbor { result == 1.0 }
+
+  if own == neighbor { return 1.0 }  // That includes 0 and 0.
+  if neighbor == 0.0 { return F64.max_value() }
+  min(own / neighbor, F64.max_value())
+}
+
+// The mean of a value over all of the neighbors' items, or none if there are none.
+fn mean(neighbors: [Neighbor], value: fn(Neighbor) -> Score) -> Score? {
+  claim never panics
+
+  var sum = 0.0, item_count = 0.0
+  for neighbor in neighbors {
+    invariant sum >= 0.0 and item_count >= 0.0
+
+    sum += times(neighbor.count, value(neighbor))
+    item_count += F64(neighbor.count)
+  }
+
+  if item_count < 1.0 { return none }
+  if sum.is_finite() { return share(sum, item_count) }
+
+  // The sum overflowed, so divide first. That rounds more, and may end just past the largest F64.
+  var shares = 0.0
+  for neighbor in neighbors {
+    invariant shares >= 0.0
+
+    shares += times(neighbor.count, share(value(neighbor), item_count))
+  }
+
+  min(shares, F64.max_value())
+}
+
+fn times(count: Size, value: Score) -> F64 {
+  claim result >= 0.0
+
+  F64(count) * value
+}
+
+fn share(total: Score, parts: F64) -> Score {
+  require parts >= 1.0
+
+  total / parts
+}
