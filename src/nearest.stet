@@ -1,6 +1,8 @@
 // One site's list of the sites that are nearest to it. A site is a spot that holds one item, or
 // several exact duplicates.
 
+import sorted
+
 pub type Site = Size
 pub type Distance = F64 where 0.0 <= it <= F64.max_value()
 
@@ -22,6 +24,22 @@ pub spec fn is_closest_first(links: [Link]) -> Bool {
 }
 
 pub fn Nearest.new() -> Nearest { Nearest {} }
+
+// Chooses from the links to every other site.
+pub fn Nearest.among(links: [Link], k: NeighborCount) -> Nearest {
+  claim is_permutation(result.links, links.filter(link => link.distance <= result.horizon))
+
+  horizon = if links.size <= k { F64.infinity() } else { nth_distance(links, k - 1) }
+  var within = links.filter(link => link.distance <= horizon)
+  within.sort_with((a, b) => a.distance < b.distance)
+  Nearest { links: within, horizon }
+}
+
+fn nth_distance(links: [Link], n: Size) -> Distance {
+  var distances = links.map(link => link.distance)
+  sorted.select_nth(edit distances, n, (a, b) => a < b)
+  distances[n]
+}
 
 // Adds a link that's within the horizon, and returns those that this crowds out.
 pub fn Nearest.admit(edit self, link: Link, k: NeighborCount) -> List<Link> {

@@ -29,3 +29,10 @@ test "a list that has every site never runs short" {
 test "a list that left a site out can run short" {
   expect offered([1.0, 2.0, 3.0], 2).has_none_to_spare(2)
 }
+
+test "choosing all at once is the same as admitting one at a time" (steps: List<u8>, extra: u8) {
+  k = 1 + Int(extra) % 4
+  distances = steps.map(step => F64(step % 8))
+  links = List.filled_by(distances.size, site => Link { site, distance: distances[site] })
+  expect Nearest.among(links, k).links == offered(distances, k).links
+}

@@ -1,0 +1,56 @@
+// Sites on a short line, so that many distances tie.
+type Position = Int where 0 <= it < 24
+type SmallK = Int where 1 <= it <= 3
+
+fn links_from(position: Int, positions: Map<Site, Int>) -> List<Link> {
+  positions
+    .filter((_, other) => other != position)
+    .map((site, other) => Link { site, distance: F64((position - other).abs()) })
+}
+
+// Removes the site that's at a position, or adds one if there is none.
+fn toggle(edit graph: Graph, edit positions: Map<Site, Int>, position: Int) {
+  site = positions.keys().first_where(each => positions[each] == position) else {
+    added = graph.add(links_from(position, positions))
+    positions[added] = position
+    return
+  }
+
+  _ = positions.swap_remove(site)
+  refills = graph.short_without(site).map(short => Refill {
+    site: short,
+    nearest: Nearest.among(links_from(positions[short], positions), graph.k),
+  })
+
+  graph.remove(site, refills)
+}
+
+fn by_site(links: [Link]) -> List<Link> { links.sorted_by(link => link.site) }
+
+test "each list has all within its horizon, and the reverses match" (
+  k: SmallK,
+  steps: List<Position>,
+) {
+  var graph = Graph.new(k), positions = Map<Site, Int>()
+  for step in steps {
+    toggle(edit graph, edit positions, step)
+    for site, position in positions {
+      others = by_site(links_from(position, positions))
+      nearest = graph.nearest[site]
+      expect nearest.links.size >= min(k, others.size)
+      expect by_site(nearest.links) == others.filter(link => link.distance <= nearest.horizon)
+      expect by_site(graph.listed_by[site])
+        == others.filter(link => graph.nearest[link.site].links.any(back => back.site == site))
+    }
+  }
+}
+
+test "a steady turnover of sites needs no more room" {
+  var graph = Graph.new(2), positions = Map<Site, Int>()
+  for position in 0..100 {
+    toggle(edit graph, edit positions, position)
+    if position >= 5 { toggle(edit graph, edit positions, position - 5) }
+  }
+
+  expect graph.nearest.size == 6
+}
