@@ -1,0 +1,30 @@
+// One item at each position on a line. Each site's number is its position's index.
+fn on_a_line(positions: [F64], k: NeighborCount) -> Scores {
+  var scores = Scores.new(k)
+  for at, position in positions {
+    links = List.filled_by(at, site => Link { site, distance: (position - positions[site]).abs() })
+    _ = scores.add_site(links)
+  }
+
+  scores
+}
+
+test "a new site changes the scores of those around it" {
+  expect on_a_line([0.0, 1.0, 5.0], 1).scores == [1.0, 1.0, 4.0]
+  expect on_a_line([0.0, 1.0, 5.0, 7.0], 1).scores == [1.0, 1.0, 1.0, 1.0]
+}
+
+test "a change of count spreads to the sites that see it" {
+  var scores = on_a_line([0.0, 1.0, 5.0], 1)
+  scores.set_count(0, 4)
+  expect scores.scores == [1.0, 4.0, 4.0]
+  scores.set_count(0, 1)
+  expect scores.scores == [1.0, 1.0, 4.0]
+}
+
+test "a removal leaves a distant cluster alone" {
+  var scores = on_a_line([0.0, 1.0, 100.0, 102.0, 105.0], 1)
+  expect scores.graph.short_without(4).is_empty()
+  scores.remove_site(4, [])
+  expect scores.rescored.is_empty()
+}
