@@ -1,3 +1,156 @@
 // Scores how isolated each item is compared with its own neighborhood, by local outlier factor.
+//
+// A score near 1 means that an item is about as crowded as its neighbors are, and a score of 3 that
+// they're three times as crowded. Inserting or removing an item repairs only the scores that it
+// affects.
+//
+// Give every edit of a detector the same distance function. It has to be symmetric, and items at
+// distance 0, which are called duplicates, have to be equally far from everything else. It doesn't
+// have to obey the triangle inequality.
 
 pub module
+
+import ./src/formula
+import ./src/graph { Refill }
+import ./src/nearest { Distance, Link, Nearest, Site }
+import ./src/scores { Scores }
+
+// How many items make a neighborhood. It's at least 1.
+pub type NeighborCount = nearest.NeighborCount
+
+// A float that's finite and not negative.
+pub type Score = formula.Score
+
+// Refers to an item, in the detector that it came from. An id is never used twice, and a later
+// item's id is greater.
+pub type Id { pub readonly number: Size }
+
+pub Id is Equal
+pub Id is Ordered
+
+// The distance function returned a number that's negative, infinite or NaN.
+pub data InvalidDistance { distance: F64 }
+
+InvalidDistance is Shown {
+  fn text(self) -> Text {
+    "a distance has to be finite and at least 0, but one was {@distance}"
+  }
+}
+
+type Member<T: Owned> { id: Id, item: T }
+
+// Duplicates share a site, since a list of each one's neighbors would take quadratic space.
+pub type Detector<T: Owned> {
+  // The items at each site, oldest first.
+  members: List<List<Member<T>>>,
+  site_of: Map<Id, Site>,
+  inserted: Size,
+  sites: Scores,
+}
+
+// Each item will be compared with its k nearest items, and any that tie with the last of those.
+pub fn Detector.new(k: NeighborCount) -> Detector<T> {
+  Detector { members: [], site_of: Map(), inserted: 0, sites: Scores.new(k) }
+}
+
+pub fn Detector.size(self) -> Size { @site_of.size }
+
+// Adds an item. This measures its distance to each other item at most once.
+pub fn Detector.insert<T: Owned, E>(
+  edit self,
+  take item: T,
+  distance: fn(T, T) -> F64 fails E,
+) -> Id fails InvalidDistance | E {
+  claim if fails { identical(self, old self) }
+
+  links = @links_to([], other => checked(distance(other.item, item)))
+
+  var site = 0
+  if links.first_where(link => link.distance == 0.0) is some(duplicate) {
+    site = duplicate.site
+    @sites.set_count(site, @members[site].size + 1)
+  } else {
+    site = @sites.add_site(links)
+    if site == @members.size { @members.push([]) }
+  }
+
+  id = Id { number: @inserted }
+  @inserted += 1
+  @members[site].push(Member { id, item })
+  @site_of[id] = site
+  id
+}
+
+// Removes an item and returns it, or returns none if it had already been removed.
+pub fn Detector.remove<T: Owned, E>(edit self, id: Id, distance: fn(T, T) -> F64 fails E) -> T?
+    fails InvalidDistance | E {
+  claim if fails { identical(self, old self) }
+
+  site = try @site_of.get(id)
+  if @members[site].size > 1 {
+    @sites.set_count(site, @members[site].size - 1)
+  } else {
+    refills = @sites.graph.short_without(site).map(short => @refill(short, site, distance))
+    @sites.remove_site(site, refills)
+  }
+
+  _ = @site_of.swap_remove(id)
+  member = @members[site].remove(position_of(id, @members[site]))
+  take member.item
+}
+
+// Returns none if the item has been removed, as do the other methods that take an id.
+pub fn Detector.get(self, id: Id) -> read T? {
+  members = @members[try @site_of.get(id)]
+  members[position_of(id, members)].item
+}
+
+pub fn Detector.score(self, id: Id) -> Score? { @sites.scores[try @site_of.get(id)] }
+
+// Finds a site's nearest sites again, without one that's about to be removed.
+fn Detector.refill<T: Owned, E>(
+  self,
+  site: Site,
+  leaving: Site,
+  distance: fn(T, T) -> F64 fails E,
+) -> Refill fails InvalidDistance | E {
+  own = @members[site][0]
+
+  // The older item goes first, as it does in insert. A function that rounds differently in the two
+  // directions would otherwise make and break ties.
+  links = @links_to([site, leaving], other => {
+    checked(
+      if other.id < own.id {
+        distance(other.item, own.item)
+      } else {
+        distance(own.item, other.item)
+      }
+    )
+  })
+
+  Refill { site, nearest: Nearest.among(links, @sites.graph.k) }
+}
+
+// Measures the distance to one item at each site.
+fn Detector.links_to<T: Owned, E>(
+  self,
+  skipped: [Site],
+  measure: fn(Member<T>) -> Distance fails E,
+) -> List<Link> fails E {
+  var links = List<Link>()
+  links.reserve(@members.size)
+  for site, members in @members {
+    if members.is_empty() or skipped.has(site) { continue }
+    links.push(Link { site, distance: measure(members[0]) })
+  }
+
+  links
+}
+
+fn checked(distance: F64) -> Distance fails InvalidDistance {
+  Distance.of(distance) else fail InvalidDistance { distance }
+}
+
+fn position_of<T: Owned>(id: Id, members: [Member<T>]) -> Size {
+  members.partition_point(member => member.id < id)
+}

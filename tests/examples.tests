@@ -1,0 +1,104 @@
+import lof { Detector, Id, InvalidDistance }
+
+fn apart(a: F64, b: F64) -> F64 { (a - b).abs() }
+
+fn insert_all(edit detector: Detector<F64>, readings: [F64]) -> List<Id> {
+  readings.map(reading => detector.insert(reading, apart))
+}
+
+fn scores(detector: Detector<F64>, ids: [Id]) -> List<F64> {
+  ids.filter_map(id => detector.score(id))
+}
+
+fn scores_of(readings: [F64], k: Int) -> List<F64> {
+  var detector = Detector<F64>.new(k)
+  ids = insert_all(edit detector, readings)
+  scores(detector, ids)
+}
+
+fn are_close(found: [F64], expected: [F64]) -> Bool {
+  found.size == expected.size and every i, x in found { (x - expected[i]).abs() <= 1e-4 }
+}
+
+test "the example in scikit-learn's manual has the same scores" {
+  expect are_close(scores_of([-1.1, 0.2, 101.1, 0.3], 2), [0.9821, 1.0370, 73.3697, 0.9821])
+}
+
+test "both items that tie at the edge count, in whatever order they came" {
+  // 0 has -2 and 2 as neighbors. Their density ratios are 1 and 4.
+  expect scores_of([0.0, -2.0, 2.0, 2.5], 1)[0] == 2.5
+  expect scores_of([2.5, 2.0, -2.0, 0.0], 1)[3] == 2.5
+}
+
+test "an item that's alone, or has only duplicates, scores 1" {
+  readings = List.filled(each(1..6), 7.0)
+  expect scores_of(readings, 3) == List.filled(readings.size, 1.0)
+}
+
+test "a pile scores 1, and an item beside it scores more the farther it is" {
+  expect scores_of([0.0, 0.0, 0.0, 0.0, 1.0, -8.0], 2) == [1.0, 1.0, 1.0, 1.0, 2.0, 16.0]
+}
+
+test "scores don't depend on the unit, however small or large it is" {
+  readings = [0.0, 0.0, 0.0, 1.0, 2.0, 4.0, 4.0, 9.0, 17.0]
+  unit = each(1e-307, 1e-9, 1e307)
+  expect are_close(scores_of(readings.map(x => x * unit), 2), scores_of(readings, 2))
+}
+
+test "distances at both ends of F64 give finite scores" {
+  readings = [0.0, 0.0, 0.0, 0.0, 0.0, 5e-324, F64.max_value()]
+  expect scores_of(readings, each(1..8)).all(score => score.is_finite())
+}
+
+test "k may be far more than the number of items" {
+  expect scores_of([0.0, 1.0, 9.0], 1 << 56) == scores_of([0.0, 1.0, 9.0], 2)
+}
+
+test "removing an item's companion makes it an outlier" {
+  var detector = Detector<F64>.new(1)
+  ids = insert_all(edit detector, [0.0, 1.0, 10.0, 11.0])
+  expect detector.remove(ids[2], apart) == 10.0
+  expect scores(detector, ids) == [1.0, 1.0, 10.0] and detector.size() == 3
+}
+
+test "a removed item's id finds nothing, even after its site is reused" {
+  var detector = Detector<F64>.new(1)
+  first = detector.insert(1.0, apart)
+  _ = detector.remove(first, apart)
+  second = detector.insert(1.0, apart)
+  expect first < second and detector.get(second) == 1.0
+  expect detector.get(first) is none and detector.score(first) is none
+  expect detector.remove(first, apart) is none and detector.size() == 1
+}
+
+test "duplicates keep their own contents" {
+  var detector = Detector<Text>.new(1)
+  ids = ["ant", "bee", "cow"].map(
+    word => detector.insert(word, (a, b) => F64((a.size - b.size).abs()))
+  )
+  expect detector.remove(ids[1], (a, b) => F64((a.size - b.size).abs())) == "bee"
+  expect detector.get(ids[0]) == "ant" and detector.get(ids[2]) == "cow"
+}
+
+test "a distance that's negative, infinite or NaN is refused" {
+  var detector = Detector<F64>.new(1)
+  ids = insert_all(edit detector, [0.0, 1.0, 3.0, 7.0, 15.0])
+  bad = each(-1.0, F64.infinity(), 0.0 / 0.0)
+  expect detector.insert(2.0, (_, _) => bad) fails InvalidDistance { .. }
+  expect detector.remove(ids[3], (_, _) => bad) fails InvalidDistance { .. }
+  expect scores(detector, ids) == [1.0, 1.0, 2.0, 2.0, 2.0] and detector.size() == 5
+}
+
+data NoRoute {}
+
+test "the distance function's own failure reaches the caller" {
+  var detector = Detector<F64>.new(1)
+  ids = insert_all(edit detector, [0.0, 1.0, 3.0])
+  expect detector.insert(2.0, (a, b) => if a == 3.0 {
+    fail NoRoute {}
+  } else {
+    apart(a, b)
+  }) fails NoRoute {}
+
+  expect scores(detector, ids) == [1.0, 1.0, 2.0] and detector.size() == 3
+}
