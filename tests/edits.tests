@@ -1,0 +1,129 @@
+// Runs series of edits, and compares the detector with a fresh calculation after each one.
+
+import lof { Detector, Id }
+import random
+import ./fresh { is_close }
+
+data Point { x: Int, y: Int }
+
+// squared and scrambled break the triangle inequality, by_column makes duplicates of points that
+// differ, and discrete makes every distance tie.
+type Measure = straight | blocks | squared | by_column | discrete | scrambled
+
+fn Measure.between(self, a: Point, b: Point) -> F64 {
+  dx = (a.x - b.x).abs()
+  dy = (a.y - b.y).abs()
+  match self {
+    :straight => F64(dx * dx + dy * dy).sqrt()
+    :blocks => F64(dx + dy)
+    :squared => F64(dx * dx + dy * dy)
+    :by_column => F64(dx)
+    :discrete => if a == b { 0.0 } else { 1.0 }
+    :scrambled => if a == b { 0.0 } else { F64(1 + (a.x * b.x * 7 + a.y * b.y * 3 + dx) % 11) }
+  }
+}
+
+// A detector, and a plain list of what should be in it, oldest first.
+type Trial {
+  k: Int,
+  measure: Measure,
+  detector: Detector<Point>,
+  ids: List<Id> = [],
+  points: List<Point> = [],
+}
+
+fn Trial.new(k: Int, measure: Measure) -> Trial {
+  Trial { k, measure, detector: Detector<Point>.new(k) }
+}
+
+fn Trial.insert(edit self, point: Point) {
+  measure = @measure
+  @ids.push(@detector.insert(point, (a, b) => measure.between(a, b)))
+  @points.push(point)
+}
+
+fn Trial.remove(edit self, pick: Int) {
+  if @ids.is_empty() { return }
+  at = pick % @ids.size
+  measure = @measure
+  expect @detector.remove(@ids.remove(at), (a, b) => measure.between(a, b)) == @points.remove(at)
+}
+
+fn Trial.check(self) {
+  expected = fresh.calculate(@points, @k, (a, b) => @measure.between(a, b))
+  expect @detector.size() == @ids.size
+  for at, id in @ids {
+    expect @detector.get(id) == @points[at]
+    expect @detector.score(id) is some(score) and is_close(score, expected.scores[at])
+  }
+}
+
+// The grid is small, so that ties and duplicates are common.
+type Coordinate = Int where 0 <= it < 5
+type SmallK = Int where 1 <= it <= 4
+type Step = insert(Coordinate, Coordinate) | insert_twice(Coordinate, Coordinate) | remove(u8)
+
+test "any series of edits matches a fresh calculation" (
+  k: SmallK,
+  measure: Measure,
+  steps: List<Step>,
+) {
+  var trial = Trial.new(k, measure)
+  for step in steps.first_items(40) {
+    match step {
+      :insert(x, y) => trial.insert(Point { x, y })
+      :insert_twice(x, y) => for _ in 0..2 { trial.insert(Point { x, y }) }
+      :remove(pick) => trial.remove(pick)
+    }
+
+    trial.check()
+  }
+}
+
+// Generated series are short, so they seldom wear a list down until it has to be refilled.
+test "a detector that grows, turns over and empties matches a fresh calculation" {
+  var trial = Trial.new(each(1, 2, 5), each(Measure.all))
+  width = each(3, 8, 1000)
+  var rng = random.new(7)
+  for insert_percent in [90, 50, 10, 70, 0] {
+    for _ in 0..50 {
+      if rng.below(100) < insert_percent {
+        trial.insert(Point { x: rng.below(width), y: rng.below(width) })
+      } else {
+        trial.remove(rng.below(1000))
+      }
+
+      trial.check()
+    }
+  }
+
+  expect trial.ids.is_empty()
+}
+
+test "a distance that rounds differently in each direction gives the same scores after any edits" {
+  var edited = Detector<Int>.new(2), direct = Detector<Int>.new(2)
+  ids = List.filled_by(30, x => edited.insert(x * 7 % 30, lopsided))
+  for at in 0..30 by 3 { _ = edited.remove(ids[at], lopsided) }
+  for at in 0..30 by 2 { _ = edited.remove(ids[at], lopsided) }
+
+  pairs = ids.filter_map(id => (id, direct.insert(try edited.get(id), lopsided)))
+  for (id, twin) in pairs {
+    expect (edited.score(id), direct.score(twin)) is (some(a), some(b)) and is_close(a, b)
+  }
+}
+
+fn lopsided(a: Int, b: Int) -> F64 {
+  F64((a - b).abs()) * if a < b { 1.0 } else { 1.0 + 1e-15 }
+}
+
+test "a distance function that breaks the rules still gives finite scores" {
+  var detector = Detector<Int>.new(each(1, 3)), ids = List<Id>(), rng = random.new(1)
+  for item in 0..400 {
+    ids.push(detector.insert(item, (_, _) => F64(rng.below(30))))
+    if ids.size > 25 {
+      _ = detector.remove(ids.remove(rng.below(25)), (_, _) => F64(rng.below(3)))
+    }
+
+    expect ids.all(id => detector.score(id) is some(score) and score.is_finite())
+  }
+}
