@@ -13,6 +13,7 @@ pub module
 import ./src/formula
 import ./src/graph { Refill }
 import ./src/nearest { Distance, Link, Nearest, Site }
+import ./src/ranking { Candidate }
 import ./src/scores { Scores }
 
 // How many items make a neighborhood. It's at least 1.
@@ -27,6 +28,21 @@ pub type Id { pub readonly number: Size }
 
 pub Id is Equal
 pub Id is Ordered
+
+// An item's score, and the neighbors that account for it, with the greatest density ratio first.
+// The score is the mean of their ratios, with each one taken `count` times.
+pub data Outlier { id: Id, score: Score, neighbors: List<Neighbor> }
+
+// Neighbors that are duplicates of each other share an entry, so that a report stays small however
+// many there are.
+pub data Neighbor {
+  // The oldest of them. duplicates_of gives the rest.
+  id: Id,
+  count: Size,
+  distance: F64,
+  // How many times more crowded this neighbor is than the outlier.
+  density_ratio: Score,
+}
 
 // The distance function returned a number that's negative, infinite or NaN.
 pub data InvalidDistance { distance: F64 }
@@ -106,6 +122,42 @@ pub fn Detector.get(self, id: Id) -> read T? {
 }
 
 pub fn Detector.score(self, id: Id) -> Score? { @sites.scores[try @site_of.get(id)] }
+
+// Returns at most `limit` of the items that score at least min_score. The highest score is first,
+// and the older item is first where two are equal.
+pub fn Detector.outliers(self, limit: Size, min_score: Score = 0.0) -> List<Outlier> {
+  var candidates = List<Candidate>()
+  for id, site in @site_of {
+    score = @sites.scores[site]
+    if score >= min_score { candidates.push(Candidate { number: id.number, score }) }
+  }
+
+  ranking.highest(candidates, limit).map(chosen => {
+    @explain(Id { number: chosen.number }) else panic("a candidate is in the detector")
+  })
+}
+
+// Returns what outliers would say about one item.
+pub fn Detector.explain(self, id: Id) -> Outlier? {
+  site = try @site_of.get(id)
+  var neighbors = @sites.neighborhoods[site].neighbors.map(near => {
+    members = @members[near.site]
+    Neighbor {
+      id: if members[0].id == id { members[1].id } else { members[0].id },
+      count: near.count,
+      distance: near.distance,
+      density_ratio: formula.density_ratio(@sites.sparseness[site], @sites.sparseness[near.site]),
+    }
+  })
+
+  neighbors.sort_by(neighbor => (-neighbor.density_ratio, neighbor.distance, neighbor.id))
+  Outlier { id, score: @sites.scores[site], neighbors }
+}
+
+// Returns the other items that are at distance 0 from this one, oldest first.
+pub fn Detector.duplicates_of(self, id: Id) -> List<Id>? {
+  @members[try @site_of.get(id)].map(member => member.id).filter(other => other != id)
+}
 
 // Finds a site's nearest sites again, without one that's about to be removed.
 fn Detector.refill<T: Owned, E>(

@@ -3,7 +3,7 @@
 // The paper works with density. This works with its reciprocal, sparseness, because that's a mean
 // of distances and so is finite whenever they are.
 
-import ./nearest { Distance, Site }
+import ./nearest { Distance }
 import ./neighborhood { Neighbor, Neighborhood }
 
 // A value outside this range, or outside Distance's, would cause a panic. So the `never panics`
@@ -11,21 +11,25 @@ import ./neighborhood { Neighbor, Neighborhood }
 pub type Score = F64 where 0.0 <= it <= F64.max_value()
 
 // The mean reachability distance of the neighbors. Each counts as at least its own radius away,
-// which steadies the estimate inside a cluster.
-pub fn sparseness_of(around: Neighborhood, radius_of: fn(Site) -> Distance) -> Distance {
+// which steadies the estimate inside a cluster. radii has an entry for each site.
+pub fn sparseness_of(around: Neighborhood, radii: [Distance]) -> Distance {
+  require around.neighbors.all(neighbor => neighbor.site < radii.size)
+
   claim never panics
 
   // A pile's mean is 0, which would give an infinite score to anything that has it as a neighbor.
   if around.pile_spread is some(spread) { return spread }
 
-  mean(around.neighbors, neighbor => max(neighbor.distance, radius_of(neighbor.site))) else 0.0
+  mean(around.neighbors, neighbor => max(neighbor.distance, radii[neighbor.site])) else 0.0
 }
 
 // An item that has no neighbors has nothing to differ from, so it scores 1.
-pub fn score_of(own: Distance, neighbors: [Neighbor], sparseness: fn(Site) -> Distance) -> Score {
+pub fn score_of(own: Distance, neighbors: [Neighbor], sparseness: [Distance]) -> Score {
+  require neighbors.all(neighbor => neighbor.site < sparseness.size)
+
   claim never panics
 
-  mean(neighbors, neighbor => density_ratio(own, sparseness(neighbor.site))) else 1.0
+  mean(neighbors, neighbor => density_ratio(own, sparseness[neighbor.site])) else 1.0
 }
 
 // How many times denser a neighbor's surroundings are than an item's, given the sparseness of each.
@@ -40,9 +44,7 @@ pub fn density_ratio(own: Distance, neighbor: Distance) -> Score {
 }
 
 // The mean of a value over all of the neighbors' items, or none if there are none.
-fn mean(neighbors: [Neighbor], value: fn(Neighbor) -> Score) -> Score? {
-  claim never panics
-
+inline fn mean(neighbors: [Neighbor], value: fn(Neighbor) -> Score) -> Score? {
   var sum = 0.0, item_count = 0.0
   for neighbor in neighbors {
     invariant sum >= 0.0 and item_count >= 0.0

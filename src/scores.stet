@@ -18,6 +18,8 @@ pub type Scores {
   pub readonly graph: Graph,
   counts: List<Size> = [],
   pub readonly neighborhoods: List<Neighborhood> = [],
+  // A copy of each neighborhood's radius, packed together for the loops that read many of them.
+  radii: List<Distance> = [],
   pub readonly sparseness: List<Distance> = [],
   pub readonly scores: List<Score> = [],
   // The sites whose scores the last edit worked out.
@@ -31,6 +33,7 @@ pub fn Scores.add_site(edit self, links: [Link]) -> Site {
   site = @graph.add(links)
   @counts.grow_to(site + 1, 0)
   @neighborhoods.grow_to(site + 1, Neighborhood {})
+  @radii.grow_to(site + 1, 0.0)
   @sparseness.grow_to(site + 1, 0.0)
   @scores.grow_to(site + 1, 1.0)
   @set_count(site, 1)
@@ -49,6 +52,7 @@ pub fn Scores.remove_site(edit self, site: Site, take refills: List<Refill>) {
   @graph.remove(site, refills)
   @counts[site] = 0
   @neighborhoods[site] = Neighborhood {}
+  @radii[site] = 0.0
   @repair(none, listers)
 }
 
@@ -64,8 +68,7 @@ fn Scores.repair(edit self, edited: Site?, listers: [Site]) {
   for site in listers { @repair_neighborhood(site, edit stale) }
   for site in stale.keys() { @repair_sparseness(site, edit stale) }
   for site in stale {
-    neighbors = @neighborhoods[site].neighbors
-    @scores[site] = score_of(@sparseness[site], neighbors, other => @sparseness[other])
+    @scores[site] = score_of(@sparseness[site], @neighborhoods[site].neighbors, @sparseness)
   }
 
   @rescored = stale
@@ -75,12 +78,13 @@ fn Scores.repair_neighborhood(edit self, site: Site, edit stale: Set<Site>) {
   current = neighborhood_of(site, @graph.nearest[site].links, @counts, @graph.k)
   if current == @neighborhoods[site] { return }
   stale.add(site)
-  if current.radius != @neighborhoods[site].radius { @add_reverse_neighbors(site, edit stale) }
+  if current.radius != @radii[site] { @add_reverse_neighbors(site, edit stale) }
+  @radii[site] = current.radius
   @neighborhoods[site] = current
 }
 
 fn Scores.repair_sparseness(edit self, site: Site, edit stale: Set<Site>) {
-  current = sparseness_of(@neighborhoods[site], other => @neighborhoods[other].radius)
+  current = sparseness_of(@neighborhoods[site], @radii)
   if current == @sparseness[site] { return }
   @sparseness[site] = current
   @add_reverse_neighbors(site, edit stale)
@@ -90,6 +94,6 @@ fn Scores.repair_sparseness(edit self, site: Site, edit stale: Set<Site>) {
 // but any site whose radius is about to change is added in its own turn.
 fn Scores.add_reverse_neighbors(self, site: Site, edit stale: Set<Site>) {
   for link in @graph.listed_by[site] {
-    if link.distance <= @neighborhoods[link.site].radius { stale.add(link.site) }
+    if link.distance <= @radii[link.site] { stale.add(link.site) }
   }
 }

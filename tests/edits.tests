@@ -1,8 +1,8 @@
 // Runs series of edits, and compares the detector with a fresh calculation after each one.
 
-import lof { Detector, Id }
+import lof { Detector, Id, Outlier }
 import random
-import ./fresh { is_close }
+import ./fresh { Fresh, is_close }
 
 data Point { x: Int, y: Int }
 
@@ -56,7 +56,34 @@ fn Trial.check(self) {
     expect @detector.get(id) == @points[at]
     expect @detector.score(id) is some(score) and is_close(score, expected.scores[at])
   }
+
+  ranked = @detector.outliers(@ids.size + 1)
+  expect ranked.map(outlier => outlier.id) == @ids.sorted_by(id => -(@detector.score(id) else 0.0))
+  expect @detector.outliers(3) == ranked.first_items(3)
+  for outlier in ranked { @check_neighbors(outlier, expected) }
 }
+
+fn Trial.check_neighbors(self, outlier: Outlier, expected: Fresh) {
+  own = @position(outlier.id)
+  expect outlier.score == @detector.score(outlier.id)
+  expect outlier.neighbors.map(neighbor => -neighbor.density_ratio).is_sorted()
+
+  var listed = List<Int>()
+  for neighbor in outlier.neighbors {
+    duplicates = @detector.duplicates_of(neighbor.id) else panic("a removed item is a neighbor")
+    group = [neighbor.id] + duplicates.filter(id => id != outlier.id)
+    expect group.size == neighbor.count and group.is_sorted()
+    for other in group.map(id => @position(id)) {
+      expect neighbor.distance == @measure.between(@points[own], @points[other])
+      expect is_close(neighbor.density_ratio, expected.density[other] / expected.density[own])
+      listed.push(other)
+    }
+  }
+
+  expect listed.sorted() == expected.neighbors[own]
+}
+
+fn Trial.position(self, id: Id) -> Int { @ids.find(id) else panic("a removed item is reported") }
 
 // The grid is small, so that ties and duplicates are common.
 type Coordinate = Int where 0 <= it < 5

@@ -1,4 +1,4 @@
-import lof { Detector, Id, InvalidDistance }
+import lof { Detector, Id, InvalidDistance, Neighbor, Outlier }
 
 fn apart(a: F64, b: F64) -> F64 { (a - b).abs() }
 
@@ -68,6 +68,7 @@ test "a removed item's id finds nothing, even after its site is reused" {
   second = detector.insert(1.0, apart)
   expect first < second and detector.get(second) == 1.0
   expect detector.get(first) is none and detector.score(first) is none
+  expect detector.explain(first) is none and detector.duplicates_of(first) is none
   expect detector.remove(first, apart) is none and detector.size() == 1
 }
 
@@ -101,4 +102,36 @@ test "the distance function's own failure reaches the caller" {
   }) fails NoRoute {}
 
   expect scores(detector, ids) == [1.0, 1.0, 2.0] and detector.size() == 3
+}
+
+test "an item that's odd for its own crowd outranks those that are farther from everything" {
+  var detector = Detector<F64>.new(2)
+  ids = insert_all(edit detector, [100.0, 120.0, 140.0, 160.0, 1.0, 1.1, 1.2, 1.3, 3.0])
+  expect detector.outliers(5, min_score: 2.0).map(outlier => outlier.id) == [ids[8]]
+}
+
+test "an outlier lists its most crowded neighbors first, and duplicates together" {
+  var detector = Detector<F64>.new(1)
+  ids = insert_all(edit detector, [0.0, -4.0, 4.0, 4.0, 5.0, -6.0])
+  expect detector.outliers(1) == [
+    Outlier {
+      id: ids[0],
+      score: 6.0,
+      neighbors: [
+        Neighbor { id: ids[2], count: 2, distance: 4.0, density_ratio: 8.0 },
+        Neighbor { id: ids[1], count: 1, distance: 4.0, density_ratio: 2.0 },
+      ],
+    },
+  ]
+
+  expect detector.duplicates_of(ids[2]) == [ids[3]]
+}
+
+test "equal scores are ranked oldest first, and min_score includes its own value" {
+  var detector = Detector<F64>.new(1)
+  expect detector.outliers(3).is_empty()
+  ids = insert_all(edit detector, [0.0, 1.0, 2.0, 3.0, 4.0])
+  _ = detector.remove(ids[0], apart)
+  expect detector.outliers(3, min_score: 1.0).map(outlier => outlier.id) == ids[1..4]
+  expect detector.outliers(0).is_empty()
 }
