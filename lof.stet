@@ -159,6 +159,12 @@ pub fn Detector.duplicates_of(self, id: Id) -> List<Id>? {
   @members[try @site_of.get(id)].map(member => member.id).filter(other => other != id)
 }
 
+// Returns the items whose scores were worked out by the last edit that changed anything, oldest
+// first. Every other item's score is as it was before that edit.
+pub fn Detector.rescored(self) -> List<Id> {
+  @sites.rescored.keys().flat_map(site => @members[site].map(member => member.id)).sorted()
+}
+
 // Finds a site's nearest sites again, without one that's about to be removed.
 fn Detector.refill<T: Owned, E>(
   self,

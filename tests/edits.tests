@@ -30,6 +30,7 @@ type Trial {
   detector: Detector<Point>,
   ids: List<Id> = [],
   points: List<Point> = [],
+  last_scores: Map<Id, F64> = Map(),
 }
 
 fn Trial.new(k: Int, measure: Measure) -> Trial {
@@ -49,7 +50,7 @@ fn Trial.remove(edit self, pick: Int) {
   expect @detector.remove(@ids.remove(at), (a, b) => measure.between(a, b)) == @points.remove(at)
 }
 
-fn Trial.check(self) {
+fn Trial.check(edit self) {
   expected = fresh.calculate(@points, @k, (a, b) => @measure.between(a, b))
   expect @detector.size() == @ids.size
   for at, id in @ids {
@@ -61,6 +62,13 @@ fn Trial.check(self) {
   expect ranked.map(outlier => outlier.id) == @ids.sorted_by(id => -(@detector.score(id) else 0.0))
   expect @detector.outliers(3) == ranked.first_items(3)
   for outlier in ranked { @check_neighbors(outlier, expected) }
+
+  rescored = @detector.rescored()
+  expect rescored.is_sorted() and rescored.all(id => @ids.has(id))
+  for outlier in ranked {
+    expect rescored.has(outlier.id) or @last_scores.get(outlier.id) == outlier.score
+    @last_scores[outlier.id] = outlier.score
+  }
 }
 
 fn Trial.check_neighbors(self, outlier: Outlier, expected: Fresh) {
@@ -99,7 +107,11 @@ test "any series of edits matches a fresh calculation" (
   for step in steps.first_items(40) {
     match step {
       :insert(x, y) => trial.insert(Point { x, y })
-      :insert_twice(x, y) => for _ in 0..2 { trial.insert(Point { x, y }) }
+      :insert_twice(x, y) => {
+        trial.insert(Point { x, y })
+        trial.check()
+        trial.insert(Point { x, y })
+      }
       :remove(pick) => trial.remove(pick)
     }
 

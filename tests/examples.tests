@@ -135,3 +135,20 @@ test "equal scores are ranked oldest first, and min_score includes its own value
   expect detector.outliers(3, min_score: 1.0).map(outlier => outlier.id) == ids[1..4]
   expect detector.outliers(0).is_empty()
 }
+
+test "an edit rescores only the items near it" {
+  var detector = Detector<F64>.new(2)
+  ids = insert_all(edit detector, List.filled_by(200, i => F64(i)))
+
+  // 100 and 101 get a new neighbor. That changes their sparseness, which 99 and 102 look at.
+  added = detector.insert(100.5, apart)
+  expect detector.rescored() == ids[99..103] + [added]
+  _ = detector.remove(added, apart)
+  expect detector.rescored() == ids[99..103]
+
+  // This is nobody's neighbor.
+  far = detector.insert(1000.0, apart)
+  expect detector.rescored() == [far]
+  _ = detector.remove(far, apart)
+  expect detector.rescored().is_empty()
+}
