@@ -29,16 +29,15 @@ pub fn Nearest.new() -> Nearest { Nearest {} }
 pub fn Nearest.among(links: [Link], k: NeighborCount) -> Nearest {
   claim is_permutation(result.links, links.filter(link => link.distance <= result.horizon))
 
-  horizon = if links.size <= k { F64.infinity() } else { nth_distance(links, k - 1) }
-  var within = links.filter(link => link.distance <= horizon)
-  within.sort_with((a, b) => a.distance < b.distance)
-  Nearest { links: within, horizon }
-}
+  var horizon = F64.infinity()
+  if links.size > capacity(k) {
+    closest = sorted.smallest(links, capacity(k) + 1, is_closer)
+    horizon = horizon_of(closest, k)
+  }
 
-fn nth_distance(links: [Link], n: Size) -> Distance {
-  var distances = links.map(link => link.distance)
-  sorted.select_nth(edit distances, n, (a, b) => a < b)
-  distances[n]
+  var within = links.filter(link => link.distance <= horizon)
+  within.sort_with(is_closer)
+  Nearest { links: within, horizon }
 }
 
 // Adds a link that's within the horizon, and returns those that this crowds out.
@@ -52,9 +51,9 @@ pub fn Nearest.admit(edit self, link: Link, k: NeighborCount) -> List<Link> {
 
   at = @links.partition_point(other => other.distance <= link.distance)
   @links.insert(at, link)
-  if @links.size <= k { return [] }
+  if @links.size <= capacity(k) { return [] }
 
-  edge = @links[k - 1].distance
+  edge = horizon_of(@links, k)
   kept = @links.partition_point(other => other.distance <= edge)
   @horizon = edge
   @links.split_off(kept)
@@ -71,3 +70,18 @@ pub fn Nearest.forget(edit self, site: Site) {
 pub fn Nearest.has_none_to_spare(self, k: NeighborCount) -> Bool {
   @links.size <= k and @horizon.is_finite()
 }
+
+// A list holds more than k links, so that most removals don't have to measure anything.
+fn capacity(k: NeighborCount) -> Int { 2 * k }
+
+// Where to cut a sorted list that's over its capacity. A tie that crosses the capacity could be of
+// any size, so it's dropped whole unless it includes the kth link.
+fn horizon_of(links: [Link], k: NeighborCount) -> Distance {
+  require links.size > capacity(k)
+
+  var last = capacity(k) - 1
+  while last >= k and links[last].distance == links[capacity(k)].distance { last -= 1 }
+  links[last].distance
+}
+
+fn is_closer(a: Link, b: Link) -> Bool { a.distance < b.distance }

@@ -27,12 +27,26 @@ test "a list that has every site never runs short" {
 }
 
 test "a list that left a site out can run short" {
-  expect offered([1.0, 2.0, 3.0], 2).has_none_to_spare(2)
+  var nearest = offered([1.0, 2.0, 3.0, 4.0, 5.0], 2)
+  expect nearest.sites() == [0, 1, 2, 3]
+  nearest.forget(0)
+  expect not nearest.has_none_to_spare(2)
+  nearest.forget(3)
+  expect nearest.has_none_to_spare(2)
 }
 
-test "choosing all at once is the same as admitting one at a time" (steps: List<u8>, extra: u8) {
+test "choosing all at once and admitting one at a time both start with the k nearest" (
+  steps: List<u8>,
+  extra: u8,
+) {
   k = 1 + Int(extra) % 4
   distances = steps.map(step => F64(step % 8))
   links = List.filled_by(distances.size, site => Link { site, distance: distances[site] })
-  expect Nearest.among(links, k).links == offered(distances, k).links
+  in_order = links.sorted_by(link => link.distance)
+  nearest = if each(true, false) { Nearest.among(links, k) } else { offered(distances, k) }
+  expect nearest.links == in_order.filter(link => link.distance <= nearest.horizon)
+  expect nearest.links.size >= min(k, links.size)
+
+  // Only a tie with the kth link can take the list over its capacity.
+  if nearest.links.size > 2 * k { expect nearest.horizon == in_order[k - 1].distance }
 }

@@ -83,7 +83,10 @@ test "duplicates keep their own contents" {
 
 test "a distance that's negative, infinite or NaN is refused" {
   var detector = Detector<F64>.new(1)
-  ids = insert_all(edit detector, [0.0, 1.0, 3.0, 7.0, 15.0])
+  ids = insert_all(edit detector, [0.0, 1.0, 3.0, 7.0, 15.0, 16.0])
+
+  // This uses up the spare in 15's list, so removing 7 has to measure.
+  _ = detector.remove(ids[5], apart)
   bad = each(-1.0, F64.infinity(), 0.0 / 0.0)
   expect detector.insert(2.0, (_, _) => bad) fails InvalidDistance { .. }
   expect detector.remove(ids[3], (_, _) => bad) fails InvalidDistance { .. }
