@@ -63,6 +63,7 @@ pub type Detector<T: Owned> {
   inserted: Size,
   sites: Scores,
 }
+  claim every id, _ in @site_of { id.number < @inserted }
 
 // Each item will be compared with its k nearest items, and any that tie with the last of those.
 pub fn Detector.new(k: NeighborCount) -> Detector<T> {
@@ -78,6 +79,11 @@ pub fn Detector.insert<T: Owned, E>(
   distance: fn(T, T) -> F64 fails E,
 ) -> Id fails InvalidDistance | E {
   claim if fails { identical(self, old self) }
+  claim if succeeds {
+    result.number == old @inserted and @inserted == old @inserted + 1
+  }
+
+  claim if succeeds { @site_of.has(result) and @size() == (old self).size() + 1 }
 
   links = @links_to([], other => checked(distance(other.item, item)))
 
@@ -100,7 +106,12 @@ pub fn Detector.insert<T: Owned, E>(
 // Removes an item and returns it, or returns none if it had already been removed.
 pub fn Detector.remove<T: Owned, E>(edit self, id: Id, distance: fn(T, T) -> F64 fails E) -> T?
     fails InvalidDistance | E {
-  claim if fails { identical(self, old self) }
+  claim if fails or not (old @site_of).has(id) { identical(self, old self) }
+  claim if succeeds {
+    (result is not none) == (old @site_of).has(id) and not @site_of.has(id)
+  }
+
+  claim @inserted == old @inserted
 
   site = try @site_of.get(id)
   if @members[site].size > 1 {
