@@ -166,3 +166,21 @@ test "a distance function that breaks the rules still gives finite scores" {
     expect ids.all(id => detector.score(id) is some(score) and score.is_finite())
   }
 }
+
+test "a refill measures each pair in the same direction as insert did" {
+  k = each(1, 2, 3)
+  var detector = Detector<Int>.new(k), rng = random.new(each(0..5))
+  var items = List.filled_by(60, x => x)
+  rng.shuffle(edit items)
+  var ids = items.map(item => detector.insert(item, lopsided))
+  while not ids.is_empty() {
+    at = rng.below(ids.size)
+    expect detector.remove(ids.remove(at), lopsided) == items.remove(at)
+
+    ages = List.filled_by(items.size, age => age)
+    expected = fresh.calculate(ages, k, (a, b) => lopsided(items[min(a, b)], items[max(a, b)]))
+    for age, id in ids {
+      expect detector.score(id) is some(score) and is_close(score, expected.scores[age])
+    }
+  }
+}
