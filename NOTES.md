@@ -12,3 +12,12 @@
 4. An edit that fails changes nothing.
 5. An edit recalculates only the scores that it affects.
 6. The ranking leaves out nothing that's odder than what it shows, and the neighbors that it lists account for each score.
+
+## Other rules
+- With fewer than k other items, an item's neighbors are all of them. An item that's alone, or has only duplicates, scores 1.
+- Equal scores are ranked oldest first. Scores that differ only by rounding aren't equal.
+- An outlier's neighbors are all listed, greatest density ratio first, then nearest, then oldest.
+- A density ratio that's too large for an F64 counts as the largest F64.
+- The distance function gets the older item first, and is only called on the oldest of a group of duplicates.
+- A distance function that breaks README.md's rules isn't detected. Its scores are finite, but may not match a fresh calculation.
+- An id doesn't know which detector it came from, so in another one it may find a different item.
