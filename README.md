@@ -47,7 +47,7 @@ An item's neighbors are its k nearest items, and all that tie with the last of t
 Scores are those of Breunig, Kriegel, Ng and Sander (2000) wherever their formula gives a number. It doesn't for a *pile* of more than k duplicates, whose density would be infinite. Here a pile's items score 1, and its density is `count / (k * gap)`, where gap is the distance to the nearest different item. So an item beside a pile scores more if the pile is larger, or if it's farther away than others are.
 
 ## Cost
-An insertion measures the distance to each distinct item once. Most removals measure nothing, and the rest do that for each item that has run out of spare neighbors. Memory is proportional to k times the number of distinct items, and duplicates add little.
+An insertion measures the distance to each distinct item once. A removal does the same for each item that it leaves without enough neighbors, which is rare, since each item keeps up to k spares. Memory is proportional to k times the number of distinct items, and duplicates add little.
 
 With 20,000 points in four dimensions and k = 20, removing one and inserting another takes 0.3 to 1 ms, and the top ten take 0.2 ms (bench/main.stet). Large ties cost more, since each tied item is a neighbor. If all distances are equal, memory and an edit's time are quadratic, and inserting 1,000 items takes 5 s.
 

@@ -71,7 +71,7 @@ pub fn Nearest.has_none_to_spare(self, k: NeighborCount) -> Bool {
   @links.size <= k and @horizon.is_finite()
 }
 
-// A list holds more than k links, so that most removals don't have to measure anything.
+// A list holds spare links, so that it seldom has to be measured again when it loses one.
 fn capacity(k: NeighborCount) -> Int { 2 * k }
 
 // Where to cut a sorted list that's over its capacity. A tie that crosses the capacity could be of
