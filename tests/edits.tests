@@ -1,6 +1,6 @@
 // Runs series of edits, and compares the detector with a fresh calculation after each one.
 
-import lof { Detector, Id, Outlier }
+import lof { Detector, Id, Neighbor, Outlier }
 import random
 import ./fresh { Fresh, is_close }
 
@@ -74,7 +74,9 @@ fn Trial.check(edit self) {
 fn Trial.check_neighbors(self, outlier: Outlier, expected: Fresh) {
   own = @position(outlier.id)
   expect outlier.score == @detector.score(outlier.id)
-  expect outlier.neighbors.map(neighbor => -neighbor.density_ratio).is_sorted()
+  for i in 1..outlier.neighbors.size {
+    expect comes_first(outlier.neighbors[i - 1], outlier.neighbors[i])
+  }
 
   var listed = List<Int>()
   for neighbor in outlier.neighbors {
@@ -89,6 +91,12 @@ fn Trial.check_neighbors(self, outlier: Outlier, expected: Fresh) {
   }
 
   expect listed.sorted() == expected.neighbors[own]
+}
+
+fn comes_first(a: Neighbor, b: Neighbor) -> Bool {
+  if a.density_ratio != b.density_ratio { return a.density_ratio > b.density_ratio }
+  if a.distance != b.distance { return a.distance < b.distance }
+  a.id < b.id
 }
 
 fn Trial.position(self, id: Id) -> Int { @ids.find(id) else panic("a removed item is reported") }

@@ -130,6 +130,25 @@ test "an outlier lists its most crowded neighbors first, and duplicates together
   expect detector.duplicates_of(ids[2]) == [ids[3]]
 }
 
+test "neighbors that are equally crowded are listed nearest first, and then oldest first" {
+  var detector = Detector<Int>.new(3)
+
+  // The corners of a square are all alike. Corner 1 is opposite 0, and 3 is opposite 2.
+  between = [0.0, 2.0, 1.0, 1.0]
+  gone = detector.insert(2, (a, b) => between[a ^ b])
+  ids = [0, 1, 3].map(corner => detector.insert(corner, (a, b) => between[a ^ b]))
+
+  // This gives the newest item the first site, so that the order of sites isn't that of ages.
+  _ = detector.remove(gone, (a, b) => between[a ^ b])
+  newest = detector.insert(2, (a, b) => between[a ^ b])
+
+  expect detector.explain(ids[0])?.neighbors == [
+    Neighbor { id: ids[2], count: 1, distance: 1.0, density_ratio: 1.0 },
+    Neighbor { id: newest, count: 1, distance: 1.0, density_ratio: 1.0 },
+    Neighbor { id: ids[1], count: 1, distance: 2.0, density_ratio: 1.0 },
+  ]
+}
+
 test "equal scores are ranked oldest first, and min_score includes its own value" {
   var detector = Detector<F64>.new(1)
   expect detector.outliers(3).is_empty()
