@@ -23,38 +23,68 @@ fn Measure.between(self, a: Point, b: Point) -> F64 {
   }
 }
 
+// The number tells duplicates apart. An older item has a lower one.
+data Item { number: Int, point: Point }
+
 // A detector, and a plain list of what should be in it, oldest first.
 type Trial {
   k: Int,
   measure: Measure,
-  detector: Detector<Point>,
+  detector: Detector<Item>,
   ids: List<Id> = [],
-  points: List<Point> = [],
+  items: List<Item> = [],
+  inserted: Int = 0,
   last_scores: Map<Id, F64> = Map(),
 }
 
 fn Trial.new(k: Int, measure: Measure) -> Trial {
-  Trial { k, measure, detector: Detector<Point>.new(k) }
+  Trial { k, measure, detector: Detector<Item>.new(k) }
 }
 
 fn Trial.insert(edit self, point: Point) {
+  item = Item { number: @inserted, point }
   measure = @measure
-  @ids.push(@detector.insert(point, (a, b) => measure.between(a, b)))
-  @points.push(point)
+  var calls = List<(Int, Int)>()
+  @ids.push(@detector.insert(item, (a, b) => measure.recorded(a, b, edit calls)))
+  expect calls.sorted() == @oldest_of_each_group().map(oldest => (oldest, item.number))
+  @items.push(item)
+  @inserted += 1
 }
 
 fn Trial.remove(edit self, pick: Int) {
   if @ids.is_empty() { return }
   at = pick % @ids.size
   measure = @measure
-  expect @detector.remove(@ids.remove(at), (a, b) => measure.between(a, b)) == @points.remove(at)
+  var calls = List<(Int, Int)>()
+  removed = @detector.remove(@ids.remove(at), (a, b) => measure.recorded(a, b, edit calls))
+  expect removed == @items.remove(at)
+
+  oldest = @oldest_of_each_group()
+  for (a, b) in calls { expect a < b and oldest.has(a) and oldest.has(b) }
+}
+
+fn Measure.recorded(self, a: Item, b: Item, edit calls: List<(Int, Int)>) -> F64 {
+  calls.push((a.number, b.number))
+  @between(a.point, b.point)
+}
+
+// The numbers of the items that have no older duplicate.
+fn Trial.oldest_of_each_group(self) -> List<Int> {
+  var found = List<Int>()
+  for at, item in @items {
+    if @items[..at].all(older => @measure.between(older.point, item.point) > 0.0) {
+      found.push(item.number)
+    }
+  }
+
+  found
 }
 
 fn Trial.check(edit self) {
-  expected = fresh.calculate(@points, @k, (a, b) => @measure.between(a, b))
+  expected = fresh.calculate(@items, @k, (a, b) => @measure.between(a.point, b.point))
   expect @detector.size() == @ids.size
   for at, id in @ids {
-    expect @detector.get(id) == @points[at]
+    expect @detector.get(id) == @items[at]
     expect @detector.score(id) is some(score) and is_close(score, expected.scores[at])
   }
 
@@ -84,7 +114,7 @@ fn Trial.check_neighbors(self, outlier: Outlier, expected: Fresh) {
     group = [neighbor.id] + duplicates.filter(id => id != outlier.id)
     expect group.size == neighbor.count and group.is_sorted()
     for other in group.map(id => @position(id)) {
-      expect neighbor.distance == @measure.between(@points[own], @points[other])
+      expect neighbor.distance == @measure.between(@items[own].point, @items[other].point)
       expect is_close(neighbor.density_ratio, expected.density[other] / expected.density[own])
       listed.push(other)
     }
