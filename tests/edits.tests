@@ -34,6 +34,8 @@ type Trial {
   ids: List<Id> = [],
   items: List<Item> = [],
   inserted: Int = 0,
+  // How many removals have had to measure.
+  refills: Int = 0,
   last_scores: Map<Id, F64> = Map(),
 }
 
@@ -61,6 +63,7 @@ fn Trial.remove(edit self, pick: Int) {
 
   oldest = @oldest_of_each_group()
   for (a, b) in calls { expect a < b and oldest.has(a) and oldest.has(b) }
+  if not calls.is_empty() { @refills += 1 }
 }
 
 fn Measure.recorded(self, a: Item, b: Item, edit calls: List<(Int, Int)>) -> F64 {
@@ -162,19 +165,40 @@ test "a detector that grows, turns over and empties matches a fresh calculation"
   var trial = Trial.new(each(1, 2, 5), each(Measure.all))
   width = each(3, 8, 1000)
   var rng = random.new(7)
-  for insert_percent in [90, 50, 10, 70, 0] {
-    for _ in 0..50 {
-      if rng.below(100) < insert_percent {
-        trial.insert(Point { x: rng.below(width), y: rng.below(width) })
-      } else {
-        trial.remove(rng.below(1000))
-      }
+  for insert_percent in [90, 50, 10, 70, 0] { trial.run(50, insert_percent, width, edit rng) }
+  expect trial.ids.is_empty()
+}
 
-      trial.check()
-    }
+// A list holds 2k links, so it takes well over that many sites to cut one short and wear it down.
+test "a detector with a usual k matches a fresh calculation, through piles and refills" {
+  k = each(10, 20)
+  var trial = Trial.new(k, each(Measure.all)), rng = random.new(k)
+  width = each(9, 1000)
+  trial.run(3 * k + 10, 100, width, edit rng)
+  for _ in 0..=k {
+    trial.insert(Point { x: 4, y: 4 })
+    trial.check()
   }
 
+  trial.run(2 * k, 50, width, edit rng)
+  trial.run(trial.ids.size, 0, width, edit rng)
   expect trial.ids.is_empty()
+
+  // Nine columns are too few sites for a list to leave any out.
+  expect trial.refills > 0 or (trial.measure == :by_column and width == 9)
+}
+
+// Makes random edits on a square grid, and checks each.
+fn Trial.run(edit self, edits: Int, insert_percent: Int, width: Int, edit rng: random.Rng) {
+  for _ in 0..edits {
+    if rng.below(100) < insert_percent {
+      @insert(Point { x: rng.below(width), y: rng.below(width) })
+    } else {
+      @remove(rng.below(1000))
+    }
+
+    @check()
+  }
 }
 
 test "a distance that rounds differently in each direction gives the same scores after any edits" {
