@@ -14,12 +14,20 @@ pub data Link { site: Site, distance: Distance }
 // The list has every site that it was offered within its horizon, and no other. So it never has
 // just some of the sites that tie. The horizon is infinite until a site has been left out.
 pub type Nearest { pub readonly links: List<Link> = [], pub readonly horizon: F64 = F64.infinity() }
-  claim is_closest_first(@links)
+  claim is_closest_first(@links) and ties_go_by_site(@links)
   claim every link in @links { link.distance <= @horizon }
 
 pub spec fn is_closest_first(links: [Link]) -> Bool {
   every j in 0..links.size {
     every i in 0..j { links[i].distance <= links[j].distance }
+  }
+}
+
+spec fn ties_go_by_site(links: [Link]) -> Bool {
+  every j in 0..links.size {
+    every i in 0..j {
+      links[i].distance != links[j].distance or links[i].site <= links[j].site
+    }
   }
 }
 
@@ -31,12 +39,12 @@ pub fn Nearest.among(links: [Link], k: NeighborCount) -> Nearest {
 
   var horizon = F64.infinity()
   if links.size > capacity(k) {
-    closest = sorted.smallest(links, capacity(k) + 1, is_closer)
+    closest = sorted.smallest(links, capacity(k) + 1, comes_before)
     horizon = horizon_of(closest, k)
   }
 
   var within = links.filter(link => link.distance <= horizon)
-  within.sort_with(is_closer)
+  within.sort_with(comes_before)
   Nearest { links: within, horizon }
 }
 
@@ -49,7 +57,7 @@ pub fn Nearest.admit(edit self, link: Link, k: NeighborCount) -> List<Link> {
   claim every dropped in result { dropped.distance > @horizon }
   claim is_permutation(@links + result, old @links + [link])
 
-  at = @links.partition_point(other => other.distance <= link.distance)
+  at = @links.partition_point(other => not comes_before(link, other))
   @links.insert(at, link)
   if @links.size <= capacity(k) { return [] }
 
@@ -84,4 +92,8 @@ fn horizon_of(links: [Link], k: NeighborCount) -> Distance {
   links[last].distance
 }
 
-fn is_closer(a: Link, b: Link) -> Bool { a.distance < b.distance }
+// Ties go by site, so that a list that's measured again comes out in the order that it had. Another
+// order would look like a new neighborhood, and its score could round differently.
+fn comes_before(a: Link, b: Link) -> Bool {
+  a.distance < b.distance or (a.distance == b.distance and a.site < b.site)
+}

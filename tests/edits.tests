@@ -37,7 +37,12 @@ type Trial {
   // How many removals have had to measure.
   refills: Int = 0,
   last_scores: Map<Id, F64> = Map(),
+  last_inputs: Map<Id, Inputs> = Map(),
 }
+
+// All that an item's score depends on. An edit affects the score if it changes any of this.
+data Inputs { pile_gap: F64?, neighbors: List<NeighborInputs> }
+data NeighborInputs { id: Id, k_distance: F64, density: F64 }
 
 fn Trial.new(k: Int, measure: Measure) -> Trial {
   Trial { k, measure, detector: Detector<Item>.new(k) }
@@ -102,6 +107,29 @@ fn Trial.check(edit self) {
     expect rescored.has(outlier.id) or @last_scores.get(outlier.id) == outlier.score
     @last_scores[outlier.id] = outlier.score
   }
+
+  @check_rescored(expected)
+}
+
+fn Trial.check_rescored(edit self, expected: Fresh) {
+  var affected = List<Id>()
+  for at, id in @ids {
+    inputs = Inputs {
+      pile_gap: expected.pile_gap[at],
+      neighbors: expected.neighbors[at].map(other => NeighborInputs {
+        id: @ids[other],
+        k_distance: expected.k_distance[other],
+        density: expected.density[other],
+      }),
+    }
+
+    if @last_inputs.get(id) != inputs { affected.push(id) }
+    @last_inputs[id] = inputs
+  }
+
+  // Square roots add up differently in a different order, so with those the two calculations can
+  // disagree on whether a density has changed. The other distances are whole numbers.
+  if @measure != :straight { expect @detector.rescored() == affected }
 }
 
 fn Trial.check_neighbors(self, outlier: Outlier, expected: Fresh) {
@@ -198,6 +226,18 @@ fn Trial.run(edit self, edits: Int, insert_percent: Int, width: Int, edit rng: r
     }
 
     @check()
+  }
+}
+
+// Sites are reused many times here, so their numbers say nothing about their ages.
+test "a long turnover on a small grid matches a fresh calculation" (
+  seed: Int,
+  k: SmallK,
+  measure: Measure,
+) {
+  var trial = Trial.new(k, measure), rng = random.new(seed)
+  for _ in 0..4 {
+    for insert_percent in [90, 50, 20] { trial.run(40, insert_percent, 6, edit rng) }
   }
 }
 

@@ -174,3 +174,16 @@ test "an edit rescores only the items near it" {
   _ = detector.remove(far, apart)
   expect detector.rescored().is_empty()
 }
+
+test "measuring an item's list again doesn't rescore it if its neighbors are the same" {
+  var detector = Detector<F64>.new(3)
+
+  // -1 and 1 tie as the neighbors of 0. The newer one gets the first site, which has been freed.
+  first = insert_all(edit detector, [500.0, 0.0, -1.0])
+  _ = detector.remove(first[0], apart)
+  far = insert_all(edit detector, [1.0, 1.0, 10.0, 11.0, 12.0, 13.0, 14.0])[2..]
+
+  // The last of these removals leaves 0 without enough links.
+  for at in reverse 0..4 { _ = detector.remove(far[at], apart) }
+  expect detector.rescored() == [far[4]]
+}

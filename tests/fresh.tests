@@ -2,7 +2,14 @@
 // shares no code with the package, and treats each duplicate as an item of its own.
 
 // Each list has an entry for each item, and an item is named by its position.
-pub data Fresh { neighbors: List<List<Int>>, density: List<F64>, scores: List<F64> }
+pub data Fresh {
+  neighbors: List<List<Int>>,
+  k_distance: List<F64>,
+  // The distance from a pile to the nearest different item.
+  pile_gap: List<F64?>,
+  density: List<F64>,
+  scores: List<F64>,
+}
 
 pub fn calculate<T>(items: [T], k: Int, distance: fn(T, T) -> F64) -> Fresh {
   n = items.size
@@ -14,10 +21,15 @@ pub fn calculate<T>(items: [T], k: Int, distance: fn(T, T) -> F64) -> Fresh {
 
   neighbors = List.filled_by(n, p => others[p].filter(o => apart[p][o] <= k_distance[p]))
 
-  // With no different item to measure against, any density will do.
+  pile_gap = List.filled_by(n, p => {
+    if k_distance[p] == 0.0 { apart[p].filter(d => d > 0.0).min_by(d => d) } else { none }
+  })
+
   density = List.filled_by(n, p => {
-    gap = apart[p].filter(d => d > 0.0).min_by(d => d) else return 1.0
-    if k_distance[p] == 0.0 { return F64(apart[p].count(d => d == 0.0)) / (F64(k) * gap) }
+    if pile_gap[p] is some(gap) { return F64(apart[p].count(d => d == 0.0)) / (F64(k) * gap) }
+
+    // With no different item to measure against, any density will do.
+    if k_distance[p] == 0.0 { return 1.0 }
     1.0 / average(neighbors[p].map(o => max(k_distance[o], apart[p][o])))
   })
 
@@ -25,7 +37,7 @@ pub fn calculate<T>(items: [T], k: Int, distance: fn(T, T) -> F64) -> Fresh {
     if n == 1 { 1.0 } else { average(neighbors[p].map(o => density[o])) / density[p] }
   })
 
-  Fresh { neighbors, density, scores }
+  Fresh { neighbors, k_distance, pile_gap, density, scores }
 }
 
 fn average(values: [F64]) -> F64 {
