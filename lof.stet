@@ -137,19 +137,61 @@ pub fn Detector.score(self, id: Id) -> Score? { @sites.scores[try @site_of.get(i
 // Returns at most `limit` of the items that score at least min_score. The highest score is first,
 // and the older item is first where two are equal.
 pub fn Detector.outliers(self, limit: Size, min_score: Score = 0.0) -> List<Outlier> {
+  claim result.size <= limit
+  claim every shown in result { @score(shown.id) == shown.score and shown.score >= min_score }
+  claim result.all_distinct(shown => shown.id)
+  claim every i in 1..result.size { is_above(result[i - 1], result[i].id, result[i].score) }
+
+  // An item is only left out for a low score, or for lack of room.
+  claim every id, _ in @site_of {
+    if @score(id) is some(score) and score >= min_score {
+      result.any(shown => shown.id == id)
+        or (result.size == limit and every shown in result { is_above(shown, id, score) })
+    }
+  }
+
+  chosen = ranking.highest(@candidates(min_score), limit)
+  outliers = chosen.map(candidate => {
+    @explain(Id { number: candidate.number }) else panic("a candidate is in the detector")
+  })
+
+  prove every i in 0..chosen.size {
+    outliers[i].id.number == chosen[i].number and outliers[i].score == chosen[i].score
+  }
+
+  outliers
+}
+
+fn Detector.candidates(self, min_score: Score) -> List<Candidate> {
+  claim result.all_distinct(candidate => candidate.number)
+  claim every candidate in result {
+    @score(Id { number: candidate.number }) == candidate.score and candidate.score >= min_score
+  }
+
+  claim every id, _ in @site_of {
+    if @score(id) is some(score) and score >= min_score {
+      result.has(Candidate { number: id.number, score })
+    }
+  }
+
   var candidates = List<Candidate>()
   for id, site in @site_of {
     score = @sites.scores[site]
     if score >= min_score { candidates.push(Candidate { number: id.number, score }) }
   }
 
-  ranking.highest(candidates, limit).map(chosen => {
-    @explain(Id { number: chosen.number }) else panic("a candidate is in the detector")
-  })
+  candidates
+}
+
+spec fn is_above(shown: Outlier, id: Id, score: Score) -> Bool {
+  shown.score > score or (shown.score == score and shown.id.number < id.number)
 }
 
 // Returns what outliers would say about one item.
 pub fn Detector.explain(self, id: Id) -> Outlier? {
+  claim (result is not none) == @site_of.has(id)
+  claim if result is some(outlier) { outlier.id == id and @score(id) == outlier.score }
+
   site = try @site_of.get(id)
   var neighbors = @sites.neighborhoods[site].neighbors.map(near => {
     members = @members[near.site]
