@@ -16,6 +16,56 @@ pub data Neighborhood {
   pile_spread: Distance? = none,
 }
 
+// Says all that a neighborhood is, given the site's links, closest first.
+pub spec fn is_neighborhood(
+  found: Neighborhood,
+  site: Site,
+  links: [Link],
+  counts: [Size],
+  k: NeighborCount,
+) -> Bool {
+  duplicates = count_at(counts, site) - 1
+  own = if duplicates > 0 { 1 } else { 0 }
+  taken = found.neighbors.size - own
+
+  // The neighbors are the site's duplicates, and then its first few links, once each.
+  0 <= taken <= links.size
+    and (own == 0 or is_entry(found.neighbors[0], site, 0.0, duplicates))
+    and (every i in 0..taken { is_entry_for(found.neighbors[own + i], links[i], counts) })
+    and found.radius == (if taken == 0 { 0.0 } else { links[taken - 1].distance })
+    // It only stops when it has k items, and never in the middle of a tie.
+    and (taken == links.size
+      or (item_total(found.neighbors) >= k and links[taken].distance > found.radius))
+    // It doesn't go on when it could have stopped.
+    and (found.radius == 0.0 or items_closer(found.neighbors, found.radius) < k)
+    and if duplicates >= k and links.size > 0 {
+      found.pile_spread is some(spread)
+        and spread == spread_over(links[0].distance, counts[site], k)
+    } else {
+      found.pile_spread is none
+    }
+}
+
+pub spec fn is_entry(neighbor: Neighbor, site: Site, distance: F64, count: Int) -> Bool {
+  neighbor.site == site and neighbor.distance == distance and neighbor.count == count
+}
+
+pub spec fn is_entry_for(neighbor: Neighbor, link: Link, counts: [Size]) -> Bool {
+  is_entry(neighbor, link.site, link.distance, count_at(counts, link.site))
+}
+
+pub spec fn count_at(counts: [Size], site: Site) -> Size { counts.get(site) else 0 }
+
+pub spec fn item_total(neighbors: [Neighbor]) -> Int { neighbors.sum(neighbor => neighbor.count) }
+
+pub spec fn items_closer(neighbors: [Neighbor], radius: F64) -> Int {
+  neighbors.sum(neighbor => if neighbor.distance < radius { neighbor.count } else { 0 })
+}
+
+pub spec fn spread_over(gap: F64, count: Size, k: NeighborCount) -> F64 {
+  gap * (F64(k) / F64(count))
+}
+
 // counts has the number of items at each site.
 pub fn neighborhood_of(
   site: Site,
@@ -28,13 +78,15 @@ pub fn neighborhood_of(
 
   spec duplicates = counts[site] - 1
 
+  claim is_neighborhood(result, site, links, counts, k)
+
   // A site is a neighbor if it's within the radius, so no tie is left out, and not otherwise.
   claim every link in links {
     if link.distance <= result.radius {
       result.neighbors.has(Neighbor {
         site: link.site,
         distance: link.distance,
-        count: counts[link.site],
+        count: count_at(counts, link.site),
       })
     }
   }
@@ -51,6 +103,16 @@ pub fn neighborhood_of(
   claim result.radius == 0.0
     or duplicates + items_in(links.filter(link => link.distance < result.radius), counts) < k
 
+  // No neighbor is made up, and none is listed twice.
+  claim every neighbor in result.neighbors {
+    is_entry(neighbor, site, 0.0, duplicates)
+      or links.any(link => is_entry_for(neighbor, link, counts))
+  }
+
+  claim if links.all_distinct(link => link.site) and links.all(link => link.site != site) {
+    result.neighbors.all_distinct(neighbor => neighbor.site)
+  }
+
   var found = Neighborhood {}, item_count = counts[site] - 1
   if item_count > 0 {
     found.neighbors.push(Neighbor { site, distance: 0.0, count: item_count })
@@ -60,7 +122,13 @@ pub fn neighborhood_of(
     found.pile_spread = next.distance * (F64(k) / F64(counts[site]))
   }
 
+  spec own = found.neighbors.size
   for at, link in links {
+    invariant found.neighbors.size == own + at
+    invariant own == 0 or is_entry(found.neighbors[0], site, 0.0, duplicates)
+    invariant every i in 0..at { is_entry_for(found.neighbors[own + i], links[i], counts) }
+    invariant item_count == item_total(found.neighbors)
+    invariant found.radius == 0.0 or items_closer(found.neighbors, found.radius) < k
     invariant item_count == duplicates + items_in(links[..at], counts)
     invariant found.radius == if at == 0 { 0.0 } else { links[at - 1].distance }
     invariant items_in(links[..at].filter(each => each.distance <= found.radius), counts)
@@ -70,6 +138,7 @@ pub fn neighborhood_of(
 
     if item_count >= k and link.distance > found.radius { break }
     proof closer_links_come_first(links, at, counts)
+    proof closer_is_fewer(found.neighbors, link.distance, found.radius)
     count = counts[link.site]
     found.neighbors.push(Neighbor { site: link.site, distance: link.distance, count })
     found.radius = link.distance
@@ -91,4 +160,11 @@ proof fn closer_links_come_first(links: [Link], at: Size, counts: [Size]) {
 
   filter_join(links[..at], links[at..], link => link.distance < links[at].distance)
   filter_none(links[at..], link => link.distance < links[at].distance)
+}
+
+proof fn closer_is_fewer(neighbors: [Neighbor], radius: F64, other: F64) {
+  claim items_closer(neighbors, radius) <= item_total(neighbors)
+  claim if radius == other {
+    items_closer(neighbors, radius) == items_closer(neighbors, other)
+  }
 }
