@@ -1,6 +1,8 @@
 // One site's list of the sites that are nearest to it. A site is a spot that holds one item, or
 // several exact duplicates.
 
+part proofs/nearest
+
 import sorted
 
 pub type Site = Size
@@ -16,6 +18,61 @@ pub data Link { site: Site, distance: Distance }
 pub type Nearest { pub readonly links: List<Link> = [], pub readonly horizon: F64 = F64.infinity() }
   claim is_closest_first(@links) and ties_go_by_site(@links)
   claim every link in @links { link.distance <= @horizon }
+  claim has_no_repeats(@links)
+  claim @horizon >= 0.0
+
+// The claims treat a list of links as a map from sites to distances.
+pub spec fn distance_to(links: [Link], site: Site) -> Distance? {
+  opaque
+
+  claim if result is some(distance) {
+    any link in links { link.site == site and identical(link.distance, distance) }
+  } else {
+    every link in links { link.site != site }
+  }
+
+  last = links.last() else return none
+  if last.site == site { last.distance } else { distance_to(links[..links.size - 1], site) }
+}
+
+pub spec fn has_no_repeats(links: [Link]) -> Bool { links.all_distinct(link => link.site) }
+
+// The distance, unless it's beyond the horizon.
+pub spec fn within(distance: Distance?, horizon: F64) -> Distance? {
+  if distance is some(known) and known <= horizon { distance } else { none }
+}
+
+// A list has at least k links, unless it has never left a site out.
+pub spec fn Nearest.has_enough(self, k: NeighborCount) -> Bool {
+  @links.size >= k or @horizon == F64.infinity()
+}
+
+pub spec fn Nearest.is_chosen_from(self, links: [Link], k: NeighborCount) -> Bool {
+  @has_enough(k) and every site: Site {
+    identical(distance_to(@links, site), within(distance_to(links, site), @horizon))
+  }
+}
+
+// The list is as it was, or has only lost spare links from its far end.
+pub spec fn Nearest.is_trimmed_from(self, before: Nearest, k: NeighborCount) -> Bool {
+  min(k, before.links.size) <= @links.size <= before.links.size
+    and (every i in 0..@links.size { identical(@links[i], before.links[i]) })
+    and (@links.size == before.links.size or before.links[@links.size].distance > @horizon)
+}
+
+// What a list is once it has been offered one more link.
+pub spec fn Nearest.is_after_offer(self, before: Nearest, link: Link, k: NeighborCount) -> Bool {
+  @horizon <= before.horizon
+    and (@has_enough(k) or not before.has_enough(k))
+    and (link.distance <= @horizon or @is_trimmed_from(before, k))
+    and every site: Site {
+      identical(distance_to(@links, site), within(before.distance_with(link, site), @horizon))
+    }
+}
+
+pub spec fn Nearest.distance_with(self, link: Link, site: Site) -> Distance? {
+  if site == link.site { link.distance } else { distance_to(@links, site) }
+}
 
 pub spec fn is_closest_first(links: [Link]) -> Bool {
   every j in 0..links.size {
@@ -35,34 +92,65 @@ pub fn Nearest.new() -> Nearest { Nearest {} }
 
 // Chooses from the links to every other site.
 pub fn Nearest.among(links: [Link], k: NeighborCount) -> Nearest {
-  claim is_permutation(result.links, links.filter(link => link.distance <= result.horizon))
+  proved require has_no_repeats(links)
 
-  var horizon = F64.infinity()
+  claim is_permutation(result.links, links.filter(link => link.distance <= result.horizon))
+  claim result.is_chosen_from(links, k)
+
   if links.size > capacity(k) {
     closest = sorted.smallest(links, capacity(k) + 1, comes_before)
-    horizon = horizon_of(closest, k)
+    nearest = Nearest.cut(links, horizon_of(closest, k))
+
+    // What `smallest` returns isn't proved, so only the speed depends on it.
+    if nearest.links.size >= k { return nearest }
   }
 
-  var within = links.filter(link => link.distance <= horizon)
-  within.sort_with(comes_before)
-  Nearest { links: within, horizon }
+  Nearest.cut(links, F64.infinity())
+}
+
+fn Nearest.cut(links: [Link], horizon: F64) -> Nearest {
+  proved require has_no_repeats(links), horizon >= 0.0
+
+  claim identical(result.horizon, horizon)
+  claim is_permutation(result.links, links.filter(link => link.distance <= horizon))
+  claim every site: Site {
+    identical(distance_to(result.links, site), within(distance_to(links, site), horizon))
+  }
+
+  var kept = links.filter(link => link.distance <= horizon)
+  kept.sort_with(comes_before)
+  proof each_is_found(links)
+  proof each_is_found(kept)
+  Nearest { links: kept, horizon }
 }
 
 // Adds a link that's within the horizon, and returns those that this crowds out.
 pub fn Nearest.admit(edit self, link: Link, k: NeighborCount) -> List<Link> {
   require link.distance <= @horizon
+  proved require distance_to(@links, link.site) is none
 
   claim @links.size >= min(k, old @links.size + 1)
   claim @horizon <= old @horizon
   claim every dropped in result { dropped.distance > @horizon }
   claim is_permutation(@links + result, old @links + [link])
+  claim @is_after_offer(old self, link, k)
+  claim has_no_repeats(result)
+  claim every site: Site {
+    identical(
+      distance_to(result, site),
+      if distance_to(@links, site) is none { (old self).distance_with(link, site) } else { none },
+    )
+  }
 
   at = @links.partition_point(other => not comes_before(link, other))
+  proof inserting(@links, at, link)
   @links.insert(at, link)
+  proof all_are_within(@links, @horizon)
   if @links.size <= capacity(k) { return [] }
 
   edge = horizon_of(@links, k)
   kept = @links.partition_point(other => other.distance <= edge)
+  proof splitting(@links, kept, edge)
   @horizon = edge
   @links.split_off(kept)
 }
@@ -70,7 +158,15 @@ pub fn Nearest.admit(edit self, link: Link, k: NeighborCount) -> List<Link> {
 pub fn Nearest.forget(edit self, site: Site) {
   claim @links == (old @links).filter(link => link.site != site)
   claim identical(@horizon, old @horizon)
+  claim @links.size >= old @links.size - 1
+  claim every other: Site {
+    identical(
+      distance_to(@links, other),
+      if other == site { none } else { distance_to(old @links, other) },
+    )
+  }
 
+  proof forgetting(@links, site)
   @links.retain(link => link.site != site)
 }
 

@@ -1,0 +1,87 @@
+// How each edit of a list of links changes what distance_to finds in it.
+
+part of nearest
+
+pub proof fn each_is_found(links: [Link]) {
+  require has_no_repeats(links)
+
+  claim every link in links { identical(distance_to(links, link.site), link.distance) }
+}
+
+pub proof fn all_are_within(links: [Link], horizon: F64) {
+  require every link in links { link.distance <= horizon }
+
+  claim every site: Site {
+    identical(within(distance_to(links, site), horizon), distance_to(links, site))
+  }
+}
+
+pub proof fn pushing(links: [Link], link: Link) {
+  require has_no_repeats(links), distance_to(links, link.site) is none
+
+  claim has_no_repeats(links + [link])
+  claim every site: Site {
+    identical(
+      distance_to(links + [link], site),
+      if site == link.site { link.distance } else { distance_to(links, site) },
+    )
+  }
+}
+
+proof fn inserting(links: [Link], at: Size, link: Link) {
+  require has_no_repeats(links), distance_to(links, link.site) is none, at <= links.size
+
+  spec after = links[..at] + [link] + links[at..]
+
+  claim has_no_repeats(after)
+  claim every site: Site {
+    identical(
+      distance_to(after, site),
+      if site == link.site { link.distance } else { distance_to(links, site) },
+    )
+  }
+
+  prove has_no_repeats(after)
+  each_is_found(links)
+  each_is_found(after)
+}
+
+proof fn splitting(links: [Link], at: Size, horizon: F64) {
+  require has_no_repeats(links), at <= links.size
+  require every i in 0..links.size { (links[i].distance <= horizon) == (i < at) }
+
+  claim has_no_repeats(links[..at]) and has_no_repeats(links[at..])
+  claim every site: Site {
+    identical(distance_to(links[..at], site), within(distance_to(links, site), horizon))
+  }
+
+  claim every site: Site {
+    identical(
+      distance_to(links[at..], site),
+      if distance_to(links[..at], site) is none { distance_to(links, site) } else { none },
+    )
+  }
+
+  each_is_found(links)
+  each_is_found(links[..at])
+  each_is_found(links[at..])
+}
+
+proof fn forgetting(links: [Link], site: Site) {
+  require has_no_repeats(links)
+
+  spec after = links.filter(link => link.site != site)
+
+  claim has_no_repeats(after)
+  claim after.size == links.size - if distance_to(links, site) is none { 0 } else { 1 }
+  claim every other: Site {
+    identical(
+      distance_to(after, other),
+      if other == site { none } else { distance_to(links, other) },
+    )
+  }
+
+  if not links.is_empty() { forgetting(links[..links.size - 1], site) }
+  each_is_found(links)
+  each_is_found(after)
+}
