@@ -12,7 +12,7 @@ pub module
 
 import ./src/formula
 import ./src/graph { Refill }
-import ./src/nearest { Distance, Link, Nearest, Site }
+import ./src/nearest { Distance, Link, Site }
 import ./src/ranking { Candidate }
 import ./src/scores { Scores }
 
@@ -239,7 +239,7 @@ fn Detector.refill<T: Owned, E>(
     )
   })
 
-  Refill { site, nearest: Nearest.among(links, @sites.graph.k) }
+  Refill.new(site, links, @sites.graph.k)
 }
 
 // Measures the distance to one item at each site.

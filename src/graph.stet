@@ -3,7 +3,12 @@
 // Nothing here calls the distance function. The caller measures first and then passes in the
 // results, so that a distance function that fails can't leave an edit half done.
 
-import ./nearest { Link, Nearest, NeighborCount, Site }
+part proofs/graph
+
+import ./measured { Measured }
+import ./nearest {
+  Distance, Link, Nearest, NeighborCount, Site, distance_to, has_no_repeats, within,
+}
 
 pub type Graph {
   pub readonly k: NeighborCount,
@@ -12,63 +17,353 @@ pub type Graph {
   pub readonly listed_by: List<List<Link>> = [],
   // The numbers of removed sites, which are used again.
   vacant: List<Site> = [],
+  in_use: ProofOnly<List<Bool>> = proof_only([]),
+  pub readonly measured: ProofOnly<Measured> = proof_only(Measured.new()),
 }
 
 // A new list for a site whose old one is about to run short.
-pub data Refill { site: Site, nearest: Nearest }
+pub data Refill { site: Site, nearest: Nearest, chosen_from: ProofOnly<List<Link>> }
 
-pub fn Graph.new(k: NeighborCount) -> Graph { Graph { k } }
+pub fn Refill.new(site: Site, links: [Link], k: NeighborCount) -> Refill {
+  proved require has_no_repeats(links)
+
+  claim result.site == site and identical(result.chosen_from, links)
+  claim result.nearest.is_chosen_from(links, k)
+
+  Refill { site, nearest: Nearest.among(links, k), chosen_from: proof_only(links) }
+}
+
+pub spec fn Graph.has(self, site: Site) -> Bool { site < @in_use.size and @in_use[site] }
+
+// The distance to a site that's in another's list.
+pub spec fn Graph.listed(self, from: Site, to: Site) -> Distance? {
+  if from < @nearest.size { distance_to(@nearest[from].links, to) } else { none }
+}
+
+pub spec fn Graph.is_valid(self) -> Bool {
+  @in_use.size == @nearest.size
+    and @reverses_match()
+    and (every site in 0..@nearest.size { @is_complete(site) })
+    and @vacant.all_distinct(site => site)
+    and every site in @vacant { site < @nearest.size and not @has(site) }
+}
+
+// The site's list has every other site that's within its horizon, and nothing else.
+pub spec fn Graph.is_complete(self, site: Site) -> Bool {
+  site < @nearest.size and @nearest[site].has_enough(@k) and every other: Site {
+    identical(
+      @listed(site, other),
+      if @has(site) and @has(other) and other != site {
+        within(@measured.between(site, other), @nearest[site].horizon)
+      } else {
+        none
+      },
+    )
+  }
+}
+
+// Each link has just one reverse, and each reverse has a link.
+pub spec fn Graph.reverses_match(self) -> Bool {
+  @listed_by.size == @nearest.size
+    and (every to in 0..@listed_by.size { has_no_repeats(@listed_by[to]) })
+    and every to in 0..@listed_by.size {
+      every from: Site {
+        identical(distance_to(@listed_by[to], from), @listed(from, to))
+      }
+    }
+}
+
+// There's one link to each site, apart from those that are skipped.
+pub spec fn Graph.is_covered_by(self, links: [Link], skipped: [Site]) -> Bool {
+  has_no_repeats(links) and every site: Site {
+    (distance_to(links, site) is not none) == (@has(site) and not skipped.has(site))
+  }
+}
+
+pub spec fn Graph.is_refill(self, refill: Refill, leaving: Site) -> Bool {
+  @listed(refill.site, leaving) is not none
+    and @is_covered_by(refill.chosen_from, [refill.site, leaving])
+    and refill.nearest.is_chosen_from(refill.chosen_from, @k)
+}
+
+pub spec fn Graph.is_short_without(self, site: Site, leaving: Site) -> Bool {
+  @listed(site, leaving) is not none and @nearest[site].has_none_to_spare(@k)
+}
+
+// There's a refill for each site that short_without names.
+pub spec fn Graph.can_remove(self, leaving: Site, refills: [Refill]) -> Bool {
+  @has(leaving) and (every refill in refills { @is_refill(refill, leaving) }) and every site: Site {
+    if @is_short_without(site, leaving) {
+      any refill in refills { refill.site == site }
+    }
+  }
+}
+
+// The refill found each distance to be what it had been.
+pub spec fn Graph.agrees_with(self, refill: Refill) -> Bool {
+  every to: Site {
+    if distance_to(refill.chosen_from, to) is some(distance) {
+      distance == @measured.between(refill.site, to)
+    }
+  }
+}
+
+pub fn Graph.new(k: NeighborCount) -> Graph {
+  claim result.is_valid()
+
+  Graph { k }
+}
 
 // Adds a site, given its links to all of the others.
 pub fn Graph.add(edit self, links: [Link]) -> Site {
-  site = @vacant.pop() else @grow()
-  for link in links {
-    if link.distance > @nearest[link.site].horizon { continue }
-    @listed_by[site].push(link)
-    dropped = @nearest[link.site].admit(Link { site, distance: link.distance }, @k)
-    @unlist(link.site, dropped)
+  proved require @is_valid(), @is_covered_by(links, [])
+
+  claim @is_valid() and @k == old @k
+  claim result <= old @nearest.size and @nearest.size == max(old @nearest.size, result + 1)
+  claim not (old self).has(result)
+  claim every site: Site { @has(site) == (site == result or (old self).has(site)) }
+  claim identical(
+    @measured,
+    (old @measured).with_links_from(result, links).with_links_to(result, links),
+  )
+
+  // A list that the new site isn't in may only have lost spares.
+  claim every site in 0..old @nearest.size {
+    if site != result and @listed(site, result) is none {
+      @nearest[site].is_trimmed_from((old @nearest)[site], @k)
+    }
   }
 
+  proof nearest.each_is_found(links)
+  site = @vacancy()
+  spec before = self
+  @offer_to_all(site, links)
   @set_nearest(site, Nearest.among(links, @k))
+  @in_use = proof_only(@in_use.with_item_at(site, true))
+  @measured = proof_only(@measured.with_links_from(site, links).with_links_to(site, links))
+  prove every other in 0..@nearest.size { @is_complete(other) } by {
+    prove before.is_complete(other)
+    cases other == site
+  }
+
   site
 }
 
 // The sites that need a Refill if this one is removed.
 pub fn Graph.short_without(self, site: Site) -> List<Site> {
+  proved require @is_valid(), @has(site)
+
+  claim every other in result { @is_short_without(other, site) }
+  claim every other: Site {
+    if @is_short_without(other, site) { result.has(other) }
+  }
+
   @listers(site).filter(other => @nearest[other].has_none_to_spare(@k))
 }
 
-// There has to be a refill for each site that short_without names.
 pub fn Graph.remove(edit self, site: Site, take refills: List<Refill>) {
-  for refill in take refills { @set_nearest(refill.site, refill.nearest) }
-  for link in replace(edit @listed_by[site], []) { @nearest[link.site].forget(site) }
+  proved require @is_valid(), @can_remove(site, refills)
+
+  claim @is_valid() and @k == old @k and @nearest.size == old @nearest.size
+  claim every other: Site { @has(other) == (other != site and (old self).has(other)) }
+  claim if every refill in refills { (old self).agrees_with(refill) } {
+    @measured.is_same_as(old @measured)
+  }
+
+  // Only the lists that had the site have changed.
+  claim every other in 0..@nearest.size {
+    if other != site and (old self).listed(other, site) is none {
+      identical(@nearest[other], (old @nearest)[other])
+    }
+  }
+
+  for at, refill in take refills {
+    invariant @is_being_refilled(old self, site)
+    invariant every done in (old refills)[..at] { @listed(done.site, site) is none }
+    invariant if every each in old refills { (old self).agrees_with(each) } {
+      @measured.is_same_as(old @measured)
+    }
+
+    @refill(refill, proof_only(old self), proof_only(site))
+  }
+
+  spec refilled = self
+  @forget_everywhere(site)
   @set_nearest(site, Nearest.new())
   @vacant.push(site)
+  @in_use = proof_only(@in_use.with_item_at(site, false))
+  prove every other in 0..@nearest.size { @is_complete(other) } by {
+    prove (old self).is_complete(other)
+    prove refilled.is_complete(other) or refilled.is_complete_without(other, site)
+    prove not refilled.is_short_without(other, site) by {
+      cases (old self).is_short_without(other, site)
+    }
+
+    cases other == site
+  }
 }
 
 // The sites whose lists this one is in.
-pub fn Graph.listers(self, site: Site) -> List<Site> { @listed_by[site].map(link => link.site) }
+pub fn Graph.listers(self, site: Site) -> List<Site> {
+  proved require @reverses_match(), site < @nearest.size
 
-fn Graph.grow(edit self) -> Site {
+  claim result.all_distinct(other => other)
+  claim every other in result { @listed(other, site) is not none }
+  claim every other: Site {
+    if @listed(other, site) is not none { result.has(other) }
+  }
+
+  proof nearest.each_is_found(@listed_by[site])
+  @listed_by[site].map(link => link.site)
+}
+
+// Takes a number that no site has.
+fn Graph.vacancy(edit self) -> Site {
+  proved require @is_valid()
+
+  claim @is_valid() and @k == old @k and identical(@measured, old @measured)
+  claim result <= old @nearest.size and @nearest.size == max(old @nearest.size, result + 1)
+  claim not @has(result) and not @vacant.has(result)
+  claim every site: Site { @has(site) == (old self).has(site) }
+  claim every site in 0..old @nearest.size { identical(@nearest[site], (old @nearest)[site]) }
+
+  if @vacant.pop() is some(site) { return site }
   @nearest.push(Nearest.new())
   @listed_by.push([])
+  @in_use = proof_only(@in_use + [false])
   @nearest.size - 1
 }
 
-fn Graph.set_nearest(edit self, site: Site, take nearest: Nearest) {
-  for link in nearest.links {
-    @listed_by[link.site].push(Link { site, distance: link.distance })
+// Offers a new site to the list of each site that it has a link to.
+fn Graph.offer_to_all(edit self, site: Site, links: [Link]) {
+  proved require @reverses_match(), has_no_repeats(links), site < @nearest.size
+  proved require every other: Site { @listed(other, site) is none }
+  proved require every link in links { link.site < @nearest.size }
+
+  claim @reverses_match() and @only_lists_differ_from(old self)
+  claim every other in 0..@nearest.size {
+    @was_offered(old self, other, site, distance_to(links, other))
   }
 
-  previous = replace(edit @nearest[site], nearest)
-  @unlist(site, previous.links)
+  for at, link in links {
+    invariant @reverses_match() and @only_lists_differ_from(old self)
+    invariant every other in 0..@nearest.size {
+      @was_offered(old self, other, site, distance_to(links[..at], other))
+    }
+
+    proof nearest.one_more(links, at)
+    proof nearest.refusing(@nearest[link.site], Link { site, distance: link.distance }, @k)
+    if link.distance <= @nearest[link.site].horizon {
+      @admit(link.site, Link { site, distance: link.distance })
+    }
+  }
+}
+
+fn Graph.admit(edit self, site: Site, link: Link) {
+  proved require @reverses_match(), @listed(site, link.site) is none
+  proved require site < @nearest.size,
+    link.site < @nearest.size,
+    link.distance <= @nearest[site].horizon
+
+  claim @reverses_match() and @only_list_differs_from(old self, site)
+  claim @nearest[site].is_after_offer((old @nearest)[site], link, @k)
+
+  proof nearest.pushing(@listed_by[link.site], Link { site, distance: link.distance })
+  @listed_by[link.site].push(Link { site, distance: link.distance })
+  dropped = @nearest[site].admit(link, @k)
+  unlist(edit @listed_by, site, dropped)
+}
+
+fn Graph.refill(
+  edit self,
+  take refill: Refill,
+  before: ProofOnly<Graph>,
+  leaving: ProofOnly<Site>,
+) {
+  proved require @is_being_refilled(before, leaving),
+    before.is_refill(refill, leaving),
+    before.is_valid()
+
+  claim @is_being_refilled(before, leaving)
+  claim @listed(refill.site, leaving) is none
+  claim every other: Site {
+    other == refill.site or identical(@listed(other, leaving), (old self).listed(other, leaving))
+  }
+
+  claim if before.agrees_with(refill) and (old @measured).is_same_as(before.measured) {
+    @measured.is_same_as(before.measured)
+  }
+
+  prove before.is_complete(refill.site)
+  proof nearest.each_is_found(refill.nearest.links)
+  @measured = proof_only(@measured.with_links_from(refill.site, refill.chosen_from))
+  @set_nearest(refill.site, refill.nearest)
+  prove @is_complete_without((old refill).site, leaving)
+}
+
+// Takes a site out of every list that has it.
+fn Graph.forget_everywhere(edit self, site: Site) {
+  proved require @reverses_match(), site < @nearest.size
+
+  claim @reverses_match() and @only_lists_differ_from(old self)
+  claim every other in 0..@nearest.size {
+    @has_forgotten(old self, other, site, (old self).listed(other, site))
+  }
+
+  listers = replace(edit @listed_by[site], [])
+  for at, link in listers {
+    invariant @only_lists_differ_from(old self)
+    invariant every other in 0..@nearest.size {
+      @has_forgotten(old self, other, site, distance_to(listers[..at], other))
+    }
+
+    proof nearest.one_more(listers, at)
+    @nearest[link.site].forget(site)
+  }
+}
+
+fn Graph.set_nearest(edit self, site: Site, take nearest: Nearest) {
+  proved require @reverses_match(), every link in nearest.links { link.site < @nearest.size }
+
+  claim @reverses_match() and @only_list_differs_from(old self, site)
+  claim identical(@nearest[site], nearest)
+
+  unlist(edit @listed_by, site, @nearest[site].links)
+  enlist(edit @listed_by, site, nearest.links)
+  @nearest[site] = nearest
+}
+
+// Adds the reverses of links that have joined a site's list.
+fn enlist(edit listed_by: List<List<Link>>, site: Site, links: [Link]) {
+  proved require has_no_repeats(links), every reverses in listed_by { has_no_repeats(reverses) }
+  proved require every to in 0..listed_by.size { distance_to(listed_by[to], site) is none }
+  proved require every link in links { link.site < listed_by.size }
+
+  claim has_gained(listed_by, old listed_by, site, links)
+
+  for at, link in links {
+    invariant has_gained(listed_by, old listed_by, site, links[..at])
+
+    proof nearest.one_more(links, at)
+    proof nearest.pushing(listed_by[link.site], Link { site, distance: link.distance })
+    listed_by[link.site].push(Link { site, distance: link.distance })
+  }
 }
 
 // Removes the reverses of links that have left a site's list.
-fn Graph.unlist(edit self, site: Site, dropped: [Link]) {
-  for link in dropped {
-    edit reverses = @listed_by[link.site]
+fn unlist(edit listed_by: List<List<Link>>, site: Site, dropped: [Link]) {
+  proved require every reverses in listed_by { has_no_repeats(reverses) }
+  proved require has_no_repeats(dropped)
+
+  claim has_lost(listed_by, old listed_by, site, dropped)
+
+  for done, link in dropped {
+    invariant has_lost(listed_by, old listed_by, site, dropped[..done])
+
+    proof nearest.one_more(dropped, done)
+    edit reverses = listed_by[link.site]
     at = reverses.find(Link { site, distance: link.distance }) else panic("each link has a reverse")
+    proof nearest.swapping_out(reverses, at)
     _ = reverses.swap_remove(at)
   }
 }

@@ -17,9 +17,8 @@ fn toggle(edit graph: Graph, edit positions: Map<Site, Int>, position: Int) {
   }
 
   _ = positions.swap_remove(site)
-  refills = graph.short_without(site).map(short => Refill {
-    site: short,
-    nearest: Nearest.among(links_from(positions[short], positions), graph.k),
+  refills = graph.short_without(site).map(short => {
+    Refill.new(short, links_from(positions[short], positions), graph.k)
   })
 
   graph.remove(site, refills)

@@ -85,3 +85,41 @@ proof fn forgetting(links: [Link], site: Site) {
   each_is_found(links)
   each_is_found(after)
 }
+
+// For a loop over links that has done those before `at`.
+pub proof fn one_more(links: [Link], at: Size) {
+  require has_no_repeats(links), at < links.size
+
+  claim distance_to(links[..at], links[at].site) is none
+  claim every site: Site {
+    identical(
+      distance_to(links[..at + 1], site),
+      if site == links[at].site { links[at].distance } else { distance_to(links[..at], site) },
+    )
+  }
+}
+
+pub proof fn swapping_out(links: [Link], at: Size) {
+  require has_no_repeats(links), at < links.size
+
+  claim has_no_repeats(links.swap_removed(at))
+  claim every site: Site {
+    identical(
+      distance_to(links.swap_removed(at), site),
+      if site == links[at].site { none } else { distance_to(links, site) },
+    )
+  }
+
+  distinct_swapped_out(links, at, link => link.site)
+  each_is_found(links)
+  each_is_found(links.swap_removed(at))
+}
+
+// A link that's beyond the horizon changes nothing.
+pub proof fn refusing(list: Nearest, link: Link, k: NeighborCount) {
+  require distance_to(list.links, link.site) is none
+
+  claim link.distance <= list.horizon or list.is_after_offer(list, link, k)
+
+  all_are_within(list.links, list.horizon)
+}

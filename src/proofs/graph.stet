@@ -1,0 +1,109 @@
+// What the graph's helpers have done, partway through an edit.
+
+part of graph
+
+spec fn Graph.only_lists_differ_from(self, before: Graph) -> Bool {
+  @k == before.k
+    and @nearest.size == before.nearest.size
+    and identical(@vacant, before.vacant)
+    and identical(@in_use, before.in_use)
+    and identical(@measured, before.measured)
+}
+
+spec fn Graph.only_list_differs_from(self, before: Graph, site: Site) -> Bool {
+  @only_lists_differ_from(before) and site < @nearest.size and every other in 0..@nearest.size {
+    other == site or identical(@nearest[other], before.nearest[other])
+  }
+}
+
+// The site's list was offered the newcomer at this distance, or is as it was if there's none.
+spec fn Graph.was_offered(
+  self,
+  before: Graph,
+  site: Site,
+  newcomer: Site,
+  distance: Distance?,
+) -> Bool {
+  site < @nearest.size
+    and site < before.nearest.size
+    and if distance is some(known) {
+      @nearest[site].is_after_offer(
+        before.nearest[site],
+        Link { site: newcomer, distance: known },
+        @k,
+      )
+    } else {
+      identical(@nearest[site], before.nearest[site])
+    }
+}
+
+spec fn has_gained(now: [List<Link>], before: [List<Link>], site: Site, links: [Link]) -> Bool {
+  now.size == before.size
+    and (every to in 0..now.size { has_no_repeats(now[to]) })
+    and every to in 0..now.size {
+      every from: Site {
+        identical(
+          distance_to(now[to], from),
+          if from == site { distance_to(links, to) } else { distance_to(before[to], from) },
+        )
+      }
+    }
+}
+
+spec fn has_lost(now: [List<Link>], before: [List<Link>], site: Site, links: [Link]) -> Bool {
+  now.size == before.size
+    and (every to in 0..now.size { has_no_repeats(now[to]) })
+    and every to in 0..now.size {
+      every from: Site {
+        identical(
+          distance_to(now[to], from),
+          if from == site and distance_to(links, to) is not none {
+            none
+          } else {
+            distance_to(before[to], from)
+          },
+        )
+      }
+    }
+}
+
+// The site's list has lost its link to `gone`, or is as it was if it had none.
+spec fn Graph.has_forgotten(self, before: Graph, site: Site, gone: Site, link: Distance?) -> Bool {
+  site < @nearest.size
+    and site < before.nearest.size
+    and if link is none {
+      identical(@nearest[site], before.nearest[site])
+    } else {
+      identical(@nearest[site].horizon, before.nearest[site].horizon)
+        and @nearest[site].links.size >= before.nearest[site].links.size - 1
+        and every to: Site {
+          identical(@listed(site, to), if to == gone { none } else { before.listed(site, to) })
+        }
+    }
+}
+
+spec fn Graph.is_complete_without(self, site: Site, leaving: Site) -> Bool {
+  site < @nearest.size and @nearest[site].has_enough(@k) and every other: Site {
+    identical(
+      @listed(site, other),
+      if @has(site) and @has(other) and other != site and other != leaving {
+        within(@measured.between(site, other), @nearest[site].horizon)
+      } else {
+        none
+      },
+    )
+  }
+}
+
+// Each list is either as it was, or had the site that's leaving and has been refilled.
+spec fn Graph.is_being_refilled(self, before: Graph, leaving: Site) -> Bool {
+  @reverses_match()
+    and @k == before.k
+    and @nearest.size == before.nearest.size
+    and identical(@vacant, before.vacant)
+    and identical(@in_use, before.in_use)
+    and every site in 0..@nearest.size {
+      (identical(@nearest[site], before.nearest[site]) and @is_complete(site))
+        or (before.listed(site, leaving) is not none and @is_complete_without(site, leaving))
+    }
+}
