@@ -3,6 +3,10 @@
 // The paper works with density. This works with its reciprocal, sparseness, because that's a mean
 // of distances and so is finite whenever they are.
 
+import ./definition {
+  defined_mean, defined_ratio, defined_score, defined_sparseness, ratios, reaches, sum_of_shares,
+  weight, weighted_sum,
+}
 import ./nearest { Distance }
 import ./neighborhood { Neighbor, Neighborhood }
 
@@ -16,11 +20,16 @@ pub fn sparseness_of(around: Neighborhood, radii: [Distance]) -> Distance {
   require around.neighbors.all(neighbor => neighbor.site < radii.size)
 
   claim never panics
+  claim result == defined_sparseness(around, radii)
 
   // A pile's mean is 0, which would give an infinite score to anything that has it as a neighbor.
   if around.pile_spread is some(spread) { return spread }
 
-  mean(around.neighbors, neighbor => max(neighbor.distance, radii[neighbor.site])) else 0.0
+  mean(
+    around.neighbors,
+    proof_only(reaches(around.neighbors, radii)),
+    neighbor => max(neighbor.distance, radii[neighbor.site]),
+  ) else 0.0
 }
 
 // An item that has no neighbors has nothing to differ from, so it scores 1.
@@ -28,8 +37,13 @@ pub fn score_of(own: Distance, neighbors: [Neighbor], sparseness: [Distance]) ->
   require neighbors.all(neighbor => neighbor.site < sparseness.size)
 
   claim never panics
+  claim result == defined_score(own, neighbors, sparseness)
 
-  mean(neighbors, neighbor => density_ratio(own, sparseness[neighbor.site])) else 1.0
+  mean(
+    neighbors,
+    proof_only(ratios(own, neighbors, sparseness)),
+    neighbor => density_ratio(own, sparseness[neighbor.site]),
+  ) else 1.0
 }
 
 // How many times denser a neighbor's surroundings are than an item's, given the sparseness of each.
@@ -37,17 +51,30 @@ pub fn score_of(own: Distance, neighbors: [Neighbor], sparseness: [Distance]) ->
 pub fn density_ratio(own: Distance, neighbor: Distance) -> Score {
   claim never panics
   claim if own == neighbor { result == 1.0 }
+  claim identical(result, defined_ratio(own, neighbor))
 
   if own == neighbor { return 1.0 }  // That includes 0 and 0.
   if neighbor == 0.0 { return F64.max_value() }
   min(own / neighbor, F64.max_value())
 }
 
-// The mean of a value over all of the neighbors' items, or none if there are none.
-inline fn mean(neighbors: [Neighbor], value: fn(Neighbor) -> Score) -> Score? {
+// The mean of a value over all of the neighbors' items, or none if there are none. Proofs
+// are also given the values as a list.
+inline fn mean(
+  neighbors: [Neighbor],
+  values: ProofOnly<List<F64>>,
+  value: fn(Neighbor) -> Score,
+) -> Score? {
+  proved require values.size == neighbors.size
+  proved require every at, neighbor in neighbors { identical(value(neighbor), values[at]) }
+
+  claim identical(result, defined_mean(neighbors, values))
+
   var sum = 0.0, item_count = 0.0
-  for neighbor in neighbors {
+  for at, neighbor in neighbors {
     invariant sum >= 0.0 and item_count >= 0.0
+    invariant identical(sum, weighted_sum(neighbors, values, at))
+    invariant identical(item_count, weight(neighbors, at))
 
     sum += times(neighbor.count, value(neighbor))
     item_count += F64(neighbor.count)
@@ -58,8 +85,9 @@ inline fn mean(neighbors: [Neighbor], value: fn(Neighbor) -> Score) -> Score? {
 
   // The sum overflowed, so divide first. That rounds more, and may end just past the largest F64.
   var shares = 0.0
-  for neighbor in neighbors {
+  for at, neighbor in neighbors {
     invariant shares >= 0.0
+    invariant identical(shares, sum_of_shares(neighbors, values, item_count, at))
 
     shares += times(neighbor.count, share(value(neighbor), item_count))
   }
