@@ -1,6 +1,8 @@
 // Decides which of a site's nearest sites are its neighbors, counting each duplicate as an item.
 
-import ./nearest { Distance, Link, NeighborCount, Site, is_closest_first }
+part proofs/neighborhood
+
+import ./nearest { Distance, Link, Nearest, NeighborCount, Site, distance_to, is_closest_first }
 
 // The items at one site. An item's own duplicates are a Neighbor too, at its own site.
 pub data Neighbor { site: Site, distance: Distance, count: Size }
@@ -150,21 +152,4 @@ pub fn neighborhood_of(
 
 spec fn items_in(links: [Link], counts: [Size]) -> Int {
   links.sum(link => counts.get(link.site) else 0)
-}
-
-proof fn closer_links_come_first(links: [Link], at: Size, counts: [Size]) {
-  require is_closest_first(links), at < links.size
-
-  claim items_in(links.filter(link => link.distance < links[at].distance), counts)
-    <= items_in(links[..at], counts)
-
-  filter_join(links[..at], links[at..], link => link.distance < links[at].distance)
-  filter_none(links[at..], link => link.distance < links[at].distance)
-}
-
-proof fn closer_is_fewer(neighbors: [Neighbor], radius: F64, other: F64) {
-  claim items_closer(neighbors, radius) <= item_total(neighbors)
-  claim if radius == other {
-    items_closer(neighbors, radius) == items_closer(neighbors, other)
-  }
 }

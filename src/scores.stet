@@ -8,15 +8,18 @@
 // Each value is worked out again from its inputs, and never adjusted by a difference, so rounding
 // errors don't build up.
 
+part proofs/scores
+
+import ./definition { defined_score, defined_sparseness }
 import ./formula { Score, score_of, sparseness_of }
 import ./graph { Graph, Refill }
 import ./nearest { Distance, Link, NeighborCount, Site }
-import ./neighborhood { Neighborhood, neighborhood_of }
+import ./neighborhood { Neighborhood, count_at, is_neighborhood, neighborhood_of }
 
 // Each list has an entry for each site. A site that has been removed has a count of 0.
 pub type Scores {
   pub readonly graph: Graph,
-  counts: List<Size> = [],
+  pub readonly counts: List<Size> = [],
   pub readonly neighborhoods: List<Neighborhood> = [],
   // A copy of each neighborhood's radius, packed together for the loops that read many of them.
   radii: List<Distance> = [],
@@ -26,73 +29,235 @@ pub type Scores {
   pub readonly rescored: Set<Site> = Set(),
 }
 
-pub fn Scores.new(k: NeighborCount) -> Scores { Scores { graph: Graph.new(k) } }
+// No value is stale: each is what its definition gives for the lists and counts as they are now.
+pub spec fn Scores.is_valid(self) -> Bool {
+  @is_well_formed() and every site: Site {
+    if @graph.has(site) {
+      @has_right_neighborhood(site) and @has_right_sparseness(site) and @has_right_score(site)
+    }
+  }
+}
+
+pub spec fn Scores.is_well_formed(self) -> Bool {
+  size = @graph.nearest.size
+  @graph.is_valid()
+    and size
+      == @counts.size
+      == @neighborhoods.size
+      == @radii.size
+      == @sparseness.size
+      == @scores.size
+    and (every site in 0..size { @graph.has(site) == (@counts[site] > 0) })
+    and every site in 0..size { @radii[site] == @neighborhoods[site].radius }
+}
+
+pub spec fn Scores.has_right_neighborhood(self, site: Site) -> Bool {
+  site < min(@neighborhoods.size, @graph.nearest.size)
+    and is_neighborhood(@neighborhoods[site], site, @graph.nearest[site].links, @counts, @graph.k)
+}
+
+pub spec fn Scores.has_right_sparseness(self, site: Site) -> Bool {
+  site < min(@neighborhoods.size, @sparseness.size)
+    and @sparseness[site] == defined_sparseness(@neighborhoods[site], @radii)
+}
+
+pub spec fn Scores.has_right_score(self, site: Site) -> Bool {
+  site < min(@neighborhoods.size, min(@sparseness.size, @scores.size))
+    and @scores[site]
+      == defined_score(@sparseness[site], @neighborhoods[site].neighbors, @sparseness)
+}
+
+// The counts are as they were, apart from this one.
+pub spec fn Scores.has_new_count(self, before: Scores, site: Site, count: Size) -> Bool {
+  @graph.k == before.graph.k and every other: Site {
+    count_at(@counts, other) == if other == site { count } else { count_at(before.counts, other) }
+  }
+}
+
+pub fn Scores.new(k: NeighborCount) -> Scores {
+  claim result.is_valid() and result.counts.is_empty() and result.graph.k == k
+
+  Scores { graph: Graph.new(k) }
+}
 
 // Adds a site with one item, given its links to all of the others.
 pub fn Scores.add_site(edit self, links: [Link]) -> Site {
+  proved require @is_valid(), @graph.is_covered_by(links, [])
+
+  claim @is_valid() and @has_new_count(old self, result, 1)
+  claim not (old @graph).has(result)
+  claim result <= old @counts.size and @counts.size == max(old @counts.size, result + 1)
+  claim identical(
+    @graph.measured,
+    (old @graph.measured).with_links_from(result, links).with_links_to(result, links),
+  )
+
   site = @graph.add(links)
   @counts.grow_to(site + 1, 0)
   @neighborhoods.grow_to(site + 1, Neighborhood {})
   @radii.grow_to(site + 1, 0.0)
   @sparseness.grow_to(site + 1, 0.0)
   @scores.grow_to(site + 1, 1.0)
-  @set_count(site, 1)
+  @counts[site] = 1
+  listers = @graph.listers(site)
+  proof the_rest_carries_over(old self, self, site, listers)
+  @repair(site, listers)
   site
 }
 
 pub fn Scores.set_count(edit self, site: Site, count: Size) {
   require count >= 1
+  proved require @is_valid(), @graph.has(site)
+
+  claim @is_valid() and @has_new_count(old self, site, count)
+  claim identical(@graph, old @graph)
 
   @counts[site] = count
-  @repair(site, @graph.listers(site))
+  listers = @graph.listers(site)
+  proof the_rest_carries_over(old self, self, site, listers)
+  @repair(site, listers)
 }
 
 pub fn Scores.remove_site(edit self, site: Site, take refills: List<Refill>) {
+  proved require @is_valid(), @graph.can_remove(site, refills)
+
+  claim @is_valid() and @has_new_count(old self, site, 0)
+  claim @counts.size == old @counts.size
+  claim if every refill in refills { (old @graph).agrees_with(refill) } {
+    @graph.measured.is_same_as(old @graph.measured)
+  }
+
   listers = @graph.listers(site)
   @graph.remove(site, refills)
   @counts[site] = 0
   @neighborhoods[site] = Neighborhood {}
   @radii[site] = 0.0
+  proof the_rest_carries_over(old self, self, site, listers)
   @repair(none, listers)
 }
 
 // edited is the site that gained or lost an item, if it still exists. listers have it in their
 // lists, or had it.
 fn Scores.repair(edit self, edited: Site?, listers: [Site]) {
+  proved require @can_be_repaired(edited, listers)
+
+  claim @is_valid() and @has_same_inputs(old self)
+
   var stale = Set<Site>()
   if edited is some(site) {
     stale.add(site)
     @repair_neighborhood(site, edit stale)
   }
 
-  for site in listers { @repair_neighborhood(site, edit stale) }
-  for site in stale.keys() { @repair_sparseness(site, edit stale) }
-  for site in stale {
-    @scores[site] = score_of(@sparseness[site], @neighborhoods[site].neighbors, @sparseness)
+  for at, site in listers {
+    invariant @is_in_step_1(stale) and @has_same_inputs(old self)
+    invariant every other: Site {
+      if @graph.has(other) { @has_right_neighborhood(other) or listers[at..].has(other) }
+    }
+
+    @repair_neighborhood(site, edit stale)
   }
 
+  unsure = stale.keys()
+  for at, site in unsure {
+    invariant @is_in_step_2(stale) and @has_same_inputs(old self)
+    invariant every other in unsure { stale.has(other) }
+    invariant every other: Site {
+      if @graph.has(other) { @has_right_sparseness(other) or unsure[at..].has(other) }
+    }
+
+    @repair_sparseness(site, edit stale)
+  }
+
+  @rescore(stale)
   @rescored = stale
 }
 
 fn Scores.repair_neighborhood(edit self, site: Site, edit stale: Set<Site>) {
+  proved require @is_in_step_1(stale), @graph.has(site)
+
+  claim @is_in_step_1(stale) and @has_same_inputs(old self)
+  claim every other: Site {
+    @has_right_neighborhood(other) == (other == site or (old self).has_right_neighborhood(other))
+  }
+
   current = neighborhood_of(site, @graph.nearest[site].links, @counts, @graph.k)
+  proof neighborhood.an_equal_one_will_do(
+    current,
+    @neighborhoods[site],
+    site,
+    @graph.nearest[site].links,
+    @counts,
+    @graph.k,
+  )
   if current == @neighborhoods[site] { return }
   stale.add(site)
-  if current.radius != @radii[site] { @add_reverse_neighbors(site, edit stale) }
-  @radii[site] = current.radius
+  if current.radius != @radii[site] {
+    @add_reverse_neighbors(site, edit stale)
+    @radii[site] = current.radius
+  }
+
   @neighborhoods[site] = current
+  prove every other: Site {
+    if @graph.has(other) and @has_right_neighborhood(other) and not stale.has(other) {
+      @has_right_sparseness(other) and @has_right_score(other)
+    }
+  } by {
+    prove other != site and (old self).has_right_neighborhood(other)
+    neighbors_are_seen(old self, other)
+    definition.only_neighbors_radii_matter(@neighborhoods[other], old @radii, @radii)
+  }
 }
 
 fn Scores.repair_sparseness(edit self, site: Site, edit stale: Set<Site>) {
+  proved require @is_in_step_2(stale), stale.has(site)
+
+  claim @is_in_step_2(stale) and @has_same_inputs(old self)
+  claim stale.has_all(old stale)
+  claim every other: Site {
+    @has_right_sparseness(other) == (other == site or (old self).has_right_sparseness(other))
+  }
+
   current = sparseness_of(@neighborhoods[site], @radii)
   if current == @sparseness[site] { return }
   @sparseness[site] = current
   @add_reverse_neighbors(site, edit stale)
+  prove every other: Site {
+    if @graph.has(other) and not stale.has(other) { @has_right_score(other) }
+  } by {
+    prove other != site and (old self).has_right_score(other)
+    neighbors_are_seen(old self, other)
+    definition.only_neighbors_sparseness_matters(
+      @sparseness[other],
+      @neighborhoods[other].neighbors,
+      old @sparseness,
+      @sparseness,
+    )
+  }
+}
+
+fn Scores.rescore(edit self, stale: Set<Site>) {
+  claim identical(self, Scores { ..old self, scores: @scores }) and @scores.size == old @scores.size
+  claim every site in stale { @has_right_score(site) }
+  claim every site in 0..@scores.size {
+    stale.has(site) or identical(@scores[site], (old @scores)[site])
+  }
+
+  for site in stale {
+    @scores[site] = score_of(@sparseness[site], @neighborhoods[site].neighbors, @sparseness)
+  }
 }
 
 // Adds the sites that have this one as a neighbor. In step 1 some of their radii are out of date,
 // but any site whose radius is about to change is added in its own turn.
 fn Scores.add_reverse_neighbors(self, site: Site, edit stale: Set<Site>) {
+  proved require @graph.reverses_match(), site < @graph.nearest.size
+
+  claim every other: Site {
+    stale.has(other) == ((old stale).has(other) or @sees(other, site))
+  }
+
+  proof nearest.each_is_found(@graph.listed_by[site])
   for link in @graph.listed_by[site] {
     if link.distance <= @radii[link.site] { stale.add(link.site) }
   }

@@ -1,0 +1,114 @@
+// Facts about a neighborhood, and the changes that leave one as it was.
+
+part of neighborhood
+
+proof fn closer_links_come_first(links: [Link], at: Size, counts: [Size]) {
+  require is_closest_first(links), at < links.size
+
+  claim items_in(links.filter(link => link.distance < links[at].distance), counts)
+    <= items_in(links[..at], counts)
+
+  filter_join(links[..at], links[at..], link => link.distance < links[at].distance)
+  filter_none(links[at..], link => link.distance < links[at].distance)
+}
+
+proof fn closer_is_fewer(neighbors: [Neighbor], radius: F64, other: F64) {
+  claim items_closer(neighbors, radius) <= item_total(neighbors)
+  claim if radius == other {
+    items_closer(neighbors, radius) == items_closer(neighbors, other)
+  }
+}
+
+pub proof fn neighbors_are_listed(
+  found: Neighborhood,
+  site: Site,
+  list: Nearest,
+  counts: [Size],
+  k: NeighborCount,
+) {
+  require is_neighborhood(found, site, list.links, counts, k)
+
+  claim every neighbor in found.neighbors {
+    neighbor.site == site
+      or (distance_to(list.links, neighbor.site) is some(distance) and distance <= found.radius)
+  }
+
+  nearest.each_is_found(list.links)
+  spec own = if count_at(counts, site) > 1 { 1 } else { 0 }
+  prove every i in own..found.neighbors.size {
+    is_entry_for(found.neighbors[i], list.links[i - own], counts)
+  }
+}
+
+// This isn't obvious to the prover, since 0 and -0 are equal without being the same.
+pub proof fn an_equal_one_will_do(
+  a: Neighborhood,
+  b: Neighborhood,
+  site: Site,
+  links: [Link],
+  counts: [Size],
+  k: NeighborCount,
+) {
+  claim if a == b and is_neighborhood(a, site, links, counts, k) {
+    is_neighborhood(b, site, links, counts, k)
+  }
+
+  if a == b { equal_totals(a.neighbors, b.neighbors, a.radius, b.radius) }
+}
+
+proof fn equal_totals(a: [Neighbor], b: [Neighbor], radius: F64, other: F64) {
+  require a == b, radius == other
+
+  claim item_total(a) == item_total(b) and items_closer(a, radius) == items_closer(b, other)
+
+  if not a.is_empty() {
+    equal_totals(a[..a.size - 1], b[..b.size - 1], radius, other)
+  }
+}
+
+// A neighborhood doesn't depend on spare links, or on the counts of sites that aren't listed.
+pub proof fn spares_do_not_matter(
+  found: Neighborhood,
+  site: Site,
+  before: Nearest,
+  now: Nearest,
+  counts_before: [Size],
+  counts_now: [Size],
+  k: NeighborCount,
+) {
+  require is_neighborhood(found, site, before.links, counts_before, k),
+    now.is_trimmed_from(before, k)
+  require count_at(counts_now, site) == count_at(counts_before, site)
+  require every link in before.links {
+    1 <= count_at(counts_before, link.site) == count_at(counts_now, link.site)
+  }
+
+  claim is_neighborhood(found, site, now.links, counts_now, k)
+
+  spec own = if count_at(counts_before, site) > 1 { 1 } else { 0 }
+  spec taken = found.neighbors.size - own
+  if taken > now.links.size {
+    prove before.links[now.links.size].distance <= found.radius
+    prove every i in own..own + k {
+      found.neighbors[i].count >= 1 and found.neighbors[i].distance < found.radius
+    } by {
+      prove is_entry_for(found.neighbors[i], before.links[i - own], counts_before)
+      prove now.links[i - own].distance <= now.horizon
+    }
+
+    at_least_one_each(found.neighbors, own, own + k, found.radius)
+  }
+
+  prove taken <= now.links.size
+}
+
+proof fn at_least_one_each(neighbors: [Neighbor], from: Int, to: Int, radius: F64) {
+  require 0 <= from <= to <= neighbors.size
+  require every i in from..to { neighbors[i].count >= 1 and neighbors[i].distance < radius }
+
+  claim items_closer(neighbors, radius) >= to - from
+
+  if from < to {
+    at_least_one_each(neighbors[..neighbors.size - 1], from, min(to, neighbors.size - 1), radius)
+  }
+}

@@ -1,0 +1,165 @@
+// What's known at each step of a repair.
+
+part of scores
+
+// The other site is within this one's radius.
+spec fn Scores.sees(self, site: Site, other: Site) -> Bool {
+  site < @radii.size and @graph.listed(site, other) is some(distance) and distance <= @radii[site]
+}
+
+spec fn Scores.has_same_inputs(self, before: Scores) -> Bool {
+  identical(@graph, before.graph) and identical(@counts, before.counts)
+}
+
+spec fn Scores.can_be_repaired(self, edited: Site?, listers: [Site]) -> Bool {
+  @is_well_formed()
+    and (if edited is some(site) { @graph.has(site) } else { true })
+    and (every site in listers { @graph.has(site) })
+    and every site: Site {
+      if @graph.has(site) and edited != site {
+        if @has_right_neighborhood(site) {
+          @has_right_sparseness(site) and @has_right_score(site)
+        } else {
+          listers.has(site)
+        }
+      }
+    }
+}
+
+// A site whose neighborhood is wrong needn't be in stale yet, since it's added when that's mended.
+spec fn Scores.is_in_step_1(self, stale: Set<Site>) -> Bool {
+  @is_well_formed() and (every site in stale { @graph.has(site) }) and every site: Site {
+    if @graph.has(site) and @has_right_neighborhood(site) and not stale.has(site) {
+      @has_right_sparseness(site) and @has_right_score(site)
+    }
+  }
+}
+
+spec fn Scores.is_in_step_2(self, stale: Set<Site>) -> Bool {
+  @is_well_formed() and (every site in stale { @graph.has(site) }) and every site: Site {
+    if @graph.has(site) {
+      @has_right_neighborhood(site) and (stale.has(site) or @has_right_score(site))
+    }
+  }
+}
+
+proof fn neighbors_are_seen(now: Scores, site: Site) {
+  require now.is_well_formed(), now.graph.has(site), now.has_right_neighborhood(site)
+
+  claim every neighbor in now.neighborhoods[site].neighbors {
+    now.graph.has(neighbor.site) and (neighbor.site == site or now.sees(site, neighbor.site))
+  }
+
+  prove now.graph.is_complete(site)
+
+  neighborhood.neighbors_are_listed(
+    now.neighborhoods[site],
+    site,
+    now.graph.nearest[site],
+    now.counts,
+    now.graph.k,
+  )
+}
+
+// One site has come, gone or changed its count, and nothing has been repaired yet.
+spec fn Scores.is_edited_from(self, before: Scores, site: Site, listers: [Site]) -> Bool {
+  before.is_valid()
+    and @is_well_formed()
+    and @graph.k == before.graph.k
+    and (every other: Site {
+      other == site or @graph.has(other) == before.graph.has(other)
+    })
+    and (every other: Site {
+      listers.has(other)
+        == (@graph.listed(other, site) is not none or before.graph.listed(other, site) is not none)
+    })
+    and every other: Site {
+      if @graph.has(other) and before.graph.has(other) {
+        identical(@neighborhoods[other], before.neighborhoods[other])
+          and identical(@radii[other], before.radii[other])
+          and identical(@sparseness[other], before.sparseness[other])
+          and identical(@scores[other], before.scores[other])
+          and (other == site or @counts[other] == before.counts[other])
+          and (listers.has(other)
+            or @graph.nearest[other].is_trimmed_from(before.graph.nearest[other], @graph.k))
+      }
+    }
+}
+
+proof fn the_rest_carries_over(before: Scores, now: Scores, site: Site, listers: [Site]) {
+  require now.is_edited_from(before, site, listers)
+
+  claim now.can_be_repaired(if now.graph.has(site) { site } else { none }, listers)
+
+  prove every other in listers { now.graph.has(other) } by {
+    prove if other < now.graph.nearest.size { now.graph.is_complete(other) }
+    prove if other < before.graph.nearest.size { before.graph.is_complete(other) }
+  }
+
+  prove every other: Site {
+    if now.graph.has(other) and other != site and not listers.has(other) {
+      now.has_right_neighborhood(other)
+    }
+  } by {
+    neighborhood_carries_over(before, now, site, listers, other)
+  }
+
+  prove every other: Site {
+    if now.graph.has(other) and other != site and now.has_right_neighborhood(other) {
+      now.has_right_sparseness(other) and now.has_right_score(other)
+    }
+  } by {
+    values_carry_over(before, now, site, listers, other)
+  }
+}
+
+proof fn neighborhood_carries_over(
+  before: Scores,
+  now: Scores,
+  edited: Site,
+  listers: [Site],
+  site: Site,
+) {
+  require now.is_edited_from(before, edited, listers),
+    now.graph.has(site),
+    site != edited,
+    not listers.has(site)
+
+  claim now.has_right_neighborhood(site)
+
+  prove before.graph.is_complete(site) and before.has_right_neighborhood(site)
+
+  nearest.each_is_found(before.graph.nearest[site].links)
+  prove every link in before.graph.nearest[site].links {
+    link.site != edited and before.graph.has(link.site)
+  }
+
+  neighborhood.spares_do_not_matter(
+    before.neighborhoods[site],
+    site,
+    before.graph.nearest[site],
+    now.graph.nearest[site],
+    before.counts,
+    now.counts,
+    now.graph.k,
+  )
+}
+
+proof fn values_carry_over(before: Scores, now: Scores, edited: Site, listers: [Site], site: Site) {
+  require now.is_edited_from(before, edited, listers),
+    now.graph.has(site),
+    site != edited,
+    now.has_right_neighborhood(site)
+
+  claim now.has_right_sparseness(site) and now.has_right_score(site)
+
+  neighbors_are_seen(before, site)
+  neighbors_are_seen(now, site)
+  definition.only_neighbors_radii_matter(now.neighborhoods[site], before.radii, now.radii)
+  definition.only_neighbors_sparseness_matters(
+    now.sparseness[site],
+    now.neighborhoods[site].neighbors,
+    before.sparseness,
+    now.sparseness,
+  )
+}
