@@ -12,7 +12,7 @@ pub module
 
 import ./src/formula
 import ./src/graph { Refill }
-import ./src/nearest { Distance, Link, Site }
+import ./src/nearest { Distance, Link, Site, distance_to, has_no_repeats }
 import ./src/ranking { Candidate }
 import ./src/scores { Scores }
 
@@ -64,6 +64,29 @@ pub type Detector<T: Owned> {
   sites: Scores,
 }
   claim every id, _ in @site_of { id.number < @inserted }
+  // The lists are complete, their reverses match, and no score is stale.
+  claim @sites.is_valid()
+  // The scores are those of the items that are here.
+  claim @members.size == @sites.counts.size
+  claim every site, members in @members { members.size == @sites.counts[site] }
+  claim is_indexed(@members, @site_of)
+
+// Each site's members are oldest first, and site_of has just them.
+spec fn is_indexed<T: Owned>(members: [List<Member<T>>], site_of: Map<Id, Site>) -> Bool {
+  (every group in members { is_oldest_first(group) })
+    and (every site, group in members {
+      every member in group { site_of.get(member.id) == site }
+    })
+    and every id, site in site_of {
+      site < members.size and members[site].any(member => member.id == id)
+    }
+}
+
+spec fn is_oldest_first<T: Owned>(members: [Member<T>]) -> Bool {
+  every j in 0..members.size {
+    every i in 0..j { members[i].id.number < members[j].id.number }
+  }
+}
 
 // Each item will be compared with its k nearest items, and any that tie with the last of those.
 pub fn Detector.new(k: NeighborCount) -> Detector<T> {
@@ -86,6 +109,7 @@ pub fn Detector.insert<T: Owned, E>(
   claim if succeeds { @site_of.has(result) and @size() == (old self).size() + 1 }
 
   links = @links_to([], other => checked(distance(other.item, item)))
+  proof nearest.each_is_found(links)
 
   var site = 0
   if links.first_where(link => link.distance == 0.0) is some(duplicate) {
@@ -225,6 +249,12 @@ fn Detector.refill<T: Owned, E>(
   leaving: Site,
   distance: fn(T, T) -> F64 fails E,
 ) -> Refill fails InvalidDistance | E {
+  proved require @sites.graph.listed(site, leaving) is not none
+
+  claim if succeeds {
+    result.site == site and @sites.graph.is_refill(result, leaving)
+  }
+
   own = @members[site][0]
 
   // The older item goes first, as it does in insert. A function that rounds differently in the two
@@ -248,11 +278,21 @@ fn Detector.links_to<T: Owned, E>(
   skipped: [Site],
   measure: fn(Member<T>) -> Distance fails E,
 ) -> List<Link> fails E {
+  claim if succeeds { @sites.graph.is_covered_by(result, skipped) }
+
   var links = List<Link>()
   links.reserve(@members.size)
   for site, members in @members {
+    invariant has_no_repeats(links)
+    invariant every other: Site {
+      (distance_to(links, other) is not none)
+        == (other < site and @sites.graph.has(other) and not skipped.has(other))
+    }
+
     if members.is_empty() or skipped.has(site) { continue }
-    links.push(Link { site, distance: measure(members[0]) })
+    link = Link { site, distance: measure(members[0]) }
+    proof nearest.pushing(links, link)
+    links.push(link)
   }
 
   links
@@ -263,5 +303,9 @@ fn checked(distance: F64) -> Distance fails InvalidDistance {
 }
 
 fn position_of<T: Owned>(id: Id, members: [Member<T>]) -> Size {
+  proved require is_oldest_first(members), members.any(member => member.id == id)
+
+  claim result < members.size and members[result].id == id
+
   members.partition_point(member => member.id < id)
 }
