@@ -10,6 +10,8 @@
 
 pub module
 
+part proofs/index, proofs/measuring
+
 import ./src/formula
 import ./src/graph { Refill }
 import ./src/nearest { Distance, Link, Site, distance_to, has_no_repeats }
@@ -107,6 +109,7 @@ pub fn Detector.insert<T: Owned, E>(
   }
 
   claim if succeeds { @site_of.has(result) and @size() == (old self).size() + 1 }
+  claim if is_lawful(distance) and (old self).is_measured_by(distance) { @is_measured_by(distance) }
 
   links = @links_to([], other => checked(distance(other.item, item)))
   proof nearest.each_is_found(links)
@@ -124,6 +127,11 @@ pub fn Detector.insert<T: Owned, E>(
   @inserted += 1
   @members[site].push(Member { id, item })
   @site_of[id] = site
+  prove @has_joined(old self, site, distance)
+  proof if is_lawful(distance) and (old self).is_measured_by(distance) {
+    inserting(old self, self, site, distance)
+  }
+
   id
 }
 
@@ -136,17 +144,24 @@ pub fn Detector.remove<T: Owned, E>(edit self, id: Id, distance: fn(T, T) -> F64
   }
 
   claim @inserted == old @inserted
+  claim if (old self).is_measured_by(distance) { @is_measured_by(distance) }
 
   site = try @site_of.get(id)
   if @members[site].size > 1 {
     @sites.set_count(site, @members[site].size - 1)
   } else {
-    refills = @sites.graph.short_without(site).map(short => @refill(short, site, distance))
+    refills = @refills_without(site, distance)
     @sites.remove_site(site, refills)
+    prove if (old self).is_measured_by(distance) {
+      @sites.graph.measured.is_same_as(old @sites.graph.measured)
+    }
   }
 
   _ = @site_of.swap_remove(id)
-  member = @members[site].remove(position_of(id, @members[site]))
+  at = position_of(id, @members[site])
+  member = @members[site].remove(at)
+  proof index_after_removal(old @members, old @site_of, @members, @site_of, site, at)
+  proof if (old self).is_measured_by(distance) { removing(old self, self, site, at, distance) }
   take member.item
 }
 
@@ -242,6 +257,21 @@ pub fn Detector.rescored(self) -> List<Id> {
   @sites.rescored.keys().flat_map(site => @members[site].map(member => member.id)).sorted()
 }
 
+fn Detector.refills_without<T: Owned, E>(
+  self,
+  leaving: Site,
+  distance: fn(T, T) -> F64 fails E,
+) -> List<Refill> fails InvalidDistance | E {
+  proved require @sites.graph.has(leaving)
+
+  claim if succeeds { @sites.graph.can_remove(leaving, result) }
+  claim if succeeds and @is_measured_by(distance) {
+    every refill in result { @sites.graph.agrees_with(refill) }
+  }
+
+  @sites.graph.short_without(leaving).map(short => @refill(short, leaving, distance))
+}
+
 // Finds a site's nearest sites again, without one that's about to be removed.
 fn Detector.refill<T: Owned, E>(
   self,
@@ -254,6 +284,8 @@ fn Detector.refill<T: Owned, E>(
   claim if succeeds {
     result.site == site and @sites.graph.is_refill(result, leaving)
   }
+
+  claim if succeeds and @is_measured_by(distance) { @sites.graph.agrees_with(result) }
 
   own = @members[site][0]
 
@@ -269,6 +301,15 @@ fn Detector.refill<T: Owned, E>(
     )
   })
 
+  prove every link in links {
+    if @is_measured_by(distance) { link.distance == @between(site, link.site) }
+  } by {
+    nearest.each_is_found(links)
+    prove @has_site(link.site) and link.site != site
+    prove @is_pair_measured_by(site, 0, link.site, 0, distance)
+    prove @is_pair_measured_by(link.site, 0, site, 0, distance)
+  }
+
   Refill.new(site, links, @sites.graph.k)
 }
 
@@ -279,6 +320,13 @@ fn Detector.links_to<T: Owned, E>(
   measure: fn(Member<T>) -> Distance fails E,
 ) -> List<Link> fails E {
   claim if succeeds { @sites.graph.is_covered_by(result, skipped) }
+  claim if succeeds {
+    every link in result {
+      @has_site(link.site)
+        and measure(@members[link.site][0]) returns found
+        and found == link.distance
+    }
+  }
 
   var links = List<Link>()
   links.reserve(@members.size)
