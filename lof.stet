@@ -13,6 +13,7 @@ pub module
 part proofs/index, proofs/measuring
 
 import ./src/formula
+import ./src/fresh
 import ./src/graph { Refill }
 import ./src/nearest { Distance, Link, Site, distance_to, has_no_repeats }
 import ./src/ranking { Candidate }
@@ -171,7 +172,14 @@ pub fn Detector.get(self, id: Id) -> read T? {
   members[position_of(id, members)].item
 }
 
-pub fn Detector.score(self, id: Id) -> Score? { @sites.scores[try @site_of.get(id)] }
+pub fn Detector.score(self, id: Id) -> Score? {
+  // It's the score that a fresh calculation gives.
+  claim fresh.is_fresh(@sites) and result == @site_of.get(id).map(site => @sites.scores[site]) by {
+    fresh.valid_is_fresh(@sites)
+  }
+
+  @sites.scores[try @site_of.get(id)]
+}
 
 // Returns at most `limit` of the items that score at least min_score. The highest score is first,
 // and the older item is first where two are equal.

@@ -22,7 +22,7 @@ pub type Scores {
   pub readonly counts: List<Size> = [],
   pub readonly neighborhoods: List<Neighborhood> = [],
   // A copy of each neighborhood's radius, packed together for the loops that read many of them.
-  radii: List<Distance> = [],
+  pub readonly radii: List<Distance> = [],
   pub readonly sparseness: List<Distance> = [],
   pub readonly scores: List<Score> = [],
   // The sites whose scores the last edit worked out.

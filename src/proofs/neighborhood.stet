@@ -112,3 +112,9 @@ proof fn at_least_one_each(neighbors: [Neighbor], from: Int, to: Int, radius: F6
     at_least_one_each(neighbors[..neighbors.size - 1], from, min(to, neighbors.size - 1), radius)
   }
 }
+
+pub proof fn total_is_at_least_size(neighbors: [Neighbor]) {
+  require every neighbor in neighbors { neighbor.count >= 1 }
+
+  claim item_total(neighbors) >= neighbors.size
+}
