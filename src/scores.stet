@@ -10,7 +10,7 @@
 
 part proofs/scores
 
-import ./definition { defined_score, defined_sparseness }
+import ./definition { defined_score, defined_sparseness, value_at }
 import ./formula { Score, score_of, sparseness_of }
 import ./graph { Graph, Refill }
 import ./nearest { Distance, Link, NeighborCount, Site }
@@ -65,6 +65,25 @@ pub spec fn Scores.has_right_score(self, site: Site) -> Bool {
   site < min(@neighborhoods.size, min(@sparseness.size, @scores.size))
     and @scores[site]
       == defined_score(@sparseness[site], @neighborhoods[site].neighbors, @sparseness)
+}
+
+// An edit affects the site that it edits, a site whose neighborhood has changed, and a site that
+// has a neighbor whose radius or sparseness has changed.
+spec fn Scores.is_affected(self, site: Site, before: Scores, edited: Site?) -> Bool {
+  edited == site or @neighborhoods.get(site) != before.neighborhoods.get(site) or any other: Site {
+    @sees(site, other)
+      and (value_at(@radii, other) != value_at(before.radii, other)
+        or value_at(@sparseness, other) != value_at(before.sparseness, other))
+  }
+}
+
+spec fn Scores.all_are_affected(self, sites: Set<Site>, before: Scores, edited: Site?) -> Bool {
+  every site in sites { @is_affected(site, before, edited) }
+}
+
+// The other site is within this one's radius.
+spec fn Scores.sees(self, site: Site, other: Site) -> Bool {
+  site < @radii.size and @graph.listed(site, other) is some(distance) and distance <= @radii[site]
 }
 
 // The counts are as they were, apart from this one.
@@ -140,13 +159,22 @@ pub fn Scores.remove_site(edit self, site: Site, take refills: List<Refill>) {
 // lists, or had it.
 fn Scores.repair(edit self, edited: Site?, listers: [Site]) {
   proved require @can_be_repaired(edited, listers)
+  proved require listers.all_distinct(site => site), every site in listers { edited != site }
 
   claim @is_valid() and @has_same_inputs(old self)
+
+  // Only the affected scores are worked out, and no other changes.
+  claim @all_are_affected(@rescored, old self, edited)
+  claim every site in 0..@scores.size {
+    @rescored.has(site) or identical(@scores[site], (old @scores)[site])
+  }
 
   var stale = Set<Site>()
   if edited is some(site) {
     stale.add(site)
+    spec first_stale = stale
     @repair_neighborhood(site, edit stale)
+    proof step_1_adds_the_affected(old self, old self, self, edited, site, first_stale, stale)
   }
 
   for at, site in listers {
@@ -155,7 +183,14 @@ fn Scores.repair(edit self, edited: Site?, listers: [Site]) {
       if @graph.has(other) { @has_right_neighborhood(other) or listers[at..].has(other) }
     }
 
+    invariant @all_are_affected(stale, old self, edited)
+    invariant identical(@sparseness, old @sparseness) and identical(@scores, old @scores)
+    invariant every i in at..listers.size { @has_same_neighborhood(old self, listers[i]) }
+
+    spec last = self
+    spec last_stale = stale
     @repair_neighborhood(site, edit stale)
+    proof step_1_adds_the_affected(old self, last, self, edited, site, last_stale, stale)
   }
 
   unsure = stale.keys()
@@ -166,7 +201,15 @@ fn Scores.repair(edit self, edited: Site?, listers: [Site]) {
       if @graph.has(other) { @has_right_sparseness(other) or unsure[at..].has(other) }
     }
 
+    invariant @all_are_affected(stale, old self, edited) and identical(@scores, old @scores)
+    invariant every i in at..unsure.size {
+      identical(@sparseness[unsure[i]], (old @sparseness)[unsure[i]])
+    }
+
+    spec last = self
+    spec last_stale = stale
     @repair_sparseness(site, edit stale)
+    proof step_2_adds_the_affected(old self, last, self, edited, site, last_stale, stale)
   }
 
   @rescore(stale)
@@ -180,6 +223,8 @@ fn Scores.repair_neighborhood(edit self, site: Site, edit stale: Set<Site>) {
   claim every other: Site {
     @has_right_neighborhood(other) == (other == site or (old self).has_right_neighborhood(other))
   }
+
+  claim @is_after_step_1(old self, site, old stale, stale)
 
   current = neighborhood_of(site, @graph.nearest[site].links, @counts, @graph.k)
   proof neighborhood.an_equal_one_will_do(
@@ -198,15 +243,7 @@ fn Scores.repair_neighborhood(edit self, site: Site, edit stale: Set<Site>) {
   }
 
   @neighborhoods[site] = current
-  prove every other: Site {
-    if @graph.has(other) and @has_right_neighborhood(other) and not stale.has(other) {
-      @has_right_sparseness(other) and @has_right_score(other)
-    }
-  } by {
-    prove other != site and (old self).has_right_neighborhood(other)
-    neighbors_are_seen(old self, other)
-    definition.only_neighbors_radii_matter(@neighborhoods[other], old @radii, @radii)
-  }
+  proof step_1_misses_nothing(old self, self, site, old stale, stale)
 }
 
 fn Scores.repair_sparseness(edit self, site: Site, edit stale: Set<Site>) {
@@ -218,22 +255,13 @@ fn Scores.repair_sparseness(edit self, site: Site, edit stale: Set<Site>) {
     @has_right_sparseness(other) == (other == site or (old self).has_right_sparseness(other))
   }
 
+  claim @is_after_step_2(old self, site, old stale, stale)
+
   current = sparseness_of(@neighborhoods[site], @radii)
   if current == @sparseness[site] { return }
   @sparseness[site] = current
   @add_reverse_neighbors(site, edit stale)
-  prove every other: Site {
-    if @graph.has(other) and not stale.has(other) { @has_right_score(other) }
-  } by {
-    prove other != site and (old self).has_right_score(other)
-    neighbors_are_seen(old self, other)
-    definition.only_neighbors_sparseness_matters(
-      @sparseness[other],
-      @neighborhoods[other].neighbors,
-      old @sparseness,
-      @sparseness,
-    )
-  }
+  proof step_2_misses_nothing(old self, self, site, old stale, stale)
 }
 
 fn Scores.rescore(edit self, stale: Set<Site>) {

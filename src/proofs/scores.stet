@@ -2,11 +2,6 @@
 
 part of scores
 
-// The other site is within this one's radius.
-spec fn Scores.sees(self, site: Site, other: Site) -> Bool {
-  site < @radii.size and @graph.listed(site, other) is some(distance) and distance <= @radii[site]
-}
-
 spec fn Scores.has_same_inputs(self, before: Scores) -> Bool {
   identical(@graph, before.graph) and identical(@counts, before.counts)
 }
@@ -90,6 +85,12 @@ proof fn the_rest_carries_over(before: Scores, now: Scores, site: Site, listers:
   require now.is_edited_from(before, site, listers)
 
   claim now.can_be_repaired(if now.graph.has(site) { site } else { none }, listers)
+  claim not listers.has(site)
+
+  prove not listers.has(site) by {
+    prove if site < now.graph.nearest.size { now.graph.is_complete(site) }
+    prove if site < before.graph.nearest.size { before.graph.is_complete(site) }
+  }
 
   prove every other in listers { now.graph.has(other) } by {
     prove if other < now.graph.nearest.size { now.graph.is_complete(other) }
@@ -162,4 +163,145 @@ proof fn values_carry_over(before: Scores, now: Scores, edited: Site, listers: [
     before.sparseness,
     now.sparseness,
   )
+}
+
+spec fn Scores.has_same_neighborhood(self, before: Scores, site: Site) -> Bool {
+  identical(@neighborhoods.get(site), before.neighborhoods.get(site))
+    and identical(value_at(@radii, site), value_at(before.radii, site))
+}
+
+// All that repair_neighborhood does.
+spec fn Scores.is_after_step_1(
+  self,
+  last: Scores,
+  site: Site,
+  last_stale: Set<Site>,
+  stale: Set<Site>,
+) -> Bool {
+  has_changed = @neighborhoods.get(site) != last.neighborhoods.get(site)
+  has_new_radius = value_at(@radii, site) != value_at(last.radii, site)
+  @is_well_formed()
+    and @has_same_inputs(last)
+    and identical(@sparseness, last.sparseness)
+    and identical(@scores, last.scores)
+    and (every other: Site {
+      (other == site and has_changed) or @has_same_neighborhood(last, other)
+    })
+    and (has_new_radius or identical(@radii, last.radii))
+    and every other: Site {
+      stale.has(other)
+        == (last_stale.has(other)
+          or (other == site and has_changed)
+          or (has_new_radius and last.sees(other, site)))
+    }
+}
+
+// All that repair_sparseness does.
+spec fn Scores.is_after_step_2(
+  self,
+  last: Scores,
+  site: Site,
+  last_stale: Set<Site>,
+  stale: Set<Site>,
+) -> Bool {
+  has_changed = value_at(@sparseness, site) != value_at(last.sparseness, site)
+  identical(self, Scores { ..last, sparseness: @sparseness })
+    and @sparseness.size == last.sparseness.size
+    and (every other in 0..@sparseness.size {
+      (other == site and has_changed) or identical(@sparseness[other], last.sparseness[other])
+    })
+    and every other: Site {
+      stale.has(other) == (last_stale.has(other) or (has_changed and last.sees(other, site)))
+    }
+}
+
+proof fn step_1_misses_nothing(
+  last: Scores,
+  now: Scores,
+  site: Site,
+  last_stale: Set<Site>,
+  stale: Set<Site>,
+) {
+  require last.is_in_step_1(last_stale),
+    last.graph.has(site),
+    now.is_after_step_1(last, site, last_stale, stale)
+
+  claim now.is_in_step_1(stale)
+
+  prove every other in stale { now.graph.has(other) } by {
+    prove if other < now.graph.nearest.size { now.graph.is_complete(other) }
+  }
+
+  prove every other: Site {
+    if now.graph.has(other) and now.has_right_neighborhood(other) and not stale.has(other) {
+      now.has_right_sparseness(other) and now.has_right_score(other)
+    }
+  } by {
+    prove now.has_same_neighborhood(last, other) and last.has_right_neighborhood(other)
+    neighbors_are_seen(last, other)
+    definition.only_neighbors_radii_matter(now.neighborhoods[other], last.radii, now.radii)
+  }
+}
+
+proof fn step_2_misses_nothing(
+  last: Scores,
+  now: Scores,
+  site: Site,
+  last_stale: Set<Site>,
+  stale: Set<Site>,
+) {
+  require last.is_in_step_2(last_stale),
+    last_stale.has(site),
+    now.is_after_step_2(last, site, last_stale, stale)
+
+  claim now.is_in_step_2(stale)
+
+  prove every other in stale { now.graph.has(other) } by {
+    prove if other < now.graph.nearest.size { now.graph.is_complete(other) }
+  }
+
+  prove every other: Site {
+    if now.graph.has(other) and not stale.has(other) { now.has_right_score(other) }
+  } by {
+    prove other != site and last.has_right_score(other)
+    neighbors_are_seen(last, other)
+    definition.only_neighbors_sparseness_matters(
+      now.sparseness[other],
+      now.neighborhoods[other].neighbors,
+      last.sparseness,
+      now.sparseness,
+    )
+  }
+}
+
+proof fn step_1_adds_the_affected(
+  before: Scores,
+  last: Scores,
+  now: Scores,
+  edited: Site?,
+  site: Site,
+  last_stale: Set<Site>,
+  stale: Set<Site>,
+) {
+  require last.all_are_affected(last_stale, before, edited),
+    last.has_same_neighborhood(before, site)
+  require last.is_well_formed(), now.is_after_step_1(last, site, last_stale, stale)
+
+  claim now.all_are_affected(stale, before, edited)
+}
+
+proof fn step_2_adds_the_affected(
+  before: Scores,
+  last: Scores,
+  now: Scores,
+  edited: Site?,
+  site: Site,
+  last_stale: Set<Site>,
+  stale: Set<Site>,
+) {
+  require last.all_are_affected(last_stale, before, edited),
+    now.is_after_step_2(last, site, last_stale, stale)
+  require identical(value_at(last.sparseness, site), value_at(before.sparseness, site))
+
+  claim now.all_are_affected(stale, before, edited)
 }
