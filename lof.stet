@@ -12,6 +12,7 @@ pub module
 
 part proofs/index, proofs/measuring
 
+import ./src/definition
 import ./src/formula
 import ./src/fresh
 import ./src/graph { Refill }
@@ -93,6 +94,8 @@ spec fn is_oldest_first<T: Owned>(members: [Member<T>]) -> Bool {
 
 // Each item will be compared with its k nearest items, and any that tie with the last of those.
 pub fn Detector.new(k: NeighborCount) -> Detector<T> {
+  claim result.size() == 0 and result.sites.graph.k == k
+
   Detector { members: [], site_of: Map(), inserted: 0, sites: Scores.new(k) }
 }
 
@@ -110,6 +113,10 @@ pub fn Detector.insert<T: Owned, E>(
   }
 
   claim if succeeds { @site_of.has(result) and @size() == (old self).size() + 1 }
+  claim if succeeds {
+    identical(@get(result), item) and @has_same_others(old self, result)
+  }
+
   claim if is_lawful(distance) and (old self).is_measured_by(distance) { @is_measured_by(distance) }
 
   links = @links_to([], other => checked(distance(other.item, item)))
@@ -145,6 +152,10 @@ pub fn Detector.remove<T: Owned, E>(edit self, id: Id, distance: fn(T, T) -> F64
   }
 
   claim @inserted == old @inserted
+  claim if succeeds {
+    identical(result, (old self).get(id)) and @has_same_others(old self, id)
+  }
+
   claim if (old self).is_measured_by(distance) { @is_measured_by(distance) }
 
   site = try @site_of.get(id)
@@ -164,6 +175,12 @@ pub fn Detector.remove<T: Owned, E>(edit self, id: Id, distance: fn(T, T) -> F64
   proof index_after_removal(old @members, old @site_of, @members, @site_of, site, at)
   proof if (old self).is_measured_by(distance) { removing(old self, self, site, at, distance) }
   take member.item
+}
+
+// k is as it was, and so is every item but this one.
+spec fn Detector.has_same_others(self, before: Detector<T>, id: Id) -> Bool {
+  @sites.graph.k == before.sites.graph.k
+    and every other: Id { other == id or identical(@get(other), before.get(other)) }
 }
 
 // Returns none if the item has been removed, as do the other methods that take an id.
@@ -239,8 +256,43 @@ pub fn Detector.explain(self, id: Id) -> Outlier? {
   claim (result is not none) == @site_of.has(id)
   claim if result is some(outlier) { outlier.id == id and @score(id) == outlier.score }
 
+  claim if result is some(outlier) {
+    is_permutation(outlier.neighbors, @neighbors_of(id)) and every i in 1..outlier.neighbors.size {
+      is_in_order(outlier.neighbors[i - 1], outlier.neighbors[i])
+    }
+  }
+
   site = try @site_of.get(id)
-  var neighbors = @sites.neighborhoods[site].neighbors.map(near => {
+  var neighbors = @neighbors_of(id)
+  neighbors.sort_by(neighbor => (-neighbor.density_ratio, neighbor.distance, neighbor.id))
+  Outlier { id, score: @sites.scores[site], neighbors }
+}
+
+// The greatest density ratio goes first, then the nearest, and then the oldest.
+spec fn is_in_order(a: Neighbor, b: Neighbor) -> Bool {
+  if a.density_ratio != b.density_ratio { return a.density_ratio > b.density_ratio }
+  if a.distance != b.distance { a.distance < b.distance } else { a.id.number <= b.id.number }
+}
+
+// The neighbors that an item's score was worked out from, with the ratios that it's the mean of.
+fn Detector.neighbors_of(self, id: Id) -> List<Neighbor> {
+  proved require @site_of.has(id)
+
+  spec own = @site_of[id]
+  spec around = @sites.neighborhoods[own].neighbors
+
+  claim result.size == around.size
+  claim every i in 0..around.size {
+    @site_of.get(result[i].id) == around[i].site
+      and result[i].id != id
+      and result[i].count == around[i].count
+      and result[i].distance == around[i].distance
+      and result[i].density_ratio
+        == definition.ratios(@sites.sparseness[own], around, @sites.sparseness)[i]
+  }
+
+  site = @site_of[id]
+  @sites.neighborhoods[site].neighbors.map(near => {
     members = @members[near.site]
     Neighbor {
       id: if members[0].id == id { members[1].id } else { members[0].id },
@@ -249,9 +301,6 @@ pub fn Detector.explain(self, id: Id) -> Outlier? {
       density_ratio: formula.density_ratio(@sites.sparseness[site], @sites.sparseness[near.site]),
     }
   })
-
-  neighbors.sort_by(neighbor => (-neighbor.density_ratio, neighbor.distance, neighbor.id))
-  Outlier { id, score: @sites.scores[site], neighbors }
 }
 
 // Returns the other items that are at distance 0 from this one, oldest first.
