@@ -135,6 +135,7 @@ pub fn Detector.insert<T: Owned, E>(
   @inserted += 1
   @members[site].push(Member { id, item })
   @site_of[id] = site
+  proof index_after_insertion(old @members, old @site_of, @members, @site_of, site, id)
   prove @has_joined(old self, site, distance)
   proof if is_lawful(distance) and (old self).is_measured_by(distance) {
     inserting(old self, self, site, distance)
