@@ -16,7 +16,7 @@ import ./src/definition
 import ./src/formula
 import ./src/fresh
 import ./src/graph { Refill }
-import ./src/nearest { Distance, Link, Site, distance_to, has_no_repeats }
+import ./src/nearest { Distance, Link, Site, distance_to }
 import ./src/ranking { Candidate }
 import ./src/scores { Scores }
 
@@ -120,7 +120,6 @@ pub fn Detector.insert<T: Owned, E>(
   claim if is_lawful(distance) and (old self).is_measured_by(distance) { @is_measured_by(distance) }
 
   links = @links_to([], other => checked(distance(other.item, item)))
-  proof nearest.each_is_found(links)
 
   var site = 0
   if links.first_where(link => link.distance == 0.0) is some(duplicate) {
@@ -362,8 +361,6 @@ fn Detector.refill<T: Owned, E>(
   prove every link in links {
     if @is_measured_by(distance) { link.distance == @between(site, link.site) }
   } by {
-    nearest.each_is_found(links)
-    prove @has_site(link.site) and link.site != site
     prove @is_pair_measured_by(site, 0, link.site, 0, distance)
     prove @is_pair_measured_by(link.site, 0, site, 0, distance)
   }
@@ -389,16 +386,13 @@ fn Detector.links_to<T: Owned, E>(
   var links = List<Link>()
   links.reserve(@members.size)
   for site, members in @members {
-    invariant has_no_repeats(links)
     invariant every other: Site {
       (distance_to(links, other) is not none)
         == (other < site and @sites.graph.has(other) and not skipped.has(other))
     }
 
     if members.is_empty() or skipped.has(site) { continue }
-    link = Link { site, distance: measure(members[0]) }
-    proof nearest.pushing(links, link)
-    links.push(link)
+    links.push(Link { site, distance: measure(members[0]) })
   }
 
   links

@@ -43,10 +43,4 @@ proof fn index_after_removal<T: Owned>(
   }
 
   claim is_indexed(new_members, new_site_of)
-
-  prove is_oldest_first(members[site])
-  prove every member in new_members[site] { member.id != members[site][at].id }
-  prove every member in members[site] {
-    member.id == members[site][at].id or new_members[site].any(kept => kept.id == member.id)
-  }
 }

@@ -153,8 +153,6 @@ proof fn inserting<T: Owned, E>(
       }
     }
   } by {
-    prove now.size_at(from) == before.size_at(from) + Int(from == site)
-    prove now.size_at(to) == before.size_at(to) + Int(to == site)
     if i < before.size_at(from) and j < before.size_at(to) {
       prove before.is_pair_measured_by(from, i, to, j, distance)
     } else {
@@ -195,6 +193,5 @@ proof fn newcomer_is_measured<T: Owned, E>(
     prove before.is_pair_measured_by(other, i, site, 0, distance)
   } else {
     prove before.is_pair_measured_by(other, 0, other, i, distance)
-    prove answer(distance, before.members[other][0].item, item) == answer(distance, older, item)
   }
 }

@@ -102,15 +102,10 @@ proof fn site_is_fresh(now: Scores, site: Site) {
   spec own = if now.counts[site] > 1 { 1 } else { 0 }
   spec taken = around.neighbors.size - own
   prove now.graph.is_complete(site) and now.has_right_neighborhood(site)
-  nearest.each_is_found(links)
   prove every link in links {
     link.site != site
       and view.others_at(link.site) >= 1
       and identical(link.distance, view.distance(link.site))
-  }
-
-  prove every i in own..around.neighbors.size {
-    is_entry_for(around.neighbors[i], links[i - own], now.counts)
   }
 
   prove every other: Site {
@@ -119,8 +114,6 @@ proof fn site_is_fresh(now: Scores, site: Site) {
         and view.distance(other) <= now.graph.nearest[site].horizon {
       any i in 0..links.size { links[i].site == other }
     }
-  } by {
-    prove now.graph.listed(site, other) is not none
   }
 
   prove around.radius <= now.graph.nearest[site].horizon
@@ -128,7 +121,5 @@ proof fn site_is_fresh(now: Scores, site: Site) {
   prove every i in 0..taken { around.neighbors[own + i].site == links[i].site }
   prove view.has_neighbors(around)
   neighborhood.total_is_at_least_size(around.neighbors)
-  prove view.has_radius(around)
   prove if links.size > 0 { view.is_nearest(links[0].site) }
-  prove view.has_pile_spread(around)
 }

@@ -134,7 +134,6 @@ pub fn Graph.add(edit self, links: [Link]) -> Site {
     }
   }
 
-  proof nearest.each_is_found(links)
   site = @vacancy()
   spec before = self
   @offer_to_all(site, links)
@@ -143,7 +142,6 @@ pub fn Graph.add(edit self, links: [Link]) -> Site {
   @measured = proof_only(@measured.with_links_from(site, links).with_links_to(site, links))
   prove every other in 0..@nearest.size { @is_complete(other) } by {
     prove before.is_complete(other)
-    cases other == site
   }
 
   site
@@ -180,9 +178,6 @@ pub fn Graph.remove(edit self, site: Site, take refills: List<Refill>) {
   for at, refill in take refills {
     invariant @is_being_refilled(old self, site)
     invariant every done in (old refills)[..at] { @listed(done.site, site) is none }
-    invariant if every each in old refills { (old self).agrees_with(each) } {
-      @measured.is_same_as(old @measured)
-    }
 
     @refill(refill, proof_only(old self), proof_only(site))
   }
@@ -198,8 +193,6 @@ pub fn Graph.remove(edit self, site: Site, take refills: List<Refill>) {
     prove not refilled.is_short_without(other, site) by {
       cases (old self).is_short_without(other, site)
     }
-
-    cases other == site
   }
 }
 
@@ -213,7 +206,6 @@ pub fn Graph.listers(self, site: Site) -> List<Site> {
     if @listed(other, site) is not none { result.has(other) }
   }
 
-  proof nearest.each_is_found(@listed_by[site])
   @listed_by[site].map(link => link.site)
 }
 
@@ -246,13 +238,10 @@ fn Graph.offer_to_all(edit self, site: Site, links: [Link]) {
   }
 
   for at, link in links {
-    invariant @reverses_match() and @only_lists_differ_from(old self)
     invariant every other in 0..@nearest.size {
       @was_offered(old self, other, site, distance_to(links[..at], other))
     }
 
-    proof nearest.one_more(links, at)
-    proof nearest.refusing(@nearest[link.site], Link { site, distance: link.distance }, @k)
     if link.distance <= @nearest[link.site].horizon {
       @admit(link.site, Link { site, distance: link.distance })
     }
@@ -268,12 +257,12 @@ fn Graph.admit(edit self, site: Site, link: Link) {
   claim @reverses_match() and @only_list_differs_from(old self, site)
   claim @nearest[site].is_after_offer((old @nearest)[site], link, @k)
 
-  proof nearest.pushing(@listed_by[link.site], Link { site, distance: link.distance })
   @listed_by[link.site].push(Link { site, distance: link.distance })
   dropped = @nearest[site].admit(link, @k)
   unlist(edit @listed_by, site, dropped)
 }
 
+// Replaces one list. Proofs are also given the graph as it was before any refill.
 fn Graph.refill(
   edit self,
   take refill: Refill,
@@ -312,12 +301,10 @@ fn Graph.forget_everywhere(edit self, site: Site) {
 
   listers = replace(edit @listed_by[site], [])
   for at, link in listers {
-    invariant @only_lists_differ_from(old self)
     invariant every other in 0..@nearest.size {
       @has_forgotten(old self, other, site, distance_to(listers[..at], other))
     }
 
-    proof nearest.one_more(listers, at)
     @nearest[link.site].forget(site)
   }
 }
@@ -344,8 +331,6 @@ fn enlist(edit listed_by: List<List<Link>>, site: Site, links: [Link]) {
   for at, link in links {
     invariant has_gained(listed_by, old listed_by, site, links[..at])
 
-    proof nearest.one_more(links, at)
-    proof nearest.pushing(listed_by[link.site], Link { site, distance: link.distance })
     listed_by[link.site].push(Link { site, distance: link.distance })
   }
 }
@@ -358,8 +343,6 @@ fn unlist(edit listed_by: List<List<Link>>, site: Site, dropped: [Link]) {
   claim has_lost(listed_by, old listed_by, site, dropped)
 
   for done, link in dropped {
-    invariant has_lost(listed_by, old listed_by, site, dropped[..done])
-
     proof nearest.one_more(dropped, done)
     edit reverses = listed_by[link.site]
     at = reverses.find(Link { site, distance: link.distance }) else panic("each link has a reverse")

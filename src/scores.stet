@@ -133,6 +133,8 @@ pub fn Scores.set_count(edit self, site: Site, count: Size) {
 
   @counts[site] = count
   listers = @graph.listers(site)
+
+  // Only this site and its listers can have a wrong neighborhood now.
   proof the_rest_carries_over(old self, self, site, listers)
   @repair(site, listers)
 }
@@ -183,8 +185,8 @@ fn Scores.repair(edit self, edited: Site?, listers: [Site]) {
       if @graph.has(other) { @has_right_neighborhood(other) or listers[at..].has(other) }
     }
 
+    // Each site is repaired once, so a change that made a site stale is never undone.
     invariant @all_are_affected(stale, old self, edited)
-    invariant identical(@sparseness, old @sparseness) and identical(@scores, old @scores)
     invariant every i in at..listers.size { @has_same_neighborhood(old self, listers[i]) }
 
     spec last = self
@@ -201,7 +203,8 @@ fn Scores.repair(edit self, edited: Site?, listers: [Site]) {
       if @graph.has(other) { @has_right_sparseness(other) or unsure[at..].has(other) }
     }
 
-    invariant @all_are_affected(stale, old self, edited) and identical(@scores, old @scores)
+    // The same goes for this step.
+    invariant @all_are_affected(stale, old self, edited)
     invariant every i in at..unsure.size {
       identical(@sparseness[unsure[i]], (old @sparseness)[unsure[i]])
     }
@@ -285,7 +288,6 @@ fn Scores.add_reverse_neighbors(self, site: Site, edit stale: Set<Site>) {
     stale.has(other) == ((old stale).has(other) or @sees(other, site))
   }
 
-  proof nearest.each_is_found(@graph.listed_by[site])
   for link in @graph.listed_by[site] {
     if link.distance <= @radii[link.site] { stale.add(link.site) }
   }

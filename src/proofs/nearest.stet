@@ -8,23 +8,11 @@ pub proof fn each_is_found(links: [Link]) {
   claim every link in links { identical(distance_to(links, link.site), link.distance) }
 }
 
-pub proof fn all_are_within(links: [Link], horizon: F64) {
+proof fn all_are_within(links: [Link], horizon: F64) {
   require every link in links { link.distance <= horizon }
 
   claim every site: Site {
     identical(within(distance_to(links, site), horizon), distance_to(links, site))
-  }
-}
-
-pub proof fn pushing(links: [Link], link: Link) {
-  require has_no_repeats(links), distance_to(links, link.site) is none
-
-  claim has_no_repeats(links + [link])
-  claim every site: Site {
-    identical(
-      distance_to(links + [link], site),
-      if site == link.site { link.distance } else { distance_to(links, site) },
-    )
   }
 }
 
@@ -40,10 +28,6 @@ proof fn inserting(links: [Link], at: Size, link: Link) {
       if site == link.site { link.distance } else { distance_to(links, site) },
     )
   }
-
-  prove has_no_repeats(after)
-  each_is_found(links)
-  each_is_found(after)
 }
 
 proof fn splitting(links: [Link], at: Size, horizon: F64) {
@@ -61,10 +45,6 @@ proof fn splitting(links: [Link], at: Size, horizon: F64) {
       if distance_to(links[..at], site) is none { distance_to(links, site) } else { none },
     )
   }
-
-  each_is_found(links)
-  each_is_found(links[..at])
-  each_is_found(links[at..])
 }
 
 proof fn forgetting(links: [Link], site: Site) {
@@ -82,7 +62,6 @@ proof fn forgetting(links: [Link], site: Site) {
   }
 
   if not links.is_empty() { forgetting(links[..links.size - 1], site) }
-  each_is_found(links)
   each_is_found(after)
 }
 
@@ -109,17 +88,4 @@ pub proof fn swapping_out(links: [Link], at: Size) {
       if site == links[at].site { none } else { distance_to(links, site) },
     )
   }
-
-  distinct_swapped_out(links, at, link => link.site)
-  each_is_found(links)
-  each_is_found(links.swap_removed(at))
-}
-
-// A link that's beyond the horizon changes nothing.
-pub proof fn refusing(list: Nearest, link: Link, k: NeighborCount) {
-  require distance_to(list.links, link.site) is none
-
-  claim link.distance <= list.horizon or list.is_after_offer(list, link, k)
-
-  all_are_within(list.links, list.horizon)
 }

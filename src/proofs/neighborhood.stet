@@ -19,27 +19,6 @@ proof fn closer_is_fewer(neighbors: [Neighbor], radius: F64, other: F64) {
   }
 }
 
-pub proof fn neighbors_are_listed(
-  found: Neighborhood,
-  site: Site,
-  list: Nearest,
-  counts: [Size],
-  k: NeighborCount,
-) {
-  require is_neighborhood(found, site, list.links, counts, k)
-
-  claim every neighbor in found.neighbors {
-    neighbor.site == site
-      or (distance_to(list.links, neighbor.site) is some(distance) and distance <= found.radius)
-  }
-
-  nearest.each_is_found(list.links)
-  spec own = if count_at(counts, site) > 1 { 1 } else { 0 }
-  prove every i in own..found.neighbors.size {
-    is_entry_for(found.neighbors[i], list.links[i - own], counts)
-  }
-}
-
 // This isn't obvious to the prover, since 0 and -0 are equal without being the same.
 pub proof fn an_equal_one_will_do(
   a: Neighborhood,
@@ -51,18 +30,6 @@ pub proof fn an_equal_one_will_do(
 ) {
   claim if a == b and is_neighborhood(a, site, links, counts, k) {
     is_neighborhood(b, site, links, counts, k)
-  }
-
-  if a == b { equal_totals(a.neighbors, b.neighbors, a.radius, b.radius) }
-}
-
-proof fn equal_totals(a: [Neighbor], b: [Neighbor], radius: F64, other: F64) {
-  require a == b, radius == other
-
-  claim item_total(a) == item_total(b) and items_closer(a, radius) == items_closer(b, other)
-
-  if not a.is_empty() {
-    equal_totals(a[..a.size - 1], b[..b.size - 1], radius, other)
   }
 }
 
@@ -93,13 +60,10 @@ pub proof fn spares_do_not_matter(
       found.neighbors[i].count >= 1 and found.neighbors[i].distance < found.radius
     } by {
       prove is_entry_for(found.neighbors[i], before.links[i - own], counts_before)
-      prove now.links[i - own].distance <= now.horizon
     }
 
     at_least_one_each(found.neighbors, own, own + k, found.radius)
   }
-
-  prove taken <= now.links.size
 }
 
 proof fn at_least_one_each(neighbors: [Neighbor], from: Int, to: Int, radius: F64) {

@@ -44,16 +44,6 @@ proof fn neighbors_are_seen(now: Scores, site: Site) {
   claim every neighbor in now.neighborhoods[site].neighbors {
     now.graph.has(neighbor.site) and (neighbor.site == site or now.sees(site, neighbor.site))
   }
-
-  prove now.graph.is_complete(site)
-
-  neighborhood.neighbors_are_listed(
-    now.neighborhoods[site],
-    site,
-    now.graph.nearest[site],
-    now.counts,
-    now.graph.k,
-  )
 }
 
 // One site has come, gone or changed its count, and nothing has been repaired yet.
@@ -87,15 +77,7 @@ proof fn the_rest_carries_over(before: Scores, now: Scores, site: Site, listers:
   claim now.can_be_repaired(if now.graph.has(site) { site } else { none }, listers)
   claim not listers.has(site)
 
-  prove not listers.has(site) by {
-    prove if site < now.graph.nearest.size { now.graph.is_complete(site) }
-    prove if site < before.graph.nearest.size { before.graph.is_complete(site) }
-  }
-
-  prove every other in listers { now.graph.has(other) } by {
-    prove if other < now.graph.nearest.size { now.graph.is_complete(other) }
-    prove if other < before.graph.nearest.size { before.graph.is_complete(other) }
-  }
+  prove every other in listers { now.graph.has(other) }
 
   prove every other: Site {
     if now.graph.has(other) and other != site and not listers.has(other) {
@@ -131,9 +113,6 @@ proof fn neighborhood_carries_over(
   prove before.graph.is_complete(site) and before.has_right_neighborhood(site)
 
   nearest.each_is_found(before.graph.nearest[site].links)
-  prove every link in before.graph.nearest[site].links {
-    link.site != edited and before.graph.has(link.site)
-  }
 
   neighborhood.spares_do_not_matter(
     before.neighborhoods[site],
@@ -256,14 +235,9 @@ proof fn step_2_misses_nothing(
 
   claim now.is_in_step_2(stale)
 
-  prove every other in stale { now.graph.has(other) } by {
-    prove if other < now.graph.nearest.size { now.graph.is_complete(other) }
-  }
-
   prove every other: Site {
     if now.graph.has(other) and not stale.has(other) { now.has_right_score(other) }
   } by {
-    prove other != site and last.has_right_score(other)
     neighbors_are_seen(last, other)
     definition.only_neighbors_sparseness_matters(
       now.sparseness[other],
