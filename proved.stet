@@ -1,7 +1,7 @@
 // This file is only here for its proofs. A function that takes a closure is proved for the closures
 // that the package passes it, so these pass one that may give any number, or fail, for any pair.
 
-import ./lof { Detector, Id }
+import ./lof { Detector, Id, NeighborCount }
 
 pub data Unmeasured {}
 
@@ -15,4 +15,40 @@ pub fn insert(edit detector: Detector<Int>, item: Int, distances: Map<(Int, Int)
 
 pub fn remove(edit detector: Detector<Int>, id: Id, distances: Map<(Int, Int), F64>) -> Int? {
   detector.remove(id, (a, b) => look_up(a, b, distances))
+}
+
+pub type Edit = insert(Int) | remove(Id)
+
+// A claim can't fail, so here a missing distance is one that's refused.
+fn given(a: Int, b: Int, distances: Map<(Int, Int), F64>) -> F64 { distances.get((a, b)) else -1.0 }
+
+// Every detector's scores are fresh for the distances that it has recorded, as Detector.score
+// claims. This adds that those are the function's distances after any series of edits, some of
+// which may fail.
+pub fn after_edits(
+  k: NeighborCount,
+  edits: [Edit],
+  distances: Map<(Int, Int), F64>,
+) -> Detector<Int> {
+  claim if lof.is_lawful((a: Int, b: Int) => given(a, b, distances)) {
+    result.is_measured_by((a, b) => given(a, b, distances))
+  }
+
+  var detector = Detector<Int>.new(k)
+  for step in edits {
+    invariant if lof.is_lawful((a: Int, b: Int) => given(a, b, distances)) {
+      detector.is_measured_by((a, b) => given(a, b, distances))
+    }
+
+    match step {
+      :insert(item) => {
+        _ = detector.insert(item, (a, b) => given(a, b, distances)) catch _ {}
+      }
+      :remove(id) => {
+        _ = detector.remove(id, (a, b) => given(a, b, distances)) catch _ {}
+      }
+    }
+  }
+
+  detector
 }
