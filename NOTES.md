@@ -15,6 +15,7 @@
 
 ## Other rules
 - With fewer than k other items, an item's neighbors are all of them. An item that's alone, or has only duplicates, scores 1.
+- An edit affects a score if it changes who the item's neighbors are, a neighbor's radius or density, or a pile's gap. So `rescored` may name an item whose score came out the same.
 - Equal scores are ranked oldest first. Scores that differ only by rounding aren't equal.
 - An outlier's neighbors are all listed, greatest density ratio first, then nearest, then oldest.
 - A density ratio that's too large for an F64 counts as the largest F64.

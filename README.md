@@ -52,16 +52,27 @@ An insertion measures the distance to each distinct item once. A removal does th
 With 20,000 points in four dimensions and k = 20, removing one and inserting another takes 0.3 to 1 ms, and the top ten take 0.2 ms (bench/main.stet). Large ties cost more, since each tied item is a neighbor. If all distances are equal, memory and an edit's time are quadratic, and inserting 1,000 items takes 5 s.
 
 ## What's proved
-- An edit that fails changes nothing, and no id is given out twice. These are proved for a detector of Ints, with a distance function that may give any number or fail for any pair.
-- Given an item's list of nearest items, its neighborhood has all that tie at the edge, and its radius is the smallest that takes in k items (or takes in the whole list, if that has fewer).
-- The formulas for a score and a density ratio give a finite number that's not negative, for any neighborhood and any finite distances. Stored scores are also checked for that at run time.
-- The scores that are picked for a ranking are in order, and none that's passed over is higher than one that's picked.
+The proofs are about calls that return, for any k. They're for a detector of Ints, with a distance function that's any finite table, so it may give any number or fail for any pair. They don't cover a function that changes its answers or has effects.
+
+- **After any series of edits, each score is the one that a fresh calculation defines,** if the distance function keeps the rules above. An item's neighbors are exactly its k nearest and all that tie with the last, each counted once, and its density and score are what the formulas give for those. src/fresh.stet and src/definition.stet have that definition.
+- Even if the function breaks those rules, each list of nearest items is complete for the distances that it last measured, the reverse lists match, and no stored value is stale.
+- A repair works out a score only for the item that was added or removed and its duplicates, an item whose neighborhood changed, or an item with a neighbor whose radius or density changed. It changes no other score.
+- The formulas for a score and a density ratio give a finite number that's not negative, for any neighborhood and any finite distances.
+- An edit that fails changes nothing. One that succeeds adds or removes just its own item, and no id is given out twice.
+- `outliers` returns the highest scores that reach `min_score`, in order, oldest first among equals, and each once. It only leaves one out when it has `limit` that rank above it.
+- `explain` lists the neighbors that the score was worked out from, with the ratios that it's the mean of: greatest ratio first, then nearest, then oldest.
+
+The definition rounds as the code does. So the proofs don't say how large the rounding error is, or that the definition is the paper's. Both are tested.
 
 ## What's only tested
-The rest is compared with a plain calculation from scratch, after each step of generated and seeded series of edits, with six distance functions and many ties and duplicates:
-- Scores match it, to one part in 10^12.
-- The lists of nearest items stay complete, so each outlier is given exactly its neighbors, with the right ratios.
-- A ranking has the right items and length.
-- A score that wasn't rescored hasn't changed. That distant items aren't rescored is tested by examples.
+The detector is compared with a plain calculation from scratch, which shares no code with it, after each step of generated and seeded series of edits. Those use k from 1 to 5, 10 and 20, six distance functions, and many ties and duplicates. Only tests show that:
+- Scores and density ratios are the paper's, to one part in 10^12.
+- An edit succeeds when its distances are valid.
+- `rescored` names exactly the affected items. That's checked with the five functions whose distances are whole numbers.
+- The distance function gets the older item first, and only the oldest of a group of duplicates. An insertion calls it once for each group.
+- `outliers` gives each item its right neighbors, a group of neighbors is named by its oldest, and `duplicates_of` is right.
 
-Indexes into the internal lists are checked at run time.
+Nothing is proved about time or memory.
+
+## What's checked at run time
+Indexes into the internal lists, overflow of counts, that a link's reverse is there when it's removed, and that a stored score is finite. A check that failed would panic. It isn't proved that none can.
