@@ -52,3 +52,18 @@ pub fn after_edits(
 
   detector
 }
+
+// A distance that comes from outside the program, as from a file or a service. Nothing is known
+// about its answers, and it may give different ones for the same pair. An importer's release has to
+// prove the package's preconditions for such a function, so these two show that it can.
+pub port Ruler {
+  between(a: Int, b: Int) -> F64 fails Unmeasured
+}
+
+pub fn insert_by_ruler(edit detector: Detector<Int>, item: Int) -> Id {
+  detector.insert(item, (a, b) => Ruler.between(a, b))
+}
+
+pub fn remove_by_ruler(edit detector: Detector<Int>, id: Id) -> Int? {
+  detector.remove(id, (a, b) => Ruler.between(a, b))
+}
