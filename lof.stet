@@ -326,7 +326,17 @@ fn Detector.refills_without<T: Owned, E>(
     every refill in result { @sites.graph.agrees_with(refill) }
   }
 
-  @sites.graph.short_without(leaving).map(short => @refill(short, leaving, distance))
+  // This isn't a `map`, since the proof can't follow one whose function has effects.
+  short = @sites.graph.short_without(leaving)
+  var refills = List<Refill>()
+  for at, site in short {
+    invariant refills.size == at
+    invariant every i in 0..at { refills[i].site == short[i] }
+
+    refills.push(@refill(site, leaving, distance))
+  }
+
+  refills
 }
 
 // Finds a site's nearest sites again, without one that's about to be removed.
