@@ -50,6 +50,14 @@ test "distances at both ends of F64 give finite scores" {
   expect scores_of(readings, each(1..8)).all(score => score.is_finite())
 }
 
+test "a signal that dies away to 0 has no enormous scores" {
+  // The last readings before 0 are 2 and 1 times the smallest F64.
+  readings = List.filled_by(1200, i => 1.0.ldexp(-i))
+  found = scores_of(readings, 2)
+  expect found[1074..] == scores_of([4.0, 2.0, 1.0] + List.filled(125, 0.0), 2)[2..]
+  expect found.all(score => score < 1000.0)
+}
+
 test "k may be far more than the number of items" {
   expect scores_of([0.0, 1.0, 9.0], 1 << 56) == scores_of([0.0, 1.0, 9.0], 2)
 }
