@@ -30,6 +30,8 @@ data Item { number: Int, point: Point }
 type Trial {
   k: Int,
   measure: Measure,
+  // The detector's distances are multiplied by this, and the fresh calculation's aren't.
+  unit: F64,
   detector: Detector<Item>,
   ids: List<Id> = [],
   items: List<Item> = [],
@@ -44,15 +46,16 @@ type Trial {
 data Inputs { pile_gap: F64?, neighbors: List<NeighborInputs> }
 data NeighborInputs { id: Id, k_distance: F64, density: F64 }
 
-fn Trial.new(k: Int, measure: Measure) -> Trial {
-  Trial { k, measure, detector: Detector<Item>.new(k) }
+fn Trial.new(k: Int, measure: Measure, unit: F64 = 1.0) -> Trial {
+  Trial { k, measure, unit, detector: Detector<Item>.new(k) }
 }
 
 fn Trial.insert(edit self, point: Point) {
   item = Item { number: @inserted, point }
   measure = @measure
+  unit = @unit
   var calls = List<(Int, Int)>()
-  @ids.push(@detector.insert(item, (a, b) => measure.recorded(a, b, edit calls)))
+  @ids.push(@detector.insert(item, (a, b) => measure.recorded(a, b, edit calls) * unit))
   expect calls.sorted() == @oldest_of_each_group().map(oldest => (oldest, item.number))
   @items.push(item)
   @inserted += 1
@@ -62,8 +65,9 @@ fn Trial.remove(edit self, pick: Int) {
   if @ids.is_empty() { return }
   at = pick % @ids.size
   measure = @measure
+  unit = @unit
   var calls = List<(Int, Int)>()
-  removed = @detector.remove(@ids.remove(at), (a, b) => measure.recorded(a, b, edit calls))
+  removed = @detector.remove(@ids.remove(at), (a, b) => measure.recorded(a, b, edit calls) * unit)
   expect removed == @items.remove(at)
 
   oldest = @oldest_of_each_group()
@@ -145,7 +149,7 @@ fn Trial.check_neighbors(self, outlier: Outlier, expected: Fresh) {
     group = [neighbor.id] + duplicates.filter(id => id != outlier.id)
     expect group.size == neighbor.count and group.is_sorted()
     for other in group.map(id => @position(id)) {
-      expect neighbor.distance == @measure.between(@items[own].point, @items[other].point)
+      expect neighbor.distance == @measure.between(@items[own].point, @items[other].point) * @unit
       expect is_close(neighbor.density_ratio, expected.density[other] / expected.density[own])
       listed.push(other)
     }
@@ -239,6 +243,15 @@ test "a long turnover on a small grid matches a fresh calculation" (
   for _ in 0..4 {
     for insert_percent in [90, 50, 20] { trial.run(40, insert_percent, 6, edit rng) }
   }
+}
+
+// Whole numbers times a power of two are exact, even where an F64 has only a few bits left. The
+// units run from the smallest F64, through those where only some means lose bits, to a huge one.
+test "no score or density ratio depends on the unit" {
+  unit = 1.0.ldexp(each(-1074, -1060, -1040, -1025, -1022, 1000))
+  var trial = Trial.new(each(1, 3), each(:blocks, :squared, :by_column, :scrambled), unit)
+  var rng = random.new(3)
+  for insert_percent in [90, 50, 10] { trial.run(40, insert_percent, 5, edit rng) }
 }
 
 test "a distance that rounds differently in each direction gives the same scores after any edits" {
