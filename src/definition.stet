@@ -3,28 +3,56 @@
 import ./nearest { Distance, Site }
 import ./neighborhood { Neighbor, Neighborhood }
 
-// The mean reachability distance of the neighbors, or a pile's spread.
-pub spec fn defined_sparseness(around: Neighborhood, radii: [Distance]) -> F64 {
-  around.pile_spread
-    else (defined_mean(around.neighbors, reaches(around.neighbors, radii)) else 0.0)
+// An F64 loses precision below smallest_normal, and then rounds to 0. So a mean of distances that's
+// that small is worked out again with each of them magnified.
+pub data Sparseness { amount: Distance = 0.0, is_magnified: Bool = false }
+
+// A power of two, so that multiplying by it is exact. It's enough for the smallest F64 divided by
+// the largest count.
+pub const magnification = 1.0.ldexp(128)
+
+pub spec fn is_sparseness(found: Sparseness, around: Neighborhood, radii: [Distance]) -> Bool {
+  found.is_magnified == (defined_reach(around, radii, false) < F64.smallest_normal())
+    and found.amount == defined_reach(around, radii, found.is_magnified)
 }
 
-pub spec fn reaches(neighbors: [Neighbor], radii: [Distance]) -> [F64] {
-  neighbors.map(neighbor => max(neighbor.distance, value_at(radii, neighbor.site)))
+// The mean reachability distance of the neighbors, or a pile's spread.
+pub spec fn defined_reach(around: Neighborhood, radii: [Distance], is_magnified: Bool) -> F64 {
+  if around.pile_spread is some(spread) {
+    return defined_length(spread.gap, is_magnified) * spread.fraction
+  }
+
+  defined_mean(around.neighbors, reaches(around.neighbors, radii, is_magnified)) else 0.0
+}
+
+pub spec fn reaches(neighbors: [Neighbor], radii: [Distance], is_magnified: Bool) -> [F64] {
+  neighbors.map(neighbor => {
+    defined_length(max(neighbor.distance, value_at(radii, neighbor.site)), is_magnified)
+  })
+}
+
+pub spec fn defined_length(distance: F64, is_magnified: Bool) -> F64 {
+  if is_magnified { min(distance * magnification, F64.max_value()) } else { distance }
 }
 
 // The mean of the neighbors' density ratios.
-pub spec fn defined_score(own: Distance, neighbors: [Neighbor], sparseness: [Distance]) -> F64 {
+pub spec fn defined_score(own: Sparseness, neighbors: [Neighbor], sparseness: [Sparseness]) -> F64 {
   defined_mean(neighbors, ratios(own, neighbors, sparseness)) else 1.0
 }
 
-pub spec fn ratios(own: Distance, neighbors: [Neighbor], sparseness: [Distance]) -> [F64] {
-  neighbors.map(neighbor => defined_ratio(own, value_at(sparseness, neighbor.site)))
+pub spec fn ratios(own: Sparseness, neighbors: [Neighbor], sparseness: [Sparseness]) -> [F64] {
+  neighbors.map(neighbor => defined_ratio(own, sparseness_at(sparseness, neighbor.site)))
 }
 
-pub spec fn defined_ratio(own: F64, neighbor: F64) -> F64 {
+pub spec fn defined_ratio(own: Sparseness, neighbor: Sparseness) -> F64 {
   if own == neighbor { return 1.0 }
-  if neighbor == 0.0 { F64.max_value() } else { min(own / neighbor, F64.max_value()) }
+  if neighbor.amount == 0.0 { return F64.max_value() }
+  quotient = own.amount / neighbor.amount
+  if own.is_magnified == neighbor.is_magnified { return min(quotient, F64.max_value()) }
+  min(
+    if own.is_magnified { quotient / magnification } else { quotient * magnification },
+    F64.max_value(),
+  )
 }
 
 // Each neighbor's value counts once for each of its items.
@@ -55,24 +83,27 @@ pub spec fn sum_of_shares(neighbors: [Neighbor], values: [F64], items: F64, n: I
 
 pub spec fn value_at(values: [Distance], site: Site) -> F64 { values.get(site) else 0.0 }
 
+pub spec fn sparseness_at(values: [Sparseness], site: Site) -> Sparseness {
+  values.get(site) else Sparseness {}
+}
+
 // The two lists have the same value for each of these neighbors.
-pub spec fn agree_on(neighbors: [Neighbor], a: [Distance], b: [Distance]) -> Bool {
-  every neighbor in neighbors {
-    identical(value_at(a, neighbor.site), value_at(b, neighbor.site))
-  }
+pub spec fn agree_on<T>(neighbors: [Neighbor], a: [T], b: [T]) -> Bool {
+  every neighbor in neighbors { identical(a.get(neighbor.site), b.get(neighbor.site)) }
 }
 
 pub proof fn only_neighbors_radii_matter(around: Neighborhood, a: [Distance], b: [Distance]) {
   claim if agree_on(around.neighbors, a, b) {
-    identical(defined_sparseness(around, a), defined_sparseness(around, b))
+    identical(defined_reach(around, a, false), defined_reach(around, b, false))
+      and identical(defined_reach(around, a, true), defined_reach(around, b, true))
   }
 }
 
 pub proof fn only_neighbors_sparseness_matters(
-  own: Distance,
+  own: Sparseness,
   neighbors: [Neighbor],
-  a: [Distance],
-  b: [Distance],
+  a: [Sparseness],
+  b: [Sparseness],
 ) {
   claim if agree_on(neighbors, a, b) {
     identical(defined_score(own, neighbors, a), defined_score(own, neighbors, b))

@@ -4,8 +4,8 @@
 // of distances and so is finite whenever they are.
 
 import ./definition {
-  defined_mean, defined_ratio, defined_score, defined_sparseness, ratios, reaches, sum_of_shares,
-  weight, weighted_sum,
+  Sparseness, defined_mean, defined_ratio, defined_reach, defined_score, is_sparseness,
+  magnification, ratios, reaches, sum_of_shares, weight, weighted_sum,
 }
 import ./nearest { Distance }
 import ./neighborhood { Neighbor, Neighborhood }
@@ -14,26 +14,44 @@ import ./neighborhood { Neighbor, Neighborhood }
 // claims below say that no result is infinite or undefined.
 pub type Score = F64 where 0.0 <= it <= F64.max_value()
 
-// The mean reachability distance of the neighbors. Each counts as at least its own radius away,
-// which steadies the estimate inside a cluster. radii has an entry for each site.
-pub fn sparseness_of(around: Neighborhood, radii: [Distance]) -> Distance {
+pub fn sparseness_of(around: Neighborhood, radii: [Distance]) -> Sparseness {
   require around.neighbors.all(neighbor => neighbor.site < radii.size)
 
   claim never panics
-  claim result == defined_sparseness(around, radii)
+  claim is_sparseness(result, around, radii)
+
+  amount = mean_reach(around, radii, is_magnified: false)
+  if amount >= F64.smallest_normal() { return Sparseness { amount } }
+  Sparseness { amount: mean_reach(around, radii, is_magnified: true), is_magnified: true }
+}
+
+// The mean reachability distance of the neighbors. Each counts as at least its own radius away,
+// which steadies the estimate inside a cluster. radii has an entry for each site.
+fn mean_reach(around: Neighborhood, radii: [Distance], is_magnified: Bool) -> Distance {
+  require around.neighbors.all(neighbor => neighbor.site < radii.size)
+
+  claim result == defined_reach(around, radii, is_magnified)
 
   // A pile's mean is 0, which would give an infinite score to anything that has it as a neighbor.
-  if around.pile_spread is some(spread) { return spread }
+  if around.pile_spread is some(spread) {
+    return length(spread.gap, is_magnified) * spread.fraction
+  }
 
   mean(
     around.neighbors,
-    proof_only(reaches(around.neighbors, radii)),
-    neighbor => max(neighbor.distance, radii[neighbor.site]),
+    proof_only(reaches(around.neighbors, radii, is_magnified)),
+    neighbor => length(max(neighbor.distance, radii[neighbor.site]), is_magnified),
   ) else 0.0
 }
 
+// Only the parts of a tiny mean are magnified, so the limit is never reached. It lets the proof
+// that nothing overflows do without that fact.
+fn length(distance: Distance, is_magnified: Bool) -> Distance {
+  if is_magnified { min(distance * magnification, F64.max_value()) } else { distance }
+}
+
 // An item that has no neighbors has nothing to differ from, so it scores 1.
-pub fn score_of(own: Distance, neighbors: [Neighbor], sparseness: [Distance]) -> Score {
+pub fn score_of(own: Sparseness, neighbors: [Neighbor], sparseness: [Sparseness]) -> Score {
   require neighbors.all(neighbor => neighbor.site < sparseness.size)
 
   claim never panics
@@ -48,14 +66,18 @@ pub fn score_of(own: Distance, neighbors: [Neighbor], sparseness: [Distance]) ->
 
 // How many times denser a neighbor's surroundings are than an item's, given the sparseness of each.
 // A ratio that's too large for an F64 is given as the largest one.
-pub fn density_ratio(own: Distance, neighbor: Distance) -> Score {
+pub fn density_ratio(own: Sparseness, neighbor: Sparseness) -> Score {
   claim never panics
   claim if own == neighbor { result == 1.0 }
   claim identical(result, defined_ratio(own, neighbor))
 
   if own == neighbor { return 1.0 }  // That includes 0 and 0.
-  if neighbor == 0.0 { return F64.max_value() }
-  min(own / neighbor, F64.max_value())
+  if neighbor.amount == 0.0 { return F64.max_value() }
+
+  var ratio = own.amount / neighbor.amount
+  if own.is_magnified and not neighbor.is_magnified { ratio /= magnification }
+  if neighbor.is_magnified and not own.is_magnified { ratio *= magnification }
+  min(ratio, F64.max_value())
 }
 
 // The mean of a value over all of the neighbors' items, or none if there are none. Proofs

@@ -1,11 +1,11 @@
 // What a calculation from scratch would find. It only looks at the number of items at each site and
 // the distances between sites, so it doesn't depend on the lists or on the edits that led here.
 
-import ./definition { defined_score, defined_sparseness }
+import ./definition { defined_score, is_sparseness }
 import ./measured { Measured }
 import ./nearest { Distance, NeighborCount, Site }
 import ./neighborhood {
-  Neighborhood, count_at, is_entry_for, item_total, items_closer, spread_over,
+  Neighborhood, count_at, is_entry_for, is_spread_over, item_total, items_closer,
 }
 import ./scores { Scores }
 
@@ -45,7 +45,7 @@ spec fn View.has_radius(self, around: Neighborhood) -> Bool {
 spec fn View.has_pile_spread(self, around: Neighborhood) -> Bool {
   if around.pile_spread is some(spread) {
     @others_at(@site) >= @k and any next: Site {
-      @is_nearest(next) and spread == spread_over(@distance(next), count_at(@counts, @site), @k)
+      @is_nearest(next) and is_spread_over(spread, @distance(next), count_at(@counts, @site), @k)
     }
   } else {
     @others_at(@site) < @k or every other: Site { other == @site or @others_at(other) == 0 }
@@ -71,7 +71,7 @@ spec fn is_fresh_at(now: Scores, site: Site) -> Bool {
     and view.has_radius(around)
     and view.has_pile_spread(around)
     and now.radii[site] == around.radius
-    and now.sparseness[site] == defined_sparseness(around, now.radii)
+    and is_sparseness(now.sparseness[site], around, now.radii)
     and now.scores[site] == defined_score(now.sparseness[site], around.neighbors, now.sparseness)
 }
 

@@ -13,10 +13,15 @@ pub data Neighborhood {
   neighbors: List<Neighbor> = [],
   // The distance to the kth nearest item, which the literature calls the k-distance.
   radius: Distance = 0.0,
-  // A pile is more than k items at one site, so its radius is 0. This is what its radius would be
-  // if they were spread evenly over the gap to the next site.
-  pile_spread: Distance? = none,
+  pile_spread: Spread? = none,
 }
+
+// A pile is more than k items at one site, so its radius is 0. If they were spread evenly over the
+// gap to the next site, it would be this fraction of that gap. The two are kept apart because their
+// product can be too small for an F64.
+pub data Spread { gap: Distance, fraction: Fraction }
+
+pub type Fraction = F64 where 0.0 <= it <= 1.0
 
 // Says all that a neighborhood is, given the site's links, closest first.
 pub spec fn is_neighborhood(
@@ -42,7 +47,7 @@ pub spec fn is_neighborhood(
     and (found.radius == 0.0 or items_closer(found.neighbors, found.radius) < k)
     and if duplicates >= k and links.size > 0 {
       found.pile_spread is some(spread)
-        and spread == spread_over(links[0].distance, counts[site], k)
+        and is_spread_over(spread, links[0].distance, counts[site], k)
     } else {
       found.pile_spread is none
     }
@@ -64,8 +69,8 @@ pub spec fn items_closer(neighbors: [Neighbor], radius: F64) -> Int {
   neighbors.sum(neighbor => if neighbor.distance < radius { neighbor.count } else { 0 })
 }
 
-pub spec fn spread_over(gap: F64, count: Size, k: NeighborCount) -> F64 {
-  gap * (F64(k) / F64(count))
+pub spec fn is_spread_over(spread: Spread, gap: F64, count: Size, k: NeighborCount) -> Bool {
+  spread.gap == gap and spread.fraction == F64(k) / F64(count)
 }
 
 // counts has the number of items at each site.
@@ -121,7 +126,7 @@ pub fn neighborhood_of(
   }
 
   if item_count >= k and links.first() is some(next) {
-    found.pile_spread = next.distance * (F64(k) / F64(counts[site]))
+    found.pile_spread = Spread { gap: next.distance, fraction: F64(k) / F64(counts[site]) }
   }
 
   spec own = found.neighbors.size

@@ -26,7 +26,9 @@ test "with fewer than k other items, they're all neighbors" {
 
 test "a pile is its own neighborhood, and is spread over the gap to the next site" {
   found = around([10.0, 11.0], [8, 1, 1], 2)
-  expect found.sites() == [0] and found.radius == 0.0 and found.pile_spread == 2.5
+  expect found.sites() == [0]
+    and found.radius == 0.0
+    and found.pile_spread == Spread { gap: 10.0, fraction: 0.25 }
 }
 
 test "k items at one site aren't yet a pile" {

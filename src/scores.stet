@@ -10,7 +10,7 @@
 
 part proofs/scores
 
-import ./definition { defined_score, defined_sparseness, value_at }
+import ./definition { Sparseness, defined_score, is_sparseness, sparseness_at, value_at }
 import ./formula { Score, score_of, sparseness_of }
 import ./graph { Graph, Refill }
 import ./nearest { Distance, Link, NeighborCount, Site }
@@ -23,7 +23,7 @@ pub type Scores {
   pub readonly neighborhoods: List<Neighborhood> = [],
   // A copy of each neighborhood's radius, packed together for the loops that read many of them.
   pub readonly radii: List<Distance> = [],
-  pub readonly sparseness: List<Distance> = [],
+  pub readonly sparseness: List<Sparseness> = [],
   pub readonly scores: List<Score> = [],
   // The sites whose scores the last edit worked out.
   pub readonly rescored: Set<Site> = Set(),
@@ -58,7 +58,7 @@ pub spec fn Scores.has_right_neighborhood(self, site: Site) -> Bool {
 
 pub spec fn Scores.has_right_sparseness(self, site: Site) -> Bool {
   site < min(@neighborhoods.size, @sparseness.size)
-    and @sparseness[site] == defined_sparseness(@neighborhoods[site], @radii)
+    and is_sparseness(@sparseness[site], @neighborhoods[site], @radii)
 }
 
 pub spec fn Scores.has_right_score(self, site: Site) -> Bool {
@@ -73,7 +73,7 @@ spec fn Scores.is_affected(self, site: Site, before: Scores, edited: Site?) -> B
   edited == site or @neighborhoods.get(site) != before.neighborhoods.get(site) or any other: Site {
     @sees(site, other)
       and (value_at(@radii, other) != value_at(before.radii, other)
-        or value_at(@sparseness, other) != value_at(before.sparseness, other))
+        or sparseness_at(@sparseness, other) != sparseness_at(before.sparseness, other))
   }
 }
 
@@ -115,7 +115,7 @@ pub fn Scores.add_site(edit self, links: [Link]) -> Site {
   @counts.grow_to(site + 1, 0)
   @neighborhoods.grow_to(site + 1, Neighborhood {})
   @radii.grow_to(site + 1, 0.0)
-  @sparseness.grow_to(site + 1, 0.0)
+  @sparseness.grow_to(site + 1, Sparseness {})
   @scores.grow_to(site + 1, 1.0)
   @counts[site] = 1
   listers = @graph.listers(site)

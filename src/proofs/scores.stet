@@ -183,7 +183,7 @@ spec fn Scores.is_after_step_2(
   last_stale: Set<Site>,
   stale: Set<Site>,
 ) -> Bool {
-  has_changed = value_at(@sparseness, site) != value_at(last.sparseness, site)
+  has_changed = sparseness_at(@sparseness, site) != sparseness_at(last.sparseness, site)
   identical(self, Scores { ..last, sparseness: @sparseness })
     and @sparseness.size == last.sparseness.size
     and (every other in 0..@sparseness.size {
@@ -275,7 +275,7 @@ proof fn step_2_adds_the_affected(
 ) {
   require last.all_are_affected(last_stale, before, edited),
     now.is_after_step_2(last, site, last_stale, stale)
-  require identical(value_at(last.sparseness, site), value_at(before.sparseness, site))
+  require identical(sparseness_at(last.sparseness, site), sparseness_at(before.sparseness, site))
 
   claim now.all_are_affected(stale, before, edited)
 }
