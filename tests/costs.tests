@@ -2,6 +2,7 @@
 // so these limits mean the same on every machine.
 
 import lof { Detector }
+import random
 import tasks { Limits }
 
 fn apart(a: F64, b: F64) -> F64 { (a - b).abs() }
@@ -19,4 +20,30 @@ test "a window slides over a stuck reading without moving all of its duplicates"
   })
 
   expect left == 50_000
+}
+
+type Order = oldest_first | newest_first | all_but_the_oldest | shuffled
+
+test "no call on one duplicate slows down as its pile grows, whatever order they leave in" {
+  order = each(Order.all)
+  size = 60_000
+  tasks.isolated(limits: Limits { cpu: :total(1s) }, () => {
+    var detector = Detector<F64>.new(10), rng = random.new(1)
+    beside = detector.insert(21.0, apart)
+    var ids = List.filled_by(size, _ => detector.insert(20.0, apart))
+    oldest = ids[0]
+    match order {
+      :oldest_first => {}
+      :newest_first => ids.reverse()
+      :all_but_the_oldest => { _ = ids.remove(0) }
+      :shuffled => rng.shuffle(edit ids)
+    }
+
+    for id in ids {
+      expect detector.get(id) == 20.0 and detector.score(id) is not none
+      expect detector.explain(id) is not none and detector.explain(beside) is not none
+      _ = detector.explain(oldest)
+      expect detector.remove(id, apart) == 20.0
+    }
+  })
 }
