@@ -10,12 +10,13 @@
 
 pub module
 
-part proofs/index, proofs/measuring
+part proofs/measuring
 
 import ./src/definition
 import ./src/formula
 import ./src/fresh
 import ./src/graph { Refill }
+import ./src/group { Group, Member }
 import ./src/nearest { Distance, Link, Site, distance_to }
 import ./src/ranking { Candidate }
 import ./src/scores { Scores }
@@ -57,46 +58,43 @@ InvalidDistance is Shown {
   }
 }
 
-type Member<T: Owned> { id: Id, item: T }
-
 // Duplicates share a site, since a list of each one's neighbors would take quadratic space.
 pub type Detector<T: Owned> {
-  // The items at each site, oldest first.
-  members: List<List<Member<T>>>,
+  // The items at each site, if it's in use.
+  groups: List<Group<T>?>,
   site_of: Map<Id, Site>,
   inserted: Size,
   sites: Scores,
 }
   claim every id, _ in @site_of { id.number < @inserted }
+  claim every entry in @groups {
+    if entry is some(group) { group.is_older_than(@inserted) }
+  }
   // The lists are complete, their reverses match, and no score is stale.
   claim @sites.is_valid()
   // The scores are those of the items that are here.
-  claim @members.size == @sites.counts.size
-  claim every site, members in @members { members.size == @sites.counts[site] }
-  claim is_indexed(@members, @site_of)
+  claim @groups.size == @sites.counts.size
+  claim every site, entry in @groups { (entry?.size() else 0) == @sites.counts[site] }
+  claim is_indexed(@groups, @site_of)
 
-// Each site's members are oldest first, and site_of has just them.
-spec fn is_indexed<T: Owned>(members: [List<Member<T>>], site_of: Map<Id, Site>) -> Bool {
-  (every group in members { is_oldest_first(group) })
-    and (every site, group in members {
-      every member in group { site_of.get(member.id) == site }
-    })
-    and every id, site in site_of {
-      site < members.size and members[site].any(member => member.id == id)
+// site_of has just the items that are in the groups.
+spec fn is_indexed<T: Owned>(groups: [Group<T>?], site_of: Map<Id, Site>) -> Bool {
+  every site: Site {
+    every number: Size {
+      (item_at(groups, site, number) is not none) == (site_of.get(Id { number }) == site)
     }
+  }
 }
 
-spec fn is_oldest_first<T: Owned>(members: [Member<T>]) -> Bool {
-  every j in 0..members.size {
-    every i in 0..j { members[i].id.number < members[j].id.number }
-  }
+spec fn item_at<T: Owned>(groups: [Group<T>?], site: Site, number: Size) -> read T? {
+  if site < groups.size { groups[site]?.get(number) } else { none }
 }
 
 // Each item will be compared with its k nearest items, and any that tie with the last of those.
 pub fn Detector.new(k: NeighborCount) -> Detector<T> {
   claim result.size() == 0 and result.sites.graph.k == k
 
-  Detector { members: [], site_of: Map(), inserted: 0, sites: Scores.new(k) }
+  Detector { groups: [], site_of: Map(), inserted: 0, sites: Scores.new(k) }
 }
 
 pub fn Detector.size(self) -> Size { @site_of.size }
@@ -121,23 +119,24 @@ pub fn Detector.insert<T: Owned, E>(
 
   links = @links_to([], other => checked(distance(other.item, item)))
 
+  id = Id { number: @inserted }
   var site = 0
   if links.first_where(link => link.distance == 0.0) is some(duplicate) {
     site = duplicate.site
-    @sites.set_count(site, @members[site].size + 1)
+    edit group = @groups[site] else panic("a link leads to a site that's in use")
+    group.add(id.number, item)
+    @sites.set_count(site, group.size())
   } else {
     site = @sites.add_site(links)
-    if site == @members.size { @members.push([]) }
+    if site == @groups.size { @groups.push(none) }
+    @groups[site] = Group.new(id.number, item)
   }
 
-  id = Id { number: @inserted }
   @inserted += 1
-  @members[site].push(Member { id, item })
   @site_of[id] = site
-  proof index_after_insertion(old @members, old @site_of, @members, @site_of, site, id)
-  prove @has_joined(old self, site, distance)
+  prove @has_joined(old self, site, id.number, distance)
   proof if is_lawful(distance) and (old self).is_measured_by(distance) {
-    inserting(old self, self, site, distance)
+    inserting(old self, self, site, id.number, distance)
   }
 
   id
@@ -159,22 +158,23 @@ pub fn Detector.remove<T: Owned, E>(edit self, id: Id, distance: fn(T, T) -> F64
   claim if (old self).is_measured_by(distance) { @is_measured_by(distance) }
 
   site = try @site_of.get(id)
-  if @members[site].size > 1 {
-    @sites.set_count(site, @members[site].size - 1)
+  item = if edit @groups[site] is some(group) and group.size() > 1 {
+    @sites.set_count(site, group.size() - 1)
+    group.remove(id.number)
   } else {
     refills = @refills_without(site, distance)
     @sites.remove_site(site, refills)
     prove if (old self).is_measured_by(distance) {
       @sites.graph.measured.is_same_as(old @sites.graph.measured)
     }
+
+    last = @groups[site].take() else panic("an item's site is in use")
+    last.into_item()
   }
 
   _ = @site_of.swap_remove(id)
-  at = position_of(id, @members[site])
-  member = @members[site].remove(at)
-  proof index_after_removal(old @members, old @site_of, @members, @site_of, site, at)
-  proof if (old self).is_measured_by(distance) { removing(old self, self, site, at, distance) }
-  take member.item
+  proof if (old self).is_measured_by(distance) { removing(old self, self, distance) }
+  item
 }
 
 // k is as it was, and so is every item but this one.
@@ -184,9 +184,15 @@ spec fn Detector.has_same_others(self, before: Detector<T>, id: Id) -> Bool {
 }
 
 // Returns none if the item has been removed, as do the other methods that take an id.
-pub fn Detector.get(self, id: Id) -> read T? {
-  members = @members[try @site_of.get(id)]
-  members[position_of(id, members)].item
+pub fn Detector.get(self, id: Id) -> read T? { @group_at(try @site_of.get(id)).get(id.number) }
+
+fn Detector.group_at(self, site: Site) -> read Group<T> {
+  @groups[site] else panic("the site is in use")
+}
+
+// Oldest first.
+fn Detector.ids_at(self, site: Site) -> List<Id> {
+  @group_at(site).numbers().map(number => Id { number })
 }
 
 pub fn Detector.score(self, id: Id) -> Score? {
@@ -293,9 +299,8 @@ fn Detector.neighbors_of(self, id: Id) -> List<Neighbor> {
 
   site = @site_of[id]
   @sites.neighborhoods[site].neighbors.map(near => {
-    members = @members[near.site]
     Neighbor {
-      id: if members[0].id == id { members[1].id } else { members[0].id },
+      id: Id { number: @group_at(near.site).oldest_apart_from(id.number) },
       count: near.count,
       distance: near.distance,
       density_ratio: formula.density_ratio(@sites.sparseness[site], @sites.sparseness[near.site]),
@@ -305,13 +310,13 @@ fn Detector.neighbors_of(self, id: Id) -> List<Neighbor> {
 
 // Returns the other items that are at distance 0 from this one, oldest first.
 pub fn Detector.duplicates_of(self, id: Id) -> List<Id>? {
-  @members[try @site_of.get(id)].map(member => member.id).filter(other => other != id)
+  @ids_at(try @site_of.get(id)).filter(other => other != id)
 }
 
 // Returns the items whose scores were worked out by the last edit that changed anything, oldest
 // first. Every other item's score is as it was before that edit.
 pub fn Detector.rescored(self) -> List<Id> {
-  @sites.rescored.keys().flat_map(site => @members[site].map(member => member.id)).sorted()
+  @sites.rescored.keys().flat_map(site => @ids_at(site)).sorted()
 }
 
 fn Detector.refills_without<T: Owned, E>(
@@ -354,13 +359,13 @@ fn Detector.refill<T: Owned, E>(
 
   claim if succeeds and @is_measured_by(distance) { @sites.graph.agrees_with(result) }
 
-  own = @members[site][0]
+  own = @group_at(site).oldest
 
   // The older item goes first, as it does in insert. A function that rounds differently in the two
   // directions would otherwise make and break ties.
   links = @links_to([site, leaving], other => {
     checked(
-      if other.id < own.id {
+      if other.number < own.number {
         distance(other.item, own.item)
       } else {
         distance(own.item, other.item)
@@ -371,8 +376,9 @@ fn Detector.refill<T: Owned, E>(
   prove every link in links {
     if @is_measured_by(distance) { link.distance == @between(site, link.site) }
   } by {
-    prove @is_pair_measured_by(site, 0, link.site, 0, distance)
-    prove @is_pair_measured_by(link.site, 0, site, 0, distance)
+    spec other = @oldest_at(link.site)
+    prove @is_pair_measured_by(site, own.number, link.site, other, distance)
+    prove @is_pair_measured_by(link.site, other, site, own.number, distance)
   }
 
   Refill.new(site, links, @sites.graph.k)
@@ -387,22 +393,23 @@ fn Detector.links_to<T: Owned, E>(
   claim if succeeds { @sites.graph.is_covered_by(result, skipped) }
   claim if succeeds {
     every link in result {
-      @has_site(link.site)
-        and measure(@members[link.site][0]) returns found
+      link.site < @groups.size
+        and @groups[link.site] is some(group)
+        and measure(group.oldest) returns found
         and found == link.distance
     }
   }
 
   var links = List<Link>()
-  links.reserve(@members.size)
-  for site, members in @members {
+  links.reserve(@groups.size)
+  for site, entry in @groups {
     invariant every other: Site {
       (distance_to(links, other) is not none)
         == (other < site and @sites.graph.has(other) and not skipped.has(other))
     }
 
-    if members.is_empty() or skipped.has(site) { continue }
-    links.push(Link { site, distance: measure(members[0]) })
+    group = entry else continue
+    if not skipped.has(site) { links.push(Link { site, distance: measure(group.oldest) }) }
   }
 
   links
@@ -410,12 +417,4 @@ fn Detector.links_to<T: Owned, E>(
 
 fn checked(distance: F64) -> Distance fails InvalidDistance {
   Distance.of(distance) else fail InvalidDistance { distance }
-}
-
-fn position_of<T: Owned>(id: Id, members: [Member<T>]) -> Size {
-  proved require is_oldest_first(members), members.any(member => member.id == id)
-
-  claim result < members.size and members[result].id == id
-
-  members.partition_point(member => member.id < id)
 }

@@ -13,7 +13,11 @@ spec fn Detector.between(self, from: Site, to: Site) -> F64 {
 }
 
 spec fn Detector.has_site(self, site: Site) -> Bool {
-  site < @members.size and @members[site].size > 0
+  site < @groups.size and @groups[site] is not none
+}
+
+spec fn Detector.oldest_at(self, site: Site) -> Size {
+  if site < @groups.size { @groups[site]?.oldest.number else 0 } else { 0 }
 }
 
 // README.md's rules for a distance function.
@@ -33,15 +37,16 @@ pub spec fn is_lawful<T: Owned, E>(distance: fn(T, T) -> F64 fails E) -> Bool {
 // Items share a site just if they're at distance 0. For any other two, the distance that's recorded
 // between their sites is the one that the function gives.
 pub spec fn Detector.is_measured_by<T: Owned, E>(self, distance: fn(T, T) -> F64 fails E) -> Bool {
-  every from in 0..@members.size {
-    every to in 0..@members.size {
-      every i in 0..@members[from].size {
-        every j in 0..@members[to].size { @is_pair_measured_by(from, i, to, j, distance) }
+  every from: Site {
+    every to: Site {
+      every i: Size {
+        every j: Size { @is_pair_measured_by(from, i, to, j, distance) }
       }
     }
   }
 }
 
+// i and j are the numbers of items, and this only says anything if they're at those sites.
 spec fn Detector.is_pair_measured_by<T: Owned, E>(
   self,
   from: Site,
@@ -50,9 +55,9 @@ spec fn Detector.is_pair_measured_by<T: Owned, E>(
   j: Size,
   distance: fn(T, T) -> F64 fails E,
 ) -> Bool {
-  require from < @members.size, to < @members.size, i < @members[from].size, j < @members[to].size
-
-  given = answer(distance, @members[from][i].item, @members[to][j].item)
+  a = item_at(@groups, from, i) else return true
+  b = item_at(@groups, to, j) else return true
+  given = answer(distance, a, b)
   if from == to {
     i == j or given == 0.0
   } else {
@@ -65,53 +70,46 @@ spec fn Detector.is_pair_measured_by<T: Owned, E>(
 proof fn removing<T: Owned, E>(
   before: Detector<T>,
   now: Detector<T>,
-  site: Site,
-  at: Size,
   distance: fn(T, T) -> F64 fails E,
 ) {
-  require site < before.members.size, at < before.members[site].size
-  require identical(
-    now.members,
-    before.members.with_item_at(site, before.members[site].without(at)),
-  )
+  require every site: Site {
+    every i: Size {
+      item_at(now.groups, site, i) is none
+        or identical(item_at(now.groups, site, i), item_at(before.groups, site, i))
+    }
+  }
+
   require before.is_measured_by(distance),
     now.sites.graph.measured.is_same_as(before.sites.graph.measured)
 
   claim now.is_measured_by(distance)
 
-  prove every from in 0..now.members.size {
-    every to in 0..now.members.size {
-      every i in 0..now.members[from].size {
-        every j in 0..now.members[to].size { now.is_pair_measured_by(from, i, to, j, distance) }
+  prove every from: Site {
+    every to: Site {
+      every i: Size {
+        every j: Size { now.is_pair_measured_by(from, i, to, j, distance) }
       }
     }
   } by {
-    spec old_i = if from == site and i >= at { i + 1 } else { i }
-    spec old_j = if to == site and j >= at { j + 1 } else { j }
-    prove before.is_pair_measured_by(from, old_i, to, old_j, distance)
+    prove before.is_pair_measured_by(from, i, to, j, distance)
   }
 }
 
-spec fn Detector.size_at(self, site: Site) -> Size {
-  if site < @members.size { @members[site].size } else { 0 }
-}
-
-// The item has been added at the end of this site, after it was measured against the oldest item at
-// each site.
+// The item with this number has been added at this site, after it was measured against the oldest
+// item at each site.
 spec fn Detector.has_joined<T: Owned, E>(
   self,
   before: Detector<T>,
   site: Site,
+  number: Size,
   distance: fn(T, T) -> F64 fails E,
 ) -> Bool {
-  if not @has_site(site) { return false }
-  item = @members[site][@size_at(site) - 1].item
-  (every other: Site {
-    @size_at(other) == before.size_at(other) + Int(other == site)
-  })
-    and (every other in 0..before.members.size {
-      every i in 0..before.members[other].size {
-        identical(@members[other][i], before.members[other][i])
+  item = item_at(@groups, site, number) else return false
+  item_at(before.groups, site, number) is none
+    and (every other: Site {
+      every i: Size {
+        (other == site and i == number)
+          or identical(item_at(@groups, other, i), item_at(before.groups, other, i))
       }
     })
     and (every from: Site {
@@ -122,11 +120,11 @@ spec fn Detector.has_joined<T: Owned, E>(
       }
     })
     and if before.has_site(site) {
-      answer(distance, before.members[site][0].item, item) == 0.0
+      before.answer_from(site, item, distance) == 0.0
     } else {
       every other: Site {
         if before.has_site(other) {
-          answer(distance, before.members[other][0].item, item) == @between(other, site)
+          before.answer_from(other, item, distance) == @between(other, site)
             and @between(site, other) == @between(other, site)
             and @between(site, other) > 0.0
         }
@@ -134,30 +132,43 @@ spec fn Detector.has_joined<T: Owned, E>(
     }
 }
 
+// What the distance function gives from a site's oldest item to this one.
+spec fn Detector.answer_from<T: Owned, E>(
+  self,
+  site: Site,
+  item: T,
+  distance: fn(T, T) -> F64 fails E,
+) -> Distance? {
+  answer(distance, try item_at(@groups, site, @oldest_at(site)), item)
+}
+
 proof fn inserting<T: Owned, E>(
   before: Detector<T>,
   now: Detector<T>,
   site: Site,
+  number: Size,
   distance: fn(T, T) -> F64 fails E,
 ) {
-  require now.has_joined(before, site, distance),
+  require now.has_joined(before, site, number, distance),
     before.is_measured_by(distance),
     is_lawful(distance)
 
   claim now.is_measured_by(distance)
 
-  prove every from in 0..now.members.size {
-    every to in 0..now.members.size {
-      every i in 0..now.members[from].size {
-        every j in 0..now.members[to].size { now.is_pair_measured_by(from, i, to, j, distance) }
+  prove every from: Site {
+    every to: Site {
+      every i: Size {
+        every j: Size { now.is_pair_measured_by(from, i, to, j, distance) }
       }
     }
   } by {
-    if i < before.size_at(from) and j < before.size_at(to) {
-      prove before.is_pair_measured_by(from, i, to, j, distance)
-    } else {
-      if i < before.size_at(from) { newcomer_is_measured(before, now, site, from, i, distance) }
-      if j < before.size_at(to) { newcomer_is_measured(before, now, site, to, j, distance) }
+    prove before.is_pair_measured_by(from, i, to, j, distance)
+    if item_at(before.groups, from, i) is not none {
+      newcomer_is_measured(before, now, site, number, from, i, distance)
+    }
+
+    if item_at(before.groups, to, j) is not none {
+      newcomer_is_measured(before, now, site, number, to, j, distance)
     }
   }
 }
@@ -167,31 +178,29 @@ proof fn newcomer_is_measured<T: Owned, E>(
   before: Detector<T>,
   now: Detector<T>,
   site: Site,
+  number: Size,
   other: Site,
   i: Size,
   distance: fn(T, T) -> F64 fails E,
 ) {
-  require now.has_joined(before, site, distance),
+  require now.has_joined(before, site, number, distance),
     before.is_measured_by(distance),
     is_lawful(distance)
-  require i < before.size_at(other)
+  require item_at(before.groups, other, i) is not none
 
-  claim now.is_pair_measured_by(other, i, site, before.size_at(site), distance)
-  claim now.is_pair_measured_by(site, before.size_at(site), other, i, distance)
+  claim now.is_pair_measured_by(other, i, site, number, distance)
+  claim now.is_pair_measured_by(site, number, other, i, distance)
 
-  prove now.size_at(other) >= before.size_at(other)
-    and now.size_at(site) == before.size_at(site) + 1
-
-  spec item = now.members[site][before.size_at(site)].item
-  spec older = before.members[other][i].item
+  spec item = item_at(now.groups, site, number) else never
+  spec older = item_at(before.groups, other, i) else never
   prove answer(distance, item, older) == answer(distance, older, item)
   if before.has_site(site) {
-    spec twin = before.members[site][0].item
+    spec twin = item_at(before.groups, site, before.oldest_at(site)) else never
     prove answer(distance, twin, older) == answer(distance, item, older)
     prove answer(distance, twin, older) == answer(distance, older, twin)
-    prove before.is_pair_measured_by(site, 0, other, i, distance)
-    prove before.is_pair_measured_by(other, i, site, 0, distance)
+    prove before.is_pair_measured_by(site, before.oldest_at(site), other, i, distance)
+    prove before.is_pair_measured_by(other, i, site, before.oldest_at(site), distance)
   } else {
-    prove before.is_pair_measured_by(other, 0, other, i, distance)
+    prove before.is_pair_measured_by(other, before.oldest_at(other), other, i, distance)
   }
 }

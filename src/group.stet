@@ -1,0 +1,101 @@
+// The items at one site, which are duplicates of each other. Each is known by a number, and a lower
+// number is an older item. Any of them can be removed without moving the rest.
+
+pub data Member<T: Owned> { number: Size, item: T }
+
+pub type Group<T: Owned> {
+  // This is kept apart because every insertion measures the distance to it.
+  pub readonly oldest: Member<T>,
+  younger: Map<Size, T>,
+  // The numbers of the younger items, oldest first. Behind the first, it may still have some
+  // that have been removed.
+  queue: Deque<Size>,
+}
+  claim every number, _ in @younger { number > @oldest.number and @queue.items().has(number) }
+  claim is_rising(@queue.items())
+  claim @queue.is_empty() or @younger.has(@queue.items()[0])
+
+spec fn is_rising(numbers: [Size]) -> Bool {
+  every j in 0..numbers.size {
+    every i in 0..j { numbers[i] < numbers[j] }
+  }
+}
+
+pub fn Group.new(number: Size, take item: T) -> Group<T> {
+  Group { oldest: Member { number, item }, younger: Map(), queue: Deque() }
+}
+
+pub fn Group.size(self) -> Int { @younger.size + 1 }
+
+pub fn Group.has(self, number: Size) -> Bool { number == @oldest.number or @younger.has(number) }
+
+pub fn Group.get(self, number: Size) -> read T? {
+  if number == @oldest.number { @oldest.item } else { @younger.get(number) }
+}
+
+// Oldest first.
+pub fn Group.numbers(self) -> List<Size> {
+  var numbers: List<Size> = [@oldest.number]
+  for number in @queue {
+    if @younger.has(number) { numbers.push(number) }
+  }
+
+  numbers
+}
+
+pub fn Group.oldest_apart_from(self, number: Size) -> Size {
+  claim @has(result) and result != number
+  claim every other: Size {
+    if @has(other) and other != number { result <= other }
+  }
+
+  if number == @oldest.number { @queue[0] } else { @oldest.number }
+}
+
+// Every number that the group has had is below this one.
+pub spec fn Group.is_older_than(self, number: Int) -> Bool {
+  @oldest.number < number and every queued in @queue.items() { queued < number }
+}
+
+pub fn Group.add(edit self, number: Size, take item: T) {
+  proved require @is_older_than(number)
+
+  claim @size() == (old self).size() + 1 and @is_older_than(number + 1)
+  claim identical(@oldest, old @oldest)
+  claim every other: Size {
+    identical(@get(other), if other == number { item } else { (old self).get(other) })
+  }
+
+  @younger[number] = item
+  @queue.push_back(number)
+}
+
+// A group can't be empty, so use into_item for its last item.
+pub fn Group.remove(edit self, number: Size) -> T {
+  proved require @has(number), @size() > 1
+
+  claim @size() == (old self).size() - 1 and identical(result, (old self).get(number))
+  claim every other: Size {
+    identical(@get(other), if other == number { none } else { (old self).get(other) })
+  }
+
+  claim every later: Size {
+    if (old self).is_older_than(later) { @is_older_than(later) }
+  }
+
+  // If the oldest is leaving, the next in the queue takes its place.
+  taken = if number == @oldest.number { @queue[0] } else { number }
+  var member = Member {
+    number: taken,
+    item: @younger.swap_remove(taken) else panic("the group has the item"),
+  }
+
+  if number == @oldest.number { swap(edit member, edit @oldest) }
+  while @queue.first() is some(first) and not @younger.has(first) { @queue.pop_front() }
+
+  // This waits until half of the queue is stale, so it takes constant time for each removal.
+  if @queue.size > 2 * @younger.size { @queue.retain(queued => @younger.has(queued)) }
+  take member.item
+}
+
+pub fn Group.into_item(take self) -> T { take @oldest.item }
