@@ -47,3 +47,25 @@ test "no call on one duplicate slows down as its pile grows, whatever order they
     }
   })
 }
+
+// Each item is on an axis of its own, as points in many dimensions nearly are.
+data Spoke { axis: Int, length: F64 }
+
+fn spokes_apart(a: Spoke, b: Spoke) -> F64 {
+  if a.axis == b.axis { (a.length - b.length).abs() } else { a.length + b.length }
+}
+
+// Each new item is the nearest neighbor of all the others, until the next one comes.
+fn converging(size: Int, k: Int) -> Detector<Spoke> {
+  var detector = Detector<Spoke>.new(k)
+  for axis in 0..size {
+    _ = detector.insert(Spoke { axis, length: F64(size - axis + 10) }, spokes_apart)
+  }
+
+  detector
+}
+
+test "items that converge on a point are each added in linear time" {
+  size = tasks.isolated(limits: Limits { cpu: :total(4s) }, () => converging(2000, 1).size())
+  expect size == 2000
+}
