@@ -69,3 +69,29 @@ test "items that converge on a point are each added in linear time" {
   size = tasks.isolated(limits: Limits { cpu: :total(4s) }, () => converging(2000, 1).size())
   expect size == 2000
 }
+
+type Change = nearer_item | duplicate | farther_item | nearest_leaves
+
+// None of these leaves a list short, so none has to measure more than once for each item.
+test "an edit that reaches every item takes time in proportion to their neighbors" {
+  k = each(1, 3)
+  before = converging(2000, k)
+  nearest = before.outliers(2000).map(outlier => outlier.id).max() else panic("there are items")
+  for change in Change.all {
+    tasks.isolated(limits: Limits { cpu: :total(8ms) }, () => {
+      var detector = copy before
+      match change {
+        :nearer_item => {
+          _ = detector.insert(Spoke { axis: -1, length: 1.0 }, spokes_apart)
+        }
+        :duplicate => {
+          _ = detector.insert(Spoke { axis: 1999, length: 11.0 }, spokes_apart)
+        }
+        :farther_item => {
+          _ = detector.insert(Spoke { axis: -1, length: 1e6 }, spokes_apart)
+        }
+        :nearest_leaves => { _ = detector.remove(nearest, spokes_apart) }
+      }
+    })
+  }
+}
