@@ -228,7 +228,7 @@ fn Graph.vacancy(edit self) -> Site {
 
 // Offers a new site to the list of each site that it has a link to.
 fn Graph.offer_to_all(edit self, site: Site, links: [Link]) {
-  proved require @reverses_match(), has_no_repeats(links), site < @nearest.size
+  proved require @is_valid(), has_no_repeats(links), site < @nearest.size
   proved require every other: Site { @listed(other, site) is none }
   proved require every link in links { link.site < @nearest.size }
 
@@ -237,29 +237,62 @@ fn Graph.offer_to_all(edit self, site: Site, links: [Link]) {
     @was_offered(old self, other, site, distance_to(links, other))
   }
 
+  // Every list may drop the same site. So its reverses are swept once, and not searched for each.
+  var dropped = List<Site>()
   for at, link in links {
+    invariant @reverses_match_once_swept(dropped)
+    invariant every other: Site {
+      distance_to(@listed_by[site], other) is none or distance_to(links[..at], other) is not none
+    }
+
     invariant every other in 0..@nearest.size {
       @was_offered(old self, other, site, distance_to(links[..at], other))
     }
 
+    proof nearest.one_more(links, at)
     if link.distance <= @nearest[link.site].horizon {
-      @admit(link.site, Link { site, distance: link.distance })
+      @admit(link.site, Link { site, distance: link.distance }, edit dropped)
     }
   }
+
+  @sweep(dropped)
 }
 
-fn Graph.admit(edit self, site: Site, link: Link) {
-  proved require @reverses_match(), @listed(site, link.site) is none
+// Adds a link to a site's list, and notes the sites that it crowds out, whose reverses are stale.
+fn Graph.admit(edit self, site: Site, link: Link, edit dropped: List<Site>) {
   proved require site < @nearest.size,
     link.site < @nearest.size,
     link.distance <= @nearest[site].horizon
+  proved require @reverses_match_once_swept(dropped),
+    distance_to(@listed_by[link.site], site) is none
+  proved require every to: Site { @listed(site, to) is none or to < @nearest.size }
 
-  claim @reverses_match() and @only_list_differs_from(old self, site)
+  claim @reverses_match_once_swept(dropped) and @only_list_differs_from(old self, site)
   claim @nearest[site].is_after_offer((old @nearest)[site], link, @k)
+  claim identical(
+    @listed_by[link.site],
+    (old @listed_by)[link.site] + [Link { site, distance: link.distance }],
+  )
 
   @listed_by[link.site].push(Link { site, distance: link.distance })
-  dropped = @nearest[site].admit(link, @k)
-  unlist(edit @listed_by, site, dropped)
+  dropped.append(@nearest[site].admit(link, @k).map(gone => gone.site))
+}
+
+// Removes the reverses of the links to these sites that are now beyond a horizon.
+fn Graph.sweep(edit self, dropped: [Site]) {
+  proved require @reverses_match_once_swept(dropped)
+
+  claim @reverses_match()
+    and @only_lists_differ_from(old self)
+    and identical(@nearest, old @nearest)
+
+  sites = Set.of(dropped).keys()
+  for at, site in sites {
+    invariant @reverses_match_once_swept(sites[at..])
+
+    proof sweeping(@listed_by[site], @nearest)
+    @listed_by[site].retain(link => link.distance <= @nearest[link.site].horizon)
+  }
 }
 
 // Replaces one list. Proofs are also given the graph as it was before any refill.

@@ -37,6 +37,45 @@ spec fn Graph.was_offered(
     }
 }
 
+// The reverses match, except that those of these sites may have more, beyond a list's horizon.
+spec fn Graph.reverses_match_once_swept(self, dropped: [Site]) -> Bool {
+  @listed_by.size == @nearest.size
+    and (every to in dropped { to < @listed_by.size })
+    and (every to in 0..@listed_by.size { has_no_repeats(@listed_by[to]) })
+    and every to in 0..@listed_by.size {
+      every from: Site {
+        identical(
+          if dropped.has(to) {
+            swept(@listed_by[to], from, @nearest)
+          } else {
+            distance_to(@listed_by[to], from)
+          },
+          @listed(from, to),
+        )
+      }
+    }
+}
+
+spec fn horizon_at(lists: [Nearest], site: Site) -> F64 { lists.get(site)?.horizon else -1.0 }
+
+spec fn swept(reverses: [Link], from: Site, lists: [Nearest]) -> Distance? {
+  within(distance_to(reverses, from), horizon_at(lists, from))
+}
+
+proof fn sweeping(reverses: [Link], lists: [Nearest]) {
+  require has_no_repeats(reverses)
+
+  spec after = reverses.filter(link => link.distance <= horizon_at(lists, link.site))
+
+  claim has_no_repeats(after)
+  claim every from: Site {
+    identical(distance_to(after, from), swept(reverses, from, lists))
+  }
+
+  if not reverses.is_empty() { sweeping(reverses[..reverses.size - 1], lists) }
+  nearest.each_is_found(after)
+}
+
 spec fn has_gained(now: [List<Link>], before: [List<Link>], site: Site, links: [Link]) -> Bool {
   now.size == before.size
     and (every to in 0..now.size { has_no_repeats(now[to]) })
