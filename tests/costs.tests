@@ -95,3 +95,8 @@ test "an edit that reaches every item takes time in proportion to their neighbor
     })
   }
 }
+
+test "items that converge on a point take memory in proportion to their number" {
+  size = tasks.isolated(limits: Limits { memory: 2 << 20 }, () => converging(1000, 2).size())
+  expect size == 1000
+}
