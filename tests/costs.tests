@@ -100,3 +100,56 @@ test "items that converge on a point take memory in proportion to their number" 
   size = tasks.isolated(limits: Limits { memory: 2 << 20 }, () => converging(1000, 2).size())
   expect size == 1000
 }
+
+// Each of these makes a different kind of list grow long and then shrink, at one site after
+// another. Few links and items are ever there at once.
+
+test "ties that have been broken don't keep their memory" {
+  size = tasks.isolated(limits: Limits { memory: 2 << 20 }, () => {
+    // Topics come in threes. The first of each ties with all older items, until the second comes.
+    var detector = Detector<Int>.new(1)
+    for item in 0..1500 {
+      _ = detector.insert(item, (a, b) => if a / 3 == b / 3 { F64((a - b).abs()) } else { 9.0 })
+    }
+
+    detector.size()
+  })
+
+  expect size == 1500
+}
+
+test "ties that have left don't keep their memory" {
+  size = tasks.isolated(limits: Limits { memory: 2 << 20 }, () => {
+    var detector = Detector<Visitor>.new(1)
+    for host in 0..150 {
+      ids = List.filled_by(600, seat => detector.insert(Visitor { host, seat }, seats_apart))
+      for id in ids[3..].reversed() { _ = detector.remove(id, seats_apart) }
+    }
+
+    detector.size()
+  })
+
+  expect size == 450
+}
+
+data Visitor { host: Int, seat: Int }
+
+// A host has seat 0. Its visitors all tie as its neighbors, and it's the nearest to each of them.
+fn seats_apart(a: Visitor, b: Visitor) -> F64 {
+  if a.host != b.host { return F64(1000 * (1 + a.host + b.host) + a.seat + b.seat) }
+  if min(a.seat, b.seat) == 0 { 1.0 } else { F64(1 + (a.seat - b.seat).abs()) }
+}
+
+test "piles that have left don't keep their memory" {
+  size = tasks.isolated(limits: Limits { memory: 2 << 20 }, () => {
+    var detector = Detector<F64>.new(1)
+    for reading in 0..100 {
+      ids = List.filled_by(2000, _ => detector.insert(F64(reading), apart))
+      for id in ids[2..] { _ = detector.remove(id, apart) }
+    }
+
+    detector.size()
+  })
+
+  expect size == 200
+}
