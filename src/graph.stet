@@ -7,7 +7,7 @@ part proofs/graph
 
 import ./measured { Measured }
 import ./nearest {
-  Distance, Link, Nearest, NeighborCount, Site, distance_to, has_no_repeats, within,
+  Distance, Link, Nearest, NeighborCount, Site, distance_to, has_no_repeats, release_room, within,
 }
 
 pub type Graph {
@@ -291,7 +291,9 @@ fn Graph.sweep(edit self, dropped: [Site]) {
     invariant @reverses_match_once_swept(sites[at..])
 
     proof sweeping(@listed_by[site], @nearest)
+    had = @listed_by[site].size
     @listed_by[site].retain(link => link.distance <= @nearest[link.site].horizon)
+    release_room(edit @listed_by[site], had)
   }
 }
 
@@ -381,5 +383,6 @@ fn unlist(edit listed_by: List<List<Link>>, site: Site, dropped: [Link]) {
     at = reverses.find(Link { site, distance: link.distance }) else panic("each link has a reverse")
     proof nearest.swapping_out(reverses, at)
     _ = reverses.swap_remove(at)
+    release_room(edit reverses, reverses.size + 1)
   }
 }

@@ -10,6 +10,8 @@ pub type Group<T: Owned> {
   // The numbers of the younger items, oldest first. Behind the first, it may still have some
   // that have been removed.
   queue: Deque<Size>,
+  // The most younger items that there have been since spare room was last freed.
+  peak: Size,
 }
   claim every number, _ in @younger { number > @oldest.number and @queue.items().has(number) }
   claim is_rising(@queue.items())
@@ -22,7 +24,7 @@ spec fn is_rising(numbers: [Size]) -> Bool {
 }
 
 pub fn Group.new(number: Size, take item: T) -> Group<T> {
-  Group { oldest: Member { number, item }, younger: Map(), queue: Deque() }
+  Group { oldest: Member { number, item }, younger: Map(), queue: Deque(), peak: 0 }
 }
 
 pub fn Group.size(self) -> Int { @younger.size + 1 }
@@ -68,6 +70,7 @@ pub fn Group.add(edit self, number: Size, take item: T) {
 
   @younger[number] = item
   @queue.push_back(number)
+  @peak = max(@peak, @younger.size)
 }
 
 // A group can't be empty, so use into_item for its last item.
@@ -93,8 +96,14 @@ pub fn Group.remove(edit self, number: Size) -> T {
   if number == @oldest.number { swap(edit member, edit @oldest) }
   while @queue.first() is some(first) and not @younger.has(first) { @queue.pop_front() }
 
-  // This waits until half of the queue is stale, so it takes constant time for each removal.
+  // Each of these waits until half has gone, so it takes constant time for each removal.
   if @queue.size > 2 * @younger.size { @queue.retain(queued => @younger.has(queued)) }
+  if @peak > 2 * @younger.size {
+    @younger.shrink_to_fit()
+    @queue.shrink_to_fit()
+    @peak = @younger.size
+  }
+
   take member.item
 }
 

@@ -152,7 +152,9 @@ pub fn Nearest.admit(edit self, link: Link, k: NeighborCount) -> List<Link> {
   kept = @links.partition_point(other => other.distance <= edge)
   proof splitting(@links, kept, edge)
   @horizon = edge
-  @links.split_off(kept)
+  dropped = @links.split_off(kept)
+  release_room(edit @links, kept + dropped.size)
+  dropped
 }
 
 pub fn Nearest.forget(edit self, site: Site) {
@@ -167,7 +169,18 @@ pub fn Nearest.forget(edit self, site: Site) {
   }
 
   proof forgetting(@links, site)
+  had = @links.size
   @links.retain(link => link.site != site)
+  release_room(edit @links, had)
+}
+
+// Call this when a list has lost links, with the size that it had. Any list can grow as long as
+// there are sites, so if each kept its room, they could take quadratic space. This frees the spare
+// room when the size has dropped below a power of two, so no list has much more than it needs.
+pub fn release_room(edit links: List<Link>, had: Size) {
+  claim identical(links, old links)
+
+  if links.size.bit_width() < had.bit_width() { links.shrink_to_fit() }
 }
 
 // Whether losing one link would leave too few, while there may be others beyond the horizon.
