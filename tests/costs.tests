@@ -78,7 +78,7 @@ test "an edit that reaches every item takes time in proportion to their neighbor
   before = converging(2000, k)
   nearest = before.outliers(2000).map(outlier => outlier.id).max() else panic("there are items")
   for change in Change.all {
-    tasks.isolated(limits: Limits { cpu: :total(8ms) }, () => {
+    size = tasks.isolated(limits: Limits { cpu: :total(8ms) }, () => {
       var detector = copy before
       match change {
         :nearer_item => {
@@ -92,7 +92,11 @@ test "an edit that reaches every item takes time in proportion to their neighbor
         }
         :nearest_leaves => { _ = detector.remove(nearest, spokes_apart) }
       }
+
+      detector.size()
     })
+
+    expect size == if change == :nearest_leaves { 1999 } else { 2001 }
   }
 }
 
