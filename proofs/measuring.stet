@@ -83,16 +83,6 @@ proof fn removing<T: Owned, E>(
     now.sites.graph.measured.is_same_as(before.sites.graph.measured)
 
   claim now.is_measured_by(distance)
-
-  prove every from: Site {
-    every to: Site {
-      every i: Size {
-        every j: Size { now.is_pair_measured_by(from, i, to, j, distance) }
-      }
-    }
-  } by {
-    prove before.is_pair_measured_by(from, i, to, j, distance)
-  }
 }
 
 // The item with this number has been added at this site, after it was measured against the oldest
@@ -162,7 +152,6 @@ proof fn inserting<T: Owned, E>(
       }
     }
   } by {
-    prove before.is_pair_measured_by(from, i, to, j, distance)
     if item_at(before.groups, from, i) is not none {
       newcomer_is_measured(before, now, site, number, from, i, distance)
     }

@@ -239,17 +239,10 @@ fn Graph.offer_to_all(edit self, site: Site, links: [Link]) {
 
   // Every list may drop the same site. So its reverses are swept once, and not searched for each.
   var dropped = List<Site>()
-  for at, link in links {
+  for link in links {
+    // Until the sweep, only the dropped sites have reverses that are stale.
     invariant @reverses_match_once_swept(dropped)
-    invariant every other: Site {
-      distance_to(@listed_by[site], other) is none or distance_to(links[..at], other) is not none
-    }
 
-    invariant every other in 0..@nearest.size {
-      @was_offered(old self, other, site, distance_to(links[..at], other))
-    }
-
-    proof nearest.one_more(links, at)
     if link.distance <= @nearest[link.site].horizon {
       @admit(link.site, Link { site, distance: link.distance }, edit dropped)
     }

@@ -62,7 +62,6 @@ proof fn forgetting(links: [Link], site: Site) {
   }
 
   if not links.is_empty() { forgetting(links[..links.size - 1], site) }
-  each_is_found(after)
 }
 
 // For a loop over links that has done those before `at`.
