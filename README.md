@@ -39,7 +39,9 @@ demo/main.stet is a longer example, which also prints why an item is odd. Build 
 A call that takes an id returns none if that item has been removed.
 
 ## The distance function
-Pass the same one to every edit of a detector. It has to be symmetric, and items at distance 0 have to be equally far from everything else. It doesn't have to obey the triangle inequality. If it returns a number that's negative, infinite or NaN, the edit fails with `InvalidDistance`. It may also fail in its own way.
+Pass the same one to every edit of a detector. It has to be symmetric, and items at distance 0 have to be equally far from everything else. It doesn't have to obey the triangle inequality. If it returns a number that's negative, infinite or NaN, the edit fails with `InvalidDistance`. It may also fail in its own way, or have effects such as reading a file.
+
+Distances are compared exactly, so round away any noise in yours. Cosine distance, for one, can come out just above or below 0 for equal items, and 0.1 + 0.2 isn't a duplicate of 0.3.
 
 ## Ties and duplicates
 An item's neighbors are its k nearest items, and all that tie with the last of those. Its duplicates count among them.
@@ -47,17 +49,19 @@ An item's neighbors are its k nearest items, and all that tie with the last of t
 Scores are those of Breunig, Kriegel, Ng and Sander (2000) wherever their formula gives a number. It doesn't for a *pile* of more than k duplicates, whose density would be infinite. Here a pile's items score 1, and its density is `count / (k * gap)`, where gap is the distance to the nearest different item. So an item beside a pile scores more if the pile is larger, or if it's farther away than others are.
 
 ## Cost
-An insertion measures the distance to each distinct item once. A removal does the same for each item that it leaves without enough neighbors, which is rare, since each item keeps up to k spares. Memory is proportional to k times the number of distinct items, and duplicates add little.
+An insertion measures the distance to each distinct item once. A removal does the same for each item that it leaves without enough neighbors, which is rare with a usual k, since each item keeps up to k spares. Memory is proportional to k times the number of distinct items. A duplicate adds little, and is added or removed as quickly however many there are.
 
-With 20,000 points in four dimensions and k = 20, removing one and inserting another takes 0.3 to 1 ms, and the top ten take 0.2 ms (bench/main.stet). Large ties cost more, since each tied item is a neighbor. If all distances are equal, memory and an edit's time are quadratic, and inserting 1,000 items takes 5 s.
+With 20,000 points in four dimensions and k = 20, removing one and inserting another takes 0.3 to 1 ms, and the top ten take 0.2 ms (bench/main.stet). Large ties cost more, since each item keeps all that tie with its kth nearest distinct item. If all distances are equal, memory and an edit's time are quadratic, and inserting 1,000 items takes 5 s.
+
+A release of your program proves some of this package's claims again, for your items and distance function. The first one takes a minute or two.
 
 ## What's proved
-The proofs are about calls that return, for any k. They're for a detector of Ints, with a distance function that's any finite table, so it may give any number or fail for any pair. They don't cover a function that changes its answers or has effects.
+The proofs are about calls that return, for any k. They're for a detector of Ints, with a distance function that's any finite table, so it may give any number or fail for any pair. All but the first are also proved for a function that asks a port, and so may change its answers.
 
 - **After any series of edits, each score is the one that a fresh calculation defines,** if the distance function keeps the rules above. An item's neighbors are exactly its k nearest and all that tie with the last, each counted once, and its density and score are what the formulas give for those. src/fresh.stet and src/definition.stet have that definition.
 - Even if the function breaks those rules, each list of nearest items is complete for the distances that it last measured, the reverse lists match, and no stored value is stale.
 - A repair works out a score only for the item that was added or removed and its duplicates, an item whose neighborhood changed, or an item with a neighbor whose radius or density changed. It changes no other score.
-- The formulas for a score and a density ratio give a finite number that's not negative, for any neighborhood and any finite distances.
+- The formulas for a score and a density ratio give a finite number that's not negative, for any neighborhood and any finite distances. The largest F64 counts as finite.
 - An edit that fails changes nothing. One that succeeds adds or removes just its own item, and no id is given out twice.
 - `outliers` returns the highest scores that reach `min_score`, in order, oldest first among equals, and each once. It only leaves one out when it has `limit` that rank above it.
 - `explain` lists the neighbors that the score was worked out from, with the ratios that it's the mean of: greatest ratio first, then nearest, then oldest.
@@ -66,13 +70,13 @@ The definition rounds as the code does. So the proofs don't say how large the ro
 
 ## What's only tested
 The detector is compared with a plain calculation from scratch, which shares no code with it, after each step of generated and seeded series of edits. Those use k from 1 to 5, 10 and 20, six distance functions, and many ties and duplicates. Only tests show that:
-- Scores and density ratios are the paper's, to one part in 10^12.
+- Scores and density ratios are the paper's, to one part in 10^12, even where distances are as small as an F64 can be.
 - An edit succeeds when its distances are valid.
 - `rescored` names exactly the affected items. That's checked with the five functions whose distances are whole numbers.
 - The distance function gets the older item first, and only the oldest of a group of duplicates. An insertion calls it once for each group.
 - `outliers` gives each item its right neighbors, a group of neighbors is named by its oldest, and `duplicates_of` is right.
 
-Nothing is proved about time or memory.
+Nothing is proved about time or memory. tests/costs.tests puts limits on both, for large piles, ties that come and go, and an item that's every other's neighbor. slow/release_an_importer.sh, which the gate doesn't run, releases a program that uses the package. Run it after changing a claim.
 
 ## What's checked at run time
-Indexes into the internal lists, overflow of counts, that a link's reverse is there when it's removed, and that a stored score is finite. A check that failed would panic. It isn't proved that none can.
+Indexes into the internal lists, overflow of counts, that a link's reverse or an item is there when it's looked up, and that a stored score is finite. A check that failed would panic. It isn't proved that none can.

@@ -41,7 +41,7 @@ pub data Outlier { id: Id, score: Score, neighbors: List<Neighbor> }
 // Neighbors that are duplicates of each other share an entry, so that a report stays small however
 // many there are.
 pub data Neighbor {
-  // The oldest of them. duplicates_of gives the rest.
+  // The oldest of them. duplicates_of gives the rest, along with the outlier if it's one of them.
   id: Id,
   count: Size,
   distance: F64,
