@@ -17,14 +17,15 @@ import ./src/formula
 import ./src/fresh
 import ./src/graph { Refill }
 import ./src/group { Group, Member }
-import ./src/nearest { Distance, Link, Site, distance_to }
+import ./src/nearest { Link, Site, distance_to }
 import ./src/ranking { Candidate }
 import ./src/scores { Scores }
 
 // How many items make a neighborhood. It's at least 1.
 pub type NeighborCount = nearest.NeighborCount
 
-// A float that's finite and not negative.
+// Each of these is a float that's finite and not negative.
+pub type Distance = nearest.Distance
 pub type Score = formula.Score
 
 // Refers to an item, in the detector that it came from. An id is never used twice, and a later
@@ -91,10 +92,15 @@ spec fn item_at<T: Owned>(groups: [Group<T>?], site: Site, number: Size) -> read
 }
 
 // Each item will be compared with its k nearest items, and any that tie with the last of those.
-pub fn Detector.new(k: NeighborCount) -> Detector<T> {
+//
+// smallest_distance is the smallest difference that matters, such as a sensor's resolution. In an
+// item's density, no neighbor counts as nearer than that. It has no part in who the neighbors are,
+// and 0 is the same as none. Give one if items may repeat, or scores beside them can mislead.
+pub fn Detector.new(k: NeighborCount, smallest_distance: Distance = 0.0) -> Detector<T> {
   claim result.size() == 0 and result.sites.graph.k == k
+  claim identical(result.sites.smallest_distance, smallest_distance)
 
-  Detector { groups: [], site_of: Map(), inserted: 0, sites: Scores.new(k) }
+  Detector { groups: [], site_of: Map(), inserted: 0, sites: Scores.new(k, smallest_distance) }
 }
 
 pub fn Detector.size(self) -> Size { @site_of.size }
@@ -177,9 +183,9 @@ pub fn Detector.remove<T: Owned, E>(edit self, id: Id, distance: fn(T, T) -> F64
   item
 }
 
-// k is as it was, and so is every item but this one.
+// k and the smallest distance are as they were, and so is every item but this one.
 spec fn Detector.has_same_others(self, before: Detector<T>, id: Id) -> Bool {
-  @sites.graph.k == before.sites.graph.k
+  @sites.has_same_settings(before.sites)
     and every other: Id { other == id or identical(@get(other), before.get(other)) }
 }
 

@@ -11,23 +11,48 @@ pub data Sparseness { amount: Distance = 0.0, is_magnified: Bool = false }
 // the largest count.
 pub const magnification = 1.0.ldexp(128)
 
-pub spec fn is_sparseness(found: Sparseness, around: Neighborhood, radii: [Distance]) -> Bool {
-  found.is_magnified == (defined_reach(around, radii, false) < F64.smallest_normal())
-    and found.amount == defined_reach(around, radii, found.is_magnified)
+pub spec fn is_sparseness(
+  found: Sparseness,
+  around: Neighborhood,
+  radii: [Distance],
+  smallest_distance: Distance,
+) -> Bool {
+  found.is_magnified
+      == (defined_reach(around, radii, smallest_distance, false) < F64.smallest_normal())
+    and found.amount == defined_reach(around, radii, smallest_distance, found.is_magnified)
 }
 
 // The mean reachability distance of the neighbors, or a pile's spread.
-pub spec fn defined_reach(around: Neighborhood, radii: [Distance], is_magnified: Bool) -> F64 {
+pub spec fn defined_reach(
+  around: Neighborhood,
+  radii: [Distance],
+  smallest_distance: Distance,
+  is_magnified: Bool,
+) -> F64 {
   if around.pile_spread is some(spread) {
     return defined_length(spread.gap, is_magnified) * spread.fraction
   }
 
-  defined_mean(around.neighbors, reaches(around.neighbors, radii, is_magnified)) else 0.0
+  // The mean of values that are all the smallest distance isn't rounded.
+  if every neighbor in around.neighbors {
+    neighbor.distance < smallest_distance and value_at(radii, neighbor.site) < smallest_distance
+  } {
+    return defined_length(smallest_distance, is_magnified)
+  }
+
+  defined_mean(around.neighbors, reaches(around.neighbors, radii, smallest_distance, is_magnified))
+    else 0.0
 }
 
-pub spec fn reaches(neighbors: [Neighbor], radii: [Distance], is_magnified: Bool) -> [F64] {
+pub spec fn reaches(
+  neighbors: [Neighbor],
+  radii: [Distance],
+  smallest_distance: Distance,
+  is_magnified: Bool,
+) -> [F64] {
   neighbors.map(neighbor => {
-    defined_length(max(neighbor.distance, value_at(radii, neighbor.site)), is_magnified)
+    greatest = max(max(neighbor.distance, value_at(radii, neighbor.site)), smallest_distance)
+    defined_length(greatest, is_magnified)
   })
 }
 
@@ -92,10 +117,21 @@ pub spec fn agree_on<T>(neighbors: [Neighbor], a: [T], b: [T]) -> Bool {
   every neighbor in neighbors { identical(a.get(neighbor.site), b.get(neighbor.site)) }
 }
 
-pub proof fn only_neighbors_radii_matter(around: Neighborhood, a: [Distance], b: [Distance]) {
+pub proof fn only_neighbors_radii_matter(
+  around: Neighborhood,
+  a: [Distance],
+  b: [Distance],
+  smallest_distance: Distance,
+) {
   claim if agree_on(around.neighbors, a, b) {
-    identical(defined_reach(around, a, false), defined_reach(around, b, false))
-      and identical(defined_reach(around, a, true), defined_reach(around, b, true))
+    identical(
+      defined_reach(around, a, smallest_distance, false),
+      defined_reach(around, b, smallest_distance, false),
+    )
+      and identical(
+        defined_reach(around, a, smallest_distance, true),
+        defined_reach(around, b, smallest_distance, true),
+      )
   }
 }
 

@@ -14,34 +14,59 @@ import ./neighborhood { Neighbor, Neighborhood }
 // claims below say that no result is infinite or undefined.
 pub type Score = F64 where 0.0 <= it <= F64.max_value()
 
-pub fn sparseness_of(around: Neighborhood, radii: [Distance]) -> Sparseness {
+pub fn sparseness_of(
+  around: Neighborhood,
+  radii: [Distance],
+  smallest_distance: Distance,
+) -> Sparseness {
   require around.neighbors.all(neighbor => neighbor.site < radii.size)
 
   claim never panics
-  claim is_sparseness(result, around, radii)
+  claim is_sparseness(result, around, radii, smallest_distance)
 
-  amount = mean_reach(around, radii, is_magnified: false)
+  amount = mean_reach(around, radii, smallest_distance, is_magnified: false)
   if amount >= F64.smallest_normal() { return Sparseness { amount } }
-  Sparseness { amount: mean_reach(around, radii, is_magnified: true), is_magnified: true }
+  Sparseness {
+    amount: mean_reach(around, radii, smallest_distance, is_magnified: true),
+    is_magnified: true,
+  }
 }
 
 // The mean reachability distance of the neighbors. Each counts as at least its own radius away,
-// which steadies the estimate inside a cluster. radii has an entry for each site.
-fn mean_reach(around: Neighborhood, radii: [Distance], is_magnified: Bool) -> Distance {
+// which steadies the estimate inside a cluster, and at least the smallest distance. radii has an
+// entry for each site.
+fn mean_reach(
+  around: Neighborhood,
+  radii: [Distance],
+  smallest_distance: Distance,
+  is_magnified: Bool,
+) -> Distance {
   require around.neighbors.all(neighbor => neighbor.site < radii.size)
 
-  claim result == defined_reach(around, radii, is_magnified)
+  claim result == defined_reach(around, radii, smallest_distance, is_magnified)
 
   // A pile's mean is 0, which would give an infinite score to anything that has it as a neighbor.
   if around.pile_spread is some(spread) {
     return length(spread.gap, is_magnified) * spread.fraction
   }
 
+  // If they all count as the smallest distance, as a pile's do, then that's their mean. Adding them
+  // up would round differently for each number of them, which would look like a change of density.
+  if around.neighbors.all(neighbor => reach(neighbor, radii) < smallest_distance) {
+    return length(smallest_distance, is_magnified)
+  }
+
   mean(
     around.neighbors,
-    proof_only(reaches(around.neighbors, radii, is_magnified)),
-    neighbor => length(max(neighbor.distance, radii[neighbor.site]), is_magnified),
+    proof_only(reaches(around.neighbors, radii, smallest_distance, is_magnified)),
+    neighbor => length(max(reach(neighbor, radii), smallest_distance), is_magnified),
   ) else 0.0
+}
+
+fn reach(neighbor: Neighbor, radii: [Distance]) -> Distance {
+  require neighbor.site < radii.size
+
+  max(neighbor.distance, radii[neighbor.site])
 }
 
 // Only the parts of a tiny mean are magnified, so the limit is never reached. It lets the proof

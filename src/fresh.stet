@@ -41,8 +41,10 @@ spec fn View.has_radius(self, around: Neighborhood) -> Bool {
         and any neighbor in around.neighbors { neighbor.distance == around.radius }))
 }
 
-// A pile is spread over the gap to the nearest other site, if there is one.
-spec fn View.has_pile_spread(self, around: Neighborhood) -> Bool {
+// With no smallest distance, a pile is spread over the gap to the nearest other site, if there is
+// one.
+spec fn View.has_pile_spread(self, around: Neighborhood, smallest_distance: Distance) -> Bool {
+  if smallest_distance > 0.0 { return around.pile_spread is none }
   if around.pile_spread is some(spread) {
     @others_at(@site) >= @k and any next: Site {
       @is_nearest(next) and is_spread_over(spread, @distance(next), count_at(@counts, @site), @k)
@@ -69,9 +71,9 @@ spec fn is_fresh_at(now: Scores, site: Site) -> Bool {
   around = now.neighborhoods[site]
   view.has_neighbors(around)
     and view.has_radius(around)
-    and view.has_pile_spread(around)
+    and view.has_pile_spread(around, now.smallest_distance)
     and now.radii[site] == around.radius
-    and is_sparseness(now.sparseness[site], around, now.radii)
+    and is_sparseness(now.sparseness[site], around, now.radii, now.smallest_distance)
     and now.scores[site] == defined_score(now.sparseness[site], around.neighbors, now.sparseness)
 }
 

@@ -18,7 +18,8 @@ pub data Neighborhood {
 
 // A pile is more than k items at one site, so its radius is 0. If they were spread evenly over the
 // gap to the next site, it would be this fraction of that gap. The two are kept apart because their
-// product can be too small for an F64.
+// product can be too small for an F64. A smallest distance takes the place of this rule, so then a
+// pile has no spread, and a change in its gap leaves its neighborhood as it was.
 pub data Spread { gap: Distance, fraction: Fraction }
 
 pub type Fraction = F64 where 0.0 <= it <= 1.0
@@ -30,6 +31,7 @@ pub spec fn is_neighborhood(
   links: [Link],
   counts: [Size],
   k: NeighborCount,
+  smallest_distance: Distance,
 ) -> Bool {
   duplicates = count_at(counts, site) - 1
   own = if duplicates > 0 { 1 } else { 0 }
@@ -45,7 +47,7 @@ pub spec fn is_neighborhood(
       or (item_total(found.neighbors) >= k and links[taken].distance > found.radius))
     // It doesn't go on when it could have stopped.
     and (found.radius == 0.0 or items_closer(found.neighbors, found.radius) < k)
-    and if duplicates >= k and links.size > 0 {
+    and if smallest_distance == 0.0 and duplicates >= k and links.size > 0 {
       found.pile_spread is some(spread)
         and is_spread_over(spread, links[0].distance, counts[site], k)
     } else {
@@ -79,13 +81,14 @@ pub fn neighborhood_of(
   links: [Link],
   counts: [Size],
   k: NeighborCount,
+  smallest_distance: Distance,
 ) -> Neighborhood {
   proved require is_closest_first(links)
   require counts[site] >= 1
 
   spec duplicates = counts[site] - 1
 
-  claim is_neighborhood(result, site, links, counts, k)
+  claim is_neighborhood(result, site, links, counts, k, smallest_distance)
 
   // A site is a neighbor if it's within the radius, so no tie is left out, and not otherwise.
   claim every link in links {
@@ -125,7 +128,7 @@ pub fn neighborhood_of(
     found.neighbors.push(Neighbor { site, distance: 0.0, count: item_count })
   }
 
-  if item_count >= k and links.first() is some(next) {
+  if smallest_distance == 0.0 and item_count >= k and links.first() is some(next) {
     found.pile_spread = Spread { gap: next.distance, fraction: F64(k) / F64(counts[site]) }
   }
 

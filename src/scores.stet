@@ -19,6 +19,8 @@ import ./neighborhood { Neighborhood, count_at, is_neighborhood, neighborhood_of
 // Each list has an entry for each site. A site that has been removed has a count of 0.
 pub type Scores {
   pub readonly graph: Graph,
+  // No neighbor counts as nearer than this in a sparseness. It's 0 if the caller gave none.
+  pub readonly smallest_distance: Distance,
   pub readonly counts: List<Size> = [],
   pub readonly neighborhoods: List<Neighborhood> = [],
   // A copy of each neighborhood's radius, packed together for the loops that read many of them.
@@ -53,12 +55,19 @@ pub spec fn Scores.is_well_formed(self) -> Bool {
 
 pub spec fn Scores.has_right_neighborhood(self, site: Site) -> Bool {
   site < min(@neighborhoods.size, @graph.nearest.size)
-    and is_neighborhood(@neighborhoods[site], site, @graph.nearest[site].links, @counts, @graph.k)
+    and is_neighborhood(
+      @neighborhoods[site],
+      site,
+      @graph.nearest[site].links,
+      @counts,
+      @graph.k,
+      @smallest_distance,
+    )
 }
 
 pub spec fn Scores.has_right_sparseness(self, site: Site) -> Bool {
   site < min(@neighborhoods.size, @sparseness.size)
-    and is_sparseness(@sparseness[site], @neighborhoods[site], @radii)
+    and is_sparseness(@sparseness[site], @neighborhoods[site], @radii, @smallest_distance)
 }
 
 pub spec fn Scores.has_right_score(self, site: Site) -> Bool {
@@ -86,17 +95,22 @@ spec fn Scores.sees(self, site: Site, other: Site) -> Bool {
   site < @radii.size and @graph.listed(site, other) is some(distance) and distance <= @radii[site]
 }
 
+pub spec fn Scores.has_same_settings(self, before: Scores) -> Bool {
+  @graph.k == before.graph.k and identical(@smallest_distance, before.smallest_distance)
+}
+
 // The counts are as they were, apart from this one.
 pub spec fn Scores.has_new_count(self, before: Scores, site: Site, count: Size) -> Bool {
-  @graph.k == before.graph.k and every other: Site {
+  @has_same_settings(before) and every other: Site {
     count_at(@counts, other) == if other == site { count } else { count_at(before.counts, other) }
   }
 }
 
-pub fn Scores.new(k: NeighborCount) -> Scores {
+pub fn Scores.new(k: NeighborCount, smallest_distance: Distance) -> Scores {
   claim result.is_valid() and result.counts.is_empty() and result.graph.k == k
+  claim identical(result.smallest_distance, smallest_distance)
 
-  Scores { graph: Graph.new(k) }
+  Scores { graph: Graph.new(k), smallest_distance }
 }
 
 // Adds a site with one item, given its links to all of the others.
@@ -229,7 +243,7 @@ fn Scores.repair_neighborhood(edit self, site: Site, edit stale: Set<Site>) {
 
   claim @is_after_step_1(old self, site, old stale, stale)
 
-  current = neighborhood_of(site, @graph.nearest[site].links, @counts, @graph.k)
+  current = neighborhood_of(site, @graph.nearest[site].links, @counts, @graph.k, @smallest_distance)
   proof neighborhood.an_equal_one_will_do(
     current,
     @neighborhoods[site],
@@ -237,6 +251,7 @@ fn Scores.repair_neighborhood(edit self, site: Site, edit stale: Set<Site>) {
     @graph.nearest[site].links,
     @counts,
     @graph.k,
+    @smallest_distance,
   )
   if current == @neighborhoods[site] { return }
   stale.add(site)
@@ -260,7 +275,7 @@ fn Scores.repair_sparseness(edit self, site: Site, edit stale: Set<Site>) {
 
   claim @is_after_step_2(old self, site, old stale, stale)
 
-  current = sparseness_of(@neighborhoods[site], @radii)
+  current = sparseness_of(@neighborhoods[site], @radii, @smallest_distance)
   if current == @sparseness[site] { return }
   @sparseness[site] = current
   @add_reverse_neighbors(site, edit stale)

@@ -1,6 +1,6 @@
 // One item at each position on a line. Each site's number is its position's index.
 fn on_a_line(positions: [F64], k: NeighborCount) -> Scores {
-  var scores = Scores.new(k)
+  var scores = Scores.new(k, 0.0)
   for at, position in positions {
     links = List.filled_by(at, site => Link { site, distance: (position - positions[site]).abs() })
     _ = scores.add_site(links)

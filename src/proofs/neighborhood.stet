@@ -27,9 +27,10 @@ pub proof fn an_equal_one_will_do(
   links: [Link],
   counts: [Size],
   k: NeighborCount,
+  smallest_distance: Distance,
 ) {
-  claim if a == b and is_neighborhood(a, site, links, counts, k) {
-    is_neighborhood(b, site, links, counts, k)
+  claim if a == b and is_neighborhood(a, site, links, counts, k, smallest_distance) {
+    is_neighborhood(b, site, links, counts, k, smallest_distance)
   }
 }
 
@@ -42,15 +43,16 @@ pub proof fn spares_do_not_matter(
   counts_before: [Size],
   counts_now: [Size],
   k: NeighborCount,
+  smallest_distance: Distance,
 ) {
-  require is_neighborhood(found, site, before.links, counts_before, k),
+  require is_neighborhood(found, site, before.links, counts_before, k, smallest_distance),
     now.is_trimmed_from(before, k)
   require count_at(counts_now, site) == count_at(counts_before, site)
   require every link in before.links {
     1 <= count_at(counts_before, link.site) == count_at(counts_now, link.site)
   }
 
-  claim is_neighborhood(found, site, now.links, counts_now, k)
+  claim is_neighborhood(found, site, now.links, counts_now, k, smallest_distance)
 
   spec own = if count_at(counts_before, site) > 1 { 1 } else { 0 }
   spec taken = found.neighbors.size - own

@@ -3,7 +3,9 @@
 part of scores
 
 spec fn Scores.has_same_inputs(self, before: Scores) -> Bool {
-  identical(@graph, before.graph) and identical(@counts, before.counts)
+  identical(@graph, before.graph)
+    and identical(@counts, before.counts)
+    and @has_same_settings(before)
 }
 
 spec fn Scores.can_be_repaired(self, edited: Site?, listers: [Site]) -> Bool {
@@ -50,7 +52,7 @@ proof fn neighbors_are_seen(now: Scores, site: Site) {
 spec fn Scores.is_edited_from(self, before: Scores, site: Site, listers: [Site]) -> Bool {
   before.is_valid()
     and @is_well_formed()
-    and @graph.k == before.graph.k
+    and @has_same_settings(before)
     and (every other: Site {
       other == site or @graph.has(other) == before.graph.has(other)
     })
@@ -122,6 +124,7 @@ proof fn neighborhood_carries_over(
     before.counts,
     now.counts,
     now.graph.k,
+    now.smallest_distance,
   )
 }
 
@@ -135,7 +138,12 @@ proof fn values_carry_over(before: Scores, now: Scores, edited: Site, listers: [
 
   neighbors_are_seen(before, site)
   neighbors_are_seen(now, site)
-  definition.only_neighbors_radii_matter(now.neighborhoods[site], before.radii, now.radii)
+  definition.only_neighbors_radii_matter(
+    now.neighborhoods[site],
+    before.radii,
+    now.radii,
+    now.smallest_distance,
+  )
   definition.only_neighbors_sparseness_matters(
     now.sparseness[site],
     now.neighborhoods[site].neighbors,
@@ -218,7 +226,12 @@ proof fn step_1_misses_nothing(
   } by {
     prove now.has_same_neighborhood(last, other) and last.has_right_neighborhood(other)
     neighbors_are_seen(last, other)
-    definition.only_neighbors_radii_matter(now.neighborhoods[other], last.radii, now.radii)
+    definition.only_neighbors_radii_matter(
+      now.neighborhoods[other],
+      last.radii,
+      now.radii,
+      now.smallest_distance,
+    )
   }
 }
 
