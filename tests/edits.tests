@@ -30,7 +30,9 @@ data Item { number: Int, point: Point }
 type Trial {
   k: Int,
   measure: Measure,
-  // The detector's distances are multiplied by this, and the fresh calculation's aren't.
+  smallest: F64,
+  // The detector's distances and its smallest distance are multiplied by this, and the fresh
+  // calculation's aren't.
   unit: F64,
   detector: Detector<Item>,
   ids: List<Id> = [],
@@ -46,8 +48,8 @@ type Trial {
 data Inputs { pile_gap: F64?, neighbors: List<NeighborInputs> }
 data NeighborInputs { id: Id, k_distance: F64, density: F64 }
 
-fn Trial.new(k: Int, measure: Measure, unit: F64 = 1.0) -> Trial {
-  Trial { k, measure, unit, detector: Detector<Item>.new(k) }
+fn Trial.new(k: Int, measure: Measure, smallest: F64, unit: F64 = 1.0) -> Trial {
+  Trial { k, measure, smallest, unit, detector: Detector<Item>.new(k, smallest * unit) }
 }
 
 fn Trial.insert(edit self, point: Point) {
@@ -93,7 +95,7 @@ fn Trial.oldest_of_each_group(self) -> List<Int> {
 }
 
 fn Trial.check(edit self) {
-  expected = fresh.calculate(@items, @k, (a, b) => @measure.between(a.point, b.point))
+  expected = fresh.calculate(@items, @k, @smallest, (a, b) => @measure.between(a.point, b.point))
   expect @detector.size() == @ids.size
   for at, id in @ids {
     expect @detector.get(id) == @items[at]
@@ -132,7 +134,8 @@ fn Trial.check_rescored(edit self, expected: Fresh) {
   }
 
   // Square roots add up differently in a different order, so with those the two calculations can
-  // disagree on whether a density has changed. The other distances are whole numbers.
+  // disagree on whether a density has changed. The other distances are whole numbers, and the
+  // smallest distances are whole numbers or halves.
   if @measure != :straight { expect @detector.rescored() == affected }
 }
 
@@ -169,14 +172,16 @@ fn Trial.position(self, id: Id) -> Int { @ids.find(id) else panic("a removed ite
 // The grid is small, so that ties and duplicates are common.
 type Coordinate = Int where 0 <= it < 5
 type SmallK = Int where 1 <= it <= 4
+type Halves = Int where 1 <= it <= 12
 type Step = insert(Coordinate, Coordinate) | insert_twice(Coordinate, Coordinate) | remove(u8)
 
 test "any series of edits matches a fresh calculation" (
   k: SmallK,
   measure: Measure,
+  halves: Halves,
   steps: List<Step>,
 ) {
-  var trial = Trial.new(k, measure)
+  var trial = Trial.new(k, measure, each(0.0, F64(halves) / 2.0))
   for step in steps.first_items(40) {
     match step {
       :insert(x, y) => trial.insert(Point { x, y })
@@ -194,7 +199,7 @@ test "any series of edits matches a fresh calculation" (
 
 // Generated series are short, so they seldom wear a list down until it has to be refilled.
 test "a detector that grows, turns over and empties matches a fresh calculation" {
-  var trial = Trial.new(each(1, 2, 5), each(Measure.all))
+  var trial = Trial.new(each(1, 2, 5), each(Measure.all), each(0.0, 2.5))
   width = each(3, 8, 1000)
   var rng = random.new(7)
   for insert_percent in [90, 50, 10, 70, 0] { trial.run(50, insert_percent, width, edit rng) }
@@ -204,7 +209,7 @@ test "a detector that grows, turns over and empties matches a fresh calculation"
 // A list holds 2k links, so it takes well over that many sites to cut one short and wear it down.
 test "a detector with a usual k matches a fresh calculation, through piles and refills" {
   k = each(10, 20)
-  var trial = Trial.new(k, each(Measure.all)), rng = random.new(k)
+  var trial = Trial.new(k, each(Measure.all), each(0.0, 2.5)), rng = random.new(k)
   width = each(9, 1000)
   trial.run(3 * k + 10, 100, width, edit rng)
   for _ in 0..=k {
@@ -239,17 +244,60 @@ test "a long turnover on a small grid matches a fresh calculation" (
   k: SmallK,
   measure: Measure,
 ) {
-  var trial = Trial.new(k, measure), rng = random.new(seed)
+  var trial = Trial.new(k, measure, 0.0), rng = random.new(seed)
   for _ in 0..4 {
     for insert_percent in [90, 50, 20] { trial.run(40, insert_percent, 6, edit rng) }
   }
 }
 
+// Neither side of this comparison is the fresh calculation, and nothing is allowed for rounding.
+test "a smallest distance changes no neighbors, and no score unless a radius is below it" (
+  seed: Int,
+  k: SmallK,
+  measure: Measure,
+) {
+  var without = Trial.new(k, measure, 0.0), rng = random.new(seed)
+  var edits = List<(Point, Int?)>()
+  for _ in 0..30 {
+    point = Point { x: rng.below(12), y: rng.below(12) }
+    edits.push((point, if rng.below(3) == 0 { rng.below(1000) } else { none }))
+  }
+
+  without.apply(edits)
+  least_radius = without.ids.map(id => without.radius(id)).min_by(radius => radius) else 0.0
+  for smallest in [0.7 * least_radius, least_radius, least_radius + 0.1, 3.3, 1e6] {
+    var given = Trial.new(k, measure, smallest)
+    given.apply(edits)
+    for id in without.ids {
+      expect given.neighbors(id) == without.neighbors(id)
+      expect given.detector.duplicates_of(id) == without.detector.duplicates_of(id)
+      expect smallest > least_radius or given.detector.score(id) == without.detector.score(id)
+    }
+  }
+}
+
+// Inserts each point, and then removes the item that's picked beside it, if any.
+fn Trial.apply(edit self, edits: [(Point, Int?)]) {
+  for (point, leaving) in edits {
+    @insert(point)
+    if leaving is some(pick) { @remove(pick) }
+  }
+}
+
+// The id, count and distance of each of an item's neighbors, oldest first.
+fn Trial.neighbors(self, id: Id) -> List<(Id, Int, F64)> {
+  outlier = @detector.explain(id) else panic("the item is in the detector")
+  outlier.neighbors.sorted_by(near => near.id).map(near => (near.id, near.count, near.distance))
+}
+
+fn Trial.radius(self, id: Id) -> F64 { @neighbors(id).map(near => near.2).max_by(d => d) else 0.0 }
+
 // Whole numbers times a power of two are exact, even where an F64 has only a few bits left. The
 // units run from the smallest F64, through those where only some means lose bits, to a huge one.
 test "no score or density ratio depends on the unit" {
   unit = 1.0.ldexp(each(-1074, -1060, -1040, -1025, -1022, 1000))
-  var trial = Trial.new(each(1, 3), each(:blocks, :squared, :by_column, :scrambled), unit)
+  var trial =
+    Trial.new(each(1, 3), each(:blocks, :squared, :by_column, :scrambled), each(0.0, 3.0), unit)
   var rng = random.new(3)
   for insert_percent in [90, 50, 10] { trial.run(40, insert_percent, 5, edit rng) }
 }
@@ -271,7 +319,9 @@ fn lopsided(a: Int, b: Int) -> F64 {
 }
 
 test "a distance function that breaks the rules still gives finite scores" {
-  var detector = Detector<Int>.new(each(1, 3)), ids = List<Id>(), rng = random.new(1)
+  var detector = Detector<Int>.new(each(1, 3), each(0.0, 1.5))
+  var ids = List<Id>()
+  var rng = random.new(1)
   for item in 0..400 {
     ids.push(detector.insert(item, (_, _) => F64(rng.below(30))))
     if ids.size > 25 {
@@ -293,7 +343,7 @@ test "a refill measures each pair in the same direction as insert did" {
     expect detector.remove(ids.remove(at), lopsided) == items.remove(at)
 
     ages = List.filled_by(items.size, age => age)
-    expected = fresh.calculate(ages, k, (a, b) => lopsided(items[min(a, b)], items[max(a, b)]))
+    expected = fresh.calculate(ages, k, 0.0, (a, b) => lopsided(items[min(a, b)], items[max(a, b)]))
     for age, id in ids {
       expect detector.score(id) is some(score) and is_close(score, expected.scores[age])
     }
