@@ -1,7 +1,7 @@
 // This file is only here for its proofs. A function that takes a closure is proved for the closures
 // that the package passes it, so these pass one that may give any number, or fail, for any pair.
 
-import ./lof { Detector, Id, NeighborCount }
+import ./lof { Detector, Distance, Id, NeighborCount }
 
 pub data Unmeasured {}
 
@@ -27,6 +27,7 @@ fn given(a: Int, b: Int, distances: Map<(Int, Int), F64>) -> F64 { distances.get
 // which may fail.
 pub fn after_edits(
   k: NeighborCount,
+  smallest_distance: Distance,
   edits: [Edit],
   distances: Map<(Int, Int), F64>,
 ) -> Detector<Int> {
@@ -34,7 +35,7 @@ pub fn after_edits(
     result.is_measured_by((a, b) => given(a, b, distances))
   }
 
-  var detector = Detector<Int>.new(k)
+  var detector = Detector<Int>.new(k, smallest_distance)
   for step in edits {
     invariant if lof.is_lawful((a: Int, b: Int) => given(a, b, distances)) {
       detector.is_measured_by((a, b) => given(a, b, distances))
