@@ -145,3 +145,46 @@ pub proof fn only_neighbors_sparseness_matters(
     identical(defined_score(own, neighbors, a), defined_score(own, neighbors, b))
   }
 }
+
+pub proof fn only_a_greater_smallest_distance_matters(
+  around: Neighborhood,
+  radii: [Distance],
+  smallest_distance: Distance,
+) {
+  require around.neighbors.size > 0, smallest_distance > 0.0
+  require every neighbor in around.neighbors { value_at(radii, neighbor.site) >= smallest_distance }
+
+  claim identical(
+    defined_reach(around, radii, smallest_distance, false),
+    defined_reach(around, radii, 0.0, false),
+  )
+  claim identical(
+    defined_reach(around, radii, smallest_distance, true),
+    defined_reach(around, radii, 0.0, true),
+  )
+
+  prove value_at(radii, around.neighbors[0].site) >= smallest_distance
+  prove identical(
+    reaches(around.neighbors, radii, smallest_distance, false),
+    reaches(around.neighbors, radii, 0.0, false),
+  )
+  prove identical(
+    reaches(around.neighbors, radii, smallest_distance, true),
+    reaches(around.neighbors, radii, 0.0, true),
+  )
+}
+
+pub proof fn a_lone_equal_neighbor_scores_1(
+  own: Sparseness,
+  neighbors: [Neighbor],
+  sparseness: [Sparseness],
+) {
+  require neighbors.size == 1, sparseness_at(sparseness, neighbors[0].site) == own
+
+  claim defined_score(own, neighbors, sparseness) == 1.0
+
+  spec values = ratios(own, neighbors, sparseness)
+  prove values[0] == 1.0
+  prove weight(neighbors, 1) == F64(neighbors[0].count)
+  prove weighted_sum(neighbors, values, 1) == F64(neighbors[0].count)
+}

@@ -1,7 +1,7 @@
 // What a calculation from scratch would find. It only looks at the number of items at each site and
 // the distances between sites, so it doesn't depend on the lists or on the edits that led here.
 
-import ./definition { defined_score, is_sparseness }
+import ./definition { defined_length, defined_score, is_sparseness }
 import ./measured { Measured }
 import ./nearest { Distance, NeighborCount, Site }
 import ./neighborhood {
@@ -9,7 +9,8 @@ import ./neighborhood {
 }
 import ./scores { Scores }
 
-// The other items, as one of those at `site` sees them.
+// The other items, as one of those at `site` sees them. This has no smallest distance, so that
+// can't have a part in who the neighbors are.
 pub spec data View { site: Site, counts: List<Size>, measured: Measured, k: NeighborCount }
 
 spec fn View.others_at(self, other: Site) -> Int { count_at(@counts, other) - Int(other == @site) }
@@ -64,21 +65,23 @@ spec fn view_from(now: Scores, site: Site) -> View {
   View { site, counts: now.counts, measured: now.graph.measured, k: now.graph.k }
 }
 
-spec fn is_fresh_at(now: Scores, site: Site) -> Bool {
+spec fn is_fresh_at(now: Scores, site: Site, smallest_distance: Distance) -> Bool {
   require now.is_well_formed(), site < now.counts.size
 
   view = view_from(now, site)
   around = now.neighborhoods[site]
   view.has_neighbors(around)
     and view.has_radius(around)
-    and view.has_pile_spread(around, now.smallest_distance)
+    and view.has_pile_spread(around, smallest_distance)
     and now.radii[site] == around.radius
-    and is_sparseness(now.sparseness[site], around, now.radii, now.smallest_distance)
+    and is_sparseness(now.sparseness[site], around, now.radii, smallest_distance)
     and now.scores[site] == defined_score(now.sparseness[site], around.neighbors, now.sparseness)
 }
 
 pub spec fn is_fresh(now: Scores) -> Bool {
-  now.is_well_formed() and every site, count in now.counts { count == 0 or is_fresh_at(now, site) }
+  now.is_well_formed() and every site, count in now.counts {
+    count == 0 or is_fresh_at(now, site, now.smallest_distance)
+  }
 }
 
 pub proof fn valid_is_fresh(now: Scores) {
@@ -87,7 +90,7 @@ pub proof fn valid_is_fresh(now: Scores) {
   claim is_fresh(now)
 
   prove every site in 0..now.counts.size {
-    if now.counts[site] > 0 { is_fresh_at(now, site) }
+    if now.counts[site] > 0 { is_fresh_at(now, site, now.smallest_distance) }
   } by {
     site_is_fresh(now, site)
   }
@@ -96,7 +99,7 @@ pub proof fn valid_is_fresh(now: Scores) {
 proof fn site_is_fresh(now: Scores, site: Site) {
   require now.is_valid(), now.graph.has(site)
 
-  claim is_fresh_at(now, site)
+  claim is_fresh_at(now, site, now.smallest_distance)
 
   spec view = view_from(now, site)
   spec around = now.neighborhoods[site]
@@ -124,4 +127,49 @@ proof fn site_is_fresh(now: Scores, site: Site) {
   prove view.has_neighbors(around)
   neighborhood.total_is_at_least_size(around.neighbors)
   prove if links.size > 0 { view.is_nearest(links[0].site) }
+}
+
+// If no radius is below the smallest distance, each score is also the fresh one for having none.
+pub proof fn a_low_smallest_distance_changes_no_score(now: Scores, site: Site) {
+  require now.is_valid(), now.graph.has(site), now.smallest_distance > 0.0
+  require every other, count in now.counts {
+    count == 0 or now.radii[other] >= now.smallest_distance
+  }
+
+  claim is_fresh_at(now, site, 0.0)
+
+  spec around = now.neighborhoods[site]
+  site_is_fresh(now, site)
+  prove every neighbor in around.neighbors {
+    definition.value_at(now.radii, neighbor.site) >= now.smallest_distance
+  }
+
+  prove around.neighbors.size > 0
+  prove now.counts[site] <= now.graph.k
+  definition.only_a_greater_smallest_distance_matters(around, now.radii, now.smallest_distance)
+}
+
+// A pile's sparseness is exactly the smallest distance, whatever its size and its gap, and its
+// items score exactly 1.
+pub proof fn a_pile_has_the_smallest_distance(now: Scores, site: Site) {
+  require now.is_valid(), now.graph.has(site), now.counts[site] > now.graph.k
+  require now.smallest_distance > 0.0
+
+  // A distance function that keeps the rules never puts two sites at distance 0.
+  require every other: Site {
+    if other != site and now.graph.has(other) { now.graph.measured.between(site, other) > 0.0 }
+  }
+
+  spec own = now.sparseness[site]
+
+  claim own.amount == defined_length(now.smallest_distance, own.is_magnified)
+  claim own.is_magnified == (now.smallest_distance < F64.smallest_normal())
+  claim now.scores[site] == 1.0
+
+  spec around = now.neighborhoods[site]
+  site_is_fresh(now, site)
+  prove around.radius == 0.0
+  prove every neighbor in around.neighbors { neighbor.distance == 0.0 and neighbor.site == site }
+  prove around.neighbors.size == 1
+  definition.a_lone_equal_neighbor_scores_1(own, around.neighbors, now.sparseness)
 }
