@@ -162,16 +162,6 @@ pub proof fn only_a_greater_smallest_distance_matters(
     defined_reach(around, radii, smallest_distance, true),
     defined_reach(around, radii, 0.0, true),
   )
-
-  prove value_at(radii, around.neighbors[0].site) >= smallest_distance
-  prove identical(
-    reaches(around.neighbors, radii, smallest_distance, false),
-    reaches(around.neighbors, radii, 0.0, false),
-  )
-  prove identical(
-    reaches(around.neighbors, radii, smallest_distance, true),
-    reaches(around.neighbors, radii, 0.0, true),
-  )
 }
 
 pub proof fn a_lone_equal_neighbor_scores_1(

@@ -140,12 +140,6 @@ pub proof fn a_low_smallest_distance_changes_no_score(now: Scores, site: Site) {
 
   spec around = now.neighborhoods[site]
   site_is_fresh(now, site)
-  prove every neighbor in around.neighbors {
-    definition.value_at(now.radii, neighbor.site) >= now.smallest_distance
-  }
-
-  prove around.neighbors.size > 0
-  prove now.counts[site] <= now.graph.k
   definition.only_a_greater_smallest_distance_matters(around, now.radii, now.smallest_distance)
 }
 
@@ -168,8 +162,8 @@ pub proof fn a_pile_has_the_smallest_distance(now: Scores, site: Site) {
 
   spec around = now.neighborhoods[site]
   site_is_fresh(now, site)
-  prove around.radius == 0.0
+
+  // A pile's only neighbors are its own duplicates, whose radius is 0.
   prove every neighbor in around.neighbors { neighbor.distance == 0.0 and neighbor.site == site }
-  prove around.neighbors.size == 1
   definition.a_lone_equal_neighbor_scores_1(own, around.neighbors, now.sparseness)
 }
