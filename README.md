@@ -9,7 +9,8 @@ import local/lof { Detector }
 fn apart(a: F64, b: F64) -> F64 { (a - b).abs() }
 
 fn main() {
-  var readings = Detector<F64>.new(2)  // Compare each item with its 2 nearest.
+  // Compare each item with its 2 nearest. The sensor reads to the nearest 0.1.
+  var readings = Detector<F64>.new(2, smallest_distance: 0.1)
   for x in [1.0, 1.1, 1.2, 1.3, 100.0, 120.0, 140.0, 160.0] { _ = readings.insert(x, apart) }
   odd = readings.insert(3.0, apart)
 
@@ -26,7 +27,7 @@ demo/main.stet is a longer example, which also prints why an item is odd. Build 
 
 | Call | What it does |
 |-|-|
-| `Detector<T>.new(k)` | Makes an empty detector, whose neighborhoods have k items. 10 to 20 is usual. Scores say little until there are well over k items. |
+| `Detector<T>.new(k, smallest_distance = 0.0)` | Makes an empty detector, whose neighborhoods have k items. 10 to 20 is usual. Scores say little until there are well over k items. Give a smallest distance if items may repeat (see below). |
 | `insert(item, distance)` | Adds an item and returns its `Id`. |
 | `remove(id, distance)` | Takes the item out and returns it. |
 | `score(id)` | Returns the item's score. |
@@ -36,17 +37,34 @@ demo/main.stet is a longer example, which also prints why an item is odd. Build 
 | `rescored()` | Returns the items whose scores the last edit worked out. No other score has changed. |
 | `get(id)`, `size()` | Return an item, and the number of items. |
 
-A call that takes an id returns none if that item has been removed.
+A call that takes an id returns none if that item has been removed. Only give a detector its own ids. One from another detector isn't detected, and may find or remove a different item.
+
+## The smallest distance
+This is the smallest difference that matters to you. **Give one whenever the same item may come many times,** as readings do from a sensor that's steady, coarse or stuck. More than k duplicates are a *pile*, and without a smallest distance, the scores beside a pile can miss a wild reading or raise a false alarm. With k = 10:
+
+| Reading | Beside | Score with none | Score with one |
+|-|-|-|-|
+| 1,000,000,000 | eleven readings of 20 | 1.1 | 1,999,999,960 with 0.5 |
+| 20.000001 | a thousand readings of 20 | 100 | 1 with 0.5 |
+| 0.5 | thirty of 0.3, two of 0.4, and one of 0.1 + 0.2 | over 10^15 | 1.9 with 0.1 |
+
+Choose what your distance function gives for two items that you can only just tell apart, which is usually one step of the sensor's resolution. If the function squares or scales differences, do the same to that step. A lone reading beside a pile scores its distance divided by the smallest distance, or 1 if it's nearer than that. So too small a value makes harmless noise look odd, and too large a value hides real differences.
+
+An item's density is one over the mean of how far away its neighbors count as being. Each counts as the greatest of its distance, its own *radius* (the distance to its kth nearest item) and the smallest distance. So if no radius is below the smallest distance, giving it changes no score. It has no part in who the neighbors are, what ties or what's a duplicate, and a report's distances are the measured ones.
+
+It's fixed for the detector's life, and 0 is the same as none. One that's negative, infinite or NaN panics.
 
 ## The distance function
-Pass the same one to every edit of a detector. It has to be symmetric, and items at distance 0 have to be equally far from everything else. It doesn't have to obey the triangle inequality. If it returns a number that's negative, infinite or NaN, the edit fails with `InvalidDistance`. It may also fail in its own way, or have effects such as reading a file.
+Pass the same one to every edit of a detector. It has to be symmetric, and items at distance 0 have to be equally far from everything else. It doesn't have to obey the triangle inequality. If it returns a number that's negative, infinite or NaN, the edit fails with `InvalidDistance`. It may also fail in its own way, or have effects such as reading a file. A function that isn't symmetric, or whose duplicates differ, isn't detected, and its scores may not match a fresh calculation.
 
-Distances are compared exactly, so round away any noise in yours. Cosine distance, for one, can come out just above or below 0 for equal items, and 0.1 + 0.2 isn't a duplicate of 0.3.
+Distances are compared exactly, so round away any noise in yours. Cosine distance, for one, can come out just above or below 0 for equal items, and 0.1 + 0.2 isn't a duplicate of 0.3. A smallest distance keeps such noise from inflating scores, but it still breaks ties, and a distance below 0 is still refused.
 
 ## Ties and duplicates
 An item's neighbors are its k nearest items, and all that tie with the last of those. Its duplicates count among them.
 
-Scores are those of Breunig, Kriegel, Ng and Sander (2000) wherever their formula gives a number. It doesn't for a *pile* of more than k duplicates, whose density would be infinite. Here a pile's items score 1, and its density is `count / (k * gap)`, where gap is the distance to the nearest different item. So an item beside a pile scores more if the pile is larger, or if it's farther away than others are.
+With no smallest distance, scores are those of Breunig, Kriegel, Ng and Sander (2000) wherever their formula gives a number. It doesn't for a pile, whose density would be infinite. Here a pile's items score 1, and its density is `count / (k * gap)`, where gap is the distance to the nearest different item. So an item beside a pile scores more if the pile is larger, or if it's farther away than others are. A lone item beside a lone pile scores `count / k` however near or far it is, and one near duplicate shrinks the gap to almost nothing.
+
+With a smallest distance, a pile's density is one over that, whatever its size and its gap, and its items still score 1.
 
 ## Cost
 An insertion measures the distance to each distinct item once. A removal does the same for each item that it leaves without enough neighbors, which is rare with a usual k, since each item keeps up to k spares. Memory is proportional to k times the number of distinct items. A duplicate adds little, and is added or removed as quickly however many there are.
@@ -56,9 +74,10 @@ With 20,000 points in four dimensions and k = 20, removing one and inserting ano
 A release of your program proves some of this package's claims again, for your items and distance function. The first one takes a minute or two.
 
 ## What's proved
-The proofs are about calls that return, for any k. They're for a detector of Ints, with a distance function that's any finite table, so it may give any number or fail for any pair. All but the first are also proved for a function that asks a port, and so may change its answers.
+The proofs are about calls that return, for any k, and for any smallest distance or none. They're for a detector of Ints, with a distance function that's any finite table, so it may give any number or fail for any pair. All but the first are also proved for a function that asks a port, and so may change its answers.
 
 - **After any series of edits, each score is the one that a fresh calculation defines,** if the distance function keeps the rules above. An item's neighbors are exactly its k nearest and all that tie with the last, each counted once, and its density and score are what the formulas give for those. src/fresh.stet and src/definition.stet have that definition.
+- The smallest distance has no part in that definition of the neighbors, and no edit changes it. If no radius is below it, each score is also the one that's defined for none. With one, a pile's density is exactly one over it and the pile's items score 1, if the function keeps the rules.
 - Even if the function breaks those rules, each list of nearest items is complete for the distances that it last measured, the reverse lists match, and no stored value is stale.
 - A repair works out a score only for the item that was added or removed and its duplicates, an item whose neighborhood changed, or an item with a neighbor whose radius or density changed. It changes no other score.
 - The formulas for a score and a density ratio give a finite number that's not negative, for any neighborhood and any finite distances. The largest F64 counts as finite.
@@ -66,12 +85,13 @@ The proofs are about calls that return, for any k. They're for a detector of Int
 - `outliers` returns the highest scores that reach `min_score`, in order, oldest first among equals, and each once. It only leaves one out when it has `limit` that rank above it.
 - `explain` lists the neighbors that the score was worked out from, with the ratios that it's the mean of: greatest ratio first, then nearest, then oldest.
 
-The definition rounds as the code does. So the proofs don't say how large the rounding error is, or that the definition is the paper's. Both are tested.
+The definition rounds as the code does. So the proofs don't say how large the rounding error is, or that the definition is the paper's, with the rules above for piles and a smallest distance. Both are tested.
 
 ## What's only tested
-The detector is compared with a plain calculation from scratch, which shares no code with it, after each step of generated and seeded series of edits. Those use k from 1 to 5, 10 and 20, six distance functions, and many ties and duplicates. Only tests show that:
-- Scores and density ratios are the paper's, to one part in 10^12, even where distances are as small as an F64 can be.
+The detector is compared with a plain calculation from scratch, which shares no code with it, after each step of generated and seeded series of edits. Those use k from 1 to 5, 10 and 20, six distance functions, and many ties and duplicates, with and without a smallest distance. Only tests show that:
+- Scores and density ratios are those of the paper and the rules above, to one part in 10^12, even where distances are as small as an F64 can be.
 - An edit succeeds when its distances are valid.
+- A smallest distance that's negative, infinite or NaN panics.
 - `rescored` names exactly the affected items. That's checked with the five functions whose distances are whole numbers.
 - The distance function gets the older item first, and only the oldest of a group of duplicates. An insertion calls it once for each group.
 - `outliers` gives each item its right neighbors, a group of neighbors is named by its oldest, and `duplicates_of` is right.
