@@ -24,9 +24,12 @@ fn main() {
   first = words.insert("a", logged)
   _ = words.insert("bee", logged)
   _ = words.remove(first, logged)
-  Console.print("{words.outliers(1).size} left")
+
+  var coarse = Detector<Text>.new(1, smallest_distance: 2.0)
+  for word in ["a", "a", "heron"] { _ = coarse.insert(word, logged) }
+  Console.print("{words.outliers(1).size} left, top score {coarse.outliers(1)[0].score}")
 }
 END
 
 stet release
-test "$(out/main)" = "1 left"
+test "$(out/main)" = "1 left, top score 2"
