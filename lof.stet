@@ -13,6 +13,7 @@ pub module
 part proofs/measuring
 
 import ./src/definition
+import ./src/forecast
 import ./src/formula
 import ./src/fresh
 import ./src/graph { Refill }
@@ -38,6 +39,9 @@ pub Id is Ordered
 // An item's score, and the neighbors that account for it, with the greatest density ratio first.
 // The score is the mean of their ratios, with each one taken `count` times.
 pub data Outlier { id: Id, score: Score, neighbors: List<Neighbor> }
+
+// What an Outlier would say about an item that hasn't been inserted, and so has no id.
+pub data Report { score: Score, neighbors: List<Neighbor> }
 
 // Neighbors that are duplicates of each other share an entry, so that a report stays small however
 // many there are.
@@ -123,12 +127,12 @@ pub fn Detector.insert<T: Owned, E>(
 
   claim if is_lawful(distance) and (old self).is_measured_by(distance) { @is_measured_by(distance) }
 
-  links = @links_to([], other => checked(distance(other.item, item)))
+  links = @links_to_newcomer(item, distance)
 
   id = Id { number: @inserted }
   var site = 0
-  if links.first_where(link => link.distance == 0.0) is some(duplicate) {
-    site = duplicate.site
+  if duplicate_site(links) is some(duplicate) {
+    site = duplicate
     edit group = @groups[site] else panic("a link leads to a site that's in use")
     group.add(id.number, item)
     @sites.set_count(site, group.size())
@@ -146,6 +150,35 @@ pub fn Detector.insert<T: Owned, E>(
   }
 
   id
+}
+
+// Returns the score and neighbors that an item would have if it were inserted now, to the last
+// digit. This measures as insert does, and changes nothing.
+pub fn Detector.check<T: Owned, E>(self, item: T, distance: fn(T, T) -> F64 fails E) -> Report
+    fails InvalidDistance | E {
+  @report_for(@links_to_newcomer(item, distance))
+}
+
+fn Detector.report_for(self, links: [Link]) -> Report {
+  proved require @sites.graph.is_covered_by(links, [])
+
+  foreseen = if duplicate_site(links) is some(site) {
+    forecast.of_duplicate(@sites, site)
+  } else {
+    forecast.of_new_site(@sites, links)
+  }
+
+  neighbors = List.filled_by(foreseen.neighbors.size, at => {
+    near = foreseen.neighbors[at]
+    Neighbor {
+      id: Id { number: @group_at(near.site).oldest.number },
+      count: near.count,
+      distance: near.distance,
+      density_ratio: foreseen.ratios[at],
+    }
+  })
+
+  Report { score: foreseen.score, neighbors: in_order(neighbors) }
 }
 
 // Removes an item and returns it, or returns none if it had already been removed.
@@ -275,9 +308,12 @@ pub fn Detector.explain(self, id: Id) -> Outlier? {
   }
 
   site = try @site_of.get(id)
-  var neighbors = @neighbors_of(id)
+  Outlier { id, score: @sites.scores[site], neighbors: in_order(@neighbors_of(id)) }
+}
+
+fn in_order(take neighbors: List<Neighbor>) -> List<Neighbor> {
   neighbors.sort_by(neighbor => (-neighbor.density_ratio, neighbor.distance, neighbor.id))
-  Outlier { id, score: @sites.scores[site], neighbors }
+  neighbors
 }
 
 // The greatest density ratio goes first, then the nearest, and then the oldest.
@@ -389,6 +425,17 @@ fn Detector.refill<T: Owned, E>(
 
   Refill.new(site, links, @sites.graph.k)
 }
+
+fn Detector.links_to_newcomer<T: Owned, E>(
+  self,
+  item: T,
+  distance: fn(T, T) -> F64 fails E,
+) -> List<Link> fails InvalidDistance | E {
+  @links_to([], other => checked(distance(other.item, item)))
+}
+
+// The site that a newcomer with these links would join, if it's a duplicate.
+fn duplicate_site(links: [Link]) -> Site? { links.first_where(link => link.distance == 0.0)?.site }
 
 // Measures the distance to one item at each site.
 fn Detector.links_to<T: Owned, E>(

@@ -59,7 +59,7 @@ fn mean_reach(
   mean(
     around.neighbors,
     proof_only(reaches(around.neighbors, radii, smallest_distance, is_magnified)),
-    neighbor => length(max(reach(neighbor, radii), smallest_distance), is_magnified),
+    (_, neighbor) => length(max(reach(neighbor, radii), smallest_distance), is_magnified),
   ) else 0.0
 }
 
@@ -85,8 +85,18 @@ pub fn score_of(own: Sparseness, neighbors: [Neighbor], sparseness: [Sparseness]
   mean(
     neighbors,
     proof_only(ratios(own, neighbors, sparseness)),
-    neighbor => density_ratio(own, sparseness[neighbor.site]),
+    (_, neighbor) => density_ratio(own, sparseness[neighbor.site]),
   ) else 1.0
+}
+
+// The same score, for a caller that already has each neighbor's density ratio.
+pub fn mean_ratio(neighbors: [Neighbor], density_ratios: [Score]) -> Score {
+  require density_ratios.size == neighbors.size
+
+  claim never panics
+  claim result == (defined_mean(neighbors, density_ratios) else 1.0)
+
+  mean(neighbors, proof_only(density_ratios), (at, _) => density_ratios[at]) else 1.0
 }
 
 // How many times denser a neighbor's surroundings are than an item's, given the sparseness of each.
@@ -110,10 +120,10 @@ pub fn density_ratio(own: Sparseness, neighbor: Sparseness) -> Score {
 inline fn mean(
   neighbors: [Neighbor],
   values: ProofOnly<List<F64>>,
-  value: fn(Neighbor) -> Score,
+  value: fn(Size, Neighbor) -> Score,
 ) -> Score? {
   proved require values.size == neighbors.size
-  proved require every at, neighbor in neighbors { identical(value(neighbor), values[at]) }
+  proved require every at, neighbor in neighbors { identical(value(at, neighbor), values[at]) }
 
   claim identical(result, defined_mean(neighbors, values))
 
@@ -123,7 +133,7 @@ inline fn mean(
     invariant identical(sum, weighted_sum(neighbors, values, at))
     invariant identical(item_count, weight(neighbors, at))
 
-    sum += times(neighbor.count, value(neighbor))
+    sum += times(neighbor.count, value(at, neighbor))
     item_count += F64(neighbor.count)
   }
 
@@ -136,7 +146,7 @@ inline fn mean(
     invariant shares >= 0.0
     invariant identical(shares, sum_of_shares(neighbors, values, item_count, at))
 
-    shares += times(neighbor.count, share(value(neighbor), item_count))
+    shares += times(neighbor.count, share(value(at, neighbor), item_count))
   }
 
   min(shares, F64.max_value())

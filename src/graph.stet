@@ -114,6 +114,9 @@ pub fn Graph.new(k: NeighborCount) -> Graph {
   Graph { k }
 }
 
+// The number that `add` would give a site.
+pub fn Graph.next_site(self) -> Site { @vacant.last() else @nearest.size }
+
 // Adds a site, given its links to all of the others.
 pub fn Graph.add(edit self, links: [Link]) -> Site {
   proved require @is_valid(), @is_covered_by(links, [])

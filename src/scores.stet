@@ -91,7 +91,7 @@ spec fn Scores.all_are_affected(self, sites: Set<Site>, before: Scores, edited: 
 }
 
 // The other site is within this one's radius.
-spec fn Scores.sees(self, site: Site, other: Site) -> Bool {
+pub spec fn Scores.sees(self, site: Site, other: Site) -> Bool {
   site < @radii.size and @graph.listed(site, other) is some(distance) and distance <= @radii[site]
 }
 
@@ -296,7 +296,7 @@ fn Scores.rescore(edit self, stale: Set<Site>) {
 
 // Adds the sites that have this one as a neighbor. In step 1 some of their radii are out of date,
 // but any site whose radius is about to change is added in its own turn.
-fn Scores.add_reverse_neighbors(self, site: Site, edit stale: Set<Site>) {
+pub fn Scores.add_reverse_neighbors(self, site: Site, edit stale: Set<Site>) {
   proved require @graph.reverses_match(), site < @graph.nearest.size
 
   claim every other: Site {

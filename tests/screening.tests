@@ -1,0 +1,117 @@
+// Examples of screening a newcomer before it joins the collection.
+
+import lof { Detector, Id, InvalidDistance, Neighbor, Report }
+import tasks
+import ./fresh { is_close }
+
+fn apart(a: F64, b: F64) -> F64 { (a - b).abs() }
+
+fn recorded(a: F64, b: F64, edit calls: List<(F64, F64)>) -> F64 {
+  calls.push((a, b))
+  apart(a, b)
+}
+
+fn holding(readings: [F64], k: Int, smallest_distance: F64 = 0.0) -> (Detector<F64>, List<Id>) {
+  var detector = Detector<F64>.new(k, smallest_distance)
+  ids = readings.map(reading => detector.insert(reading, apart))
+  (detector, ids)
+}
+
+fn report_of(detector: Detector<F64>, id: Id) -> Report {
+  outlier = detector.explain(id) else panic("the item is in the detector")
+  Report { score: outlier.score, neighbors: outlier.neighbors }
+}
+
+// All that a caller can see is the same, including the next id.
+fn expect_same(found: Detector<F64>, expected: Detector<F64>) {
+  all = expected.outliers(expected.size())
+  expect found.size() == expected.size() and found.outliers(found.size()) == all
+  expect all.all(outlier => found.get(outlier.id) == expected.get(outlier.id))
+  expect found.rescored() == expected.rescored() and next_id(found) == next_id(expected)
+}
+
+fn next_id(take detector: Detector<F64>) -> Id { detector.insert(0.0, apart) }
+
+test "a check gives the report that inserting then gives, and leaves no trace" {
+  (start, ids) = holding([0.0, 1.0, 3.0], 2)
+  var detector = copy start
+  report = detector.check(10.0, apart)
+  expect is_close(report.score, 44.0 / 15.0)
+  expect report.neighbors.map(near => (near.id, near.count, near.distance))
+    == [(ids[2], 1, 7.0), (ids[1], 1, 9.0)]
+  expect is_close(report.neighbors[0].density_ratio, 16.0 / 5.0)
+  expect is_close(report.neighbors[1].density_ratio, 8.0 / 3.0)
+  expect detector.size() == 3 and detector.rescored() == ids
+  expect_same(detector, start)
+
+  id = detector.insert(10.0, apart)
+  expect id.number == 3 and report_of(detector, id) == report
+}
+
+test "a check counts the radii that the neighbors would have" {
+  (detector, ids) = holding([0.0, 10.0, 11.0, 30.0], 2)
+  expect detector.check(12.0, apart) == Report {
+    score: 7.0 / 8.0,
+    neighbors: [
+      Neighbor { id: ids[1], count: 1, distance: 2.0, density_ratio: 1.0 },
+      Neighbor { id: ids[2], count: 1, distance: 1.0, density_ratio: 0.75 },
+    ],
+  }
+}
+
+test "a check has both neighbors that tie, and counts the smallest distance" {
+  (smallest_distance, score, ratio) = each((0.0, 5.5, 10.0), (4.0, 1.75, 2.5))
+  (detector, ids) = holding([0.0, 20.0, 21.0], 1, smallest_distance)
+  expect detector.check(10.0, apart) == Report {
+    score,
+    neighbors: [
+      Neighbor { id: ids[1], count: 1, distance: 10.0, density_ratio: ratio },
+      Neighbor { id: ids[0], count: 1, distance: 10.0, density_ratio: 1.0 },
+    ],
+  }
+}
+
+test "a duplicate that would complete a pile scores 1" {
+  (detector, ids) = holding([5.0, 5.0, 9.0], 2)
+  expect detector.check(5.0, apart) == Report {
+    score: 1.0,
+    neighbors: [Neighbor { id: ids[0], count: 2, distance: 0.0, density_ratio: 1.0 }],
+  }
+}
+
+test "a check narrows a pile's gap, and measures each distinct item once" {
+  (smallest_distance, score) = each((0.0, 1.5), (1.0, 2.0))
+  (detector, _) = holding([5.0, 5.0, 5.0, 15.0], 2, smallest_distance)
+  var calls = List<(F64, F64)>()
+  expect is_close(detector.check(7.0, (a, b) => recorded(a, b, edit calls)).score, score)
+  expect calls == [(5.0, 7.0), (15.0, 7.0)]
+}
+
+test "a check of an empty detector gives 1, with no neighbors" {
+  expect Detector<F64>.new(2).check(7.0, apart) == Report { score: 1.0, neighbors: [] }
+}
+
+data NoRoute {}
+
+// Between 3 and 10, this gives `bad`, or fails if that's none.
+fn broken(a: F64, b: F64, bad: F64?) -> F64 {
+  if (a, b) == (3.0, 10.0) { bad else fail NoRoute {} } else { apart(a, b) }
+}
+
+test "a check fails as an insertion does" {
+  (detector, _) = holding([0.0, 1.0, 3.0], 2)
+  bad = each(0.0 / 0.0, -1.0, F64.infinity())
+  expect detector.check(10.0, (a, b) => broken(a, b, bad)) fails InvalidDistance { .. }
+  expect detector.check(10.0, (a, b) => broken(a, b, none)) fails NoRoute {}
+}
+
+test "several tasks can check against one detector at the same time" {
+  (detector, _) = holding([0.0, 1.0, 1.0, 3.0, 8.0], 2)
+  readings = [1.0, 2.0, 2.0, 50.0]
+  reports = tasks.map(readings, reading => detector.check(reading, (a, b) => {
+    _ = tasks.yield_now()
+    apart(a, b)
+  }))
+
+  expect reports == readings.map(reading => detector.check(reading, apart))
+}
