@@ -1,6 +1,7 @@
-// Runs series of edits, and compares the detector with a fresh calculation after each one.
+// Runs series of edits, and compares the detector with a fresh calculation after each one. Each
+// item is also checked before it's inserted, and has to get exactly the report that it then has.
 
-import lof { Detector, Id, Neighbor, Outlier }
+import lof { Detector, Id, Neighbor, Outlier, Report }
 import random
 import ./fresh { Fresh, is_close }
 
@@ -56,11 +57,19 @@ fn Trial.insert(edit self, point: Point) {
   item = Item { number: @inserted, point }
   measure = @measure
   unit = @unit
-  var calls = List<(Int, Int)>()
-  @ids.push(@detector.insert(item, (a, b) => measure.recorded(a, b, edit calls) * unit))
+  var calls = List<(Int, Int)>(), check_calls = List<(Int, Int)>()
+  report = @detector.check(item, (a, b) => measure.recorded(a, b, edit check_calls) * unit)
+  id = @detector.insert(item, (a, b) => measure.recorded(a, b, edit calls) * unit)
   expect calls.sorted() == @oldest_of_each_group().map(oldest => (oldest, item.number))
+  expect check_calls == calls and is_report_of(report, @detector.explain(id))
+  @ids.push(id)
   @items.push(item)
   @inserted += 1
+}
+
+// Nothing is allowed for rounding.
+fn is_report_of(report: Report, outlier: Outlier?) -> Bool {
+  outlier?.score == report.score and outlier?.neighbors == report.neighbors
 }
 
 fn Trial.remove(edit self, pick: Int) {
@@ -330,6 +339,26 @@ test "a distance function that breaks the rules still gives finite scores" {
 
     expect ids.all(id => detector.score(id) is some(score) and score.is_finite())
   }
+}
+
+// Tenths round differently when they're added in another order, and few values make many ties.
+// Removals measure again and get other answers, so lists disagree, and sites may be 0 apart.
+test "a check matches its insertion even if the distance function breaks the rules" (seed: Int) {
+  var detector = Detector<Int>.new(each(1, 3, 6), each(0.0, 0.25))
+  var ids = List<Id>(), rng = random.new(seed)
+  for item in 0..80 {
+    distances = List.filled_by(item, _ => tenths(edit rng))
+    report = detector.check(item, (older, _) => distances[older])
+    ids.push(detector.insert(item, (older, _) => distances[older]))
+    expect is_report_of(report, detector.explain(ids[ids.size - 1]))
+    while rng.below(40) < ids.size - 10 {
+      _ = detector.remove(ids.remove(rng.below(ids.size)), (_, _) => tenths(edit rng))
+    }
+  }
+}
+
+fn tenths(edit rng: random.Rng) -> F64 {
+  if rng.below(40) == 0 { 0.0 } else { F64(1 + rng.below(9)) / 10.0 }
 }
 
 test "a refill measures each pair in the same direction as insert did" {
