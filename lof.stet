@@ -43,6 +43,9 @@ pub data Outlier { id: Id, score: Score, neighbors: List<Neighbor> }
 // What an Outlier would say about an item that hasn't been inserted, and so has no id.
 pub data Report { score: Score, neighbors: List<Neighbor> }
 
+// An item that's turned away is given back.
+pub type Verdict<T: Owned> = let_in(Id, Report) | turned_away(T, Report)
+
 // Neighbors that are duplicates of each other share an entry, so that a report stays small however
 // many there are.
 pub data Neighbor {
@@ -128,6 +131,18 @@ pub fn Detector.insert<T: Owned, E>(
   claim if is_lawful(distance) and (old self).is_measured_by(distance) { @is_measured_by(distance) }
 
   links = @links_to_newcomer(item, distance)
+  id = @add(item, links)
+  prove @has_joined(old self, @site_of[id], id.number, distance)
+  proof if is_lawful(distance) and (old self).is_measured_by(distance) {
+    inserting(old self, self, @site_of[id], id.number, distance)
+  }
+
+  id
+}
+
+// Adds an item that has been measured.
+fn Detector.add(edit self, take item: T, links: [Link]) -> Id {
+  proved require @sites.graph.is_covered_by(links, [])
 
   id = Id { number: @inserted }
   var site = 0
@@ -144,11 +159,6 @@ pub fn Detector.insert<T: Owned, E>(
 
   @inserted += 1
   @site_of[id] = site
-  prove @has_joined(old self, site, id.number, distance)
-  proof if is_lawful(distance) and (old self).is_measured_by(distance) {
-    inserting(old self, self, site, id.number, distance)
-  }
-
   id
 }
 
@@ -157,6 +167,20 @@ pub fn Detector.insert<T: Owned, E>(
 pub fn Detector.check<T: Owned, E>(self, item: T, distance: fn(T, T) -> F64 fails E) -> Report
     fails InvalidDistance | E {
   @report_for(@links_to_newcomer(item, distance))
+}
+
+// Inserts an item only if its score would be below the alarm level. Otherwise it changes nothing,
+// and gives the item back. Either way, it measures only as much as insert does.
+pub fn Detector.offer<T: Owned, E>(
+  edit self,
+  take item: T,
+  level: Score,
+  distance: fn(T, T) -> F64 fails E,
+) -> Verdict<T> fails InvalidDistance | E {
+  links = @links_to_newcomer(item, distance)
+  report = @report_for(links)
+  if report.score >= level { return :turned_away(item, report) }
+  :let_in(@add(item, links), report)
 }
 
 fn Detector.report_for(self, links: [Link]) -> Report {

@@ -301,6 +301,39 @@ fn Trial.neighbors(self, id: Id) -> List<(Id, Int, F64)> {
 
 fn Trial.radius(self, id: Id) -> F64 { @neighbors(id).map(near => near.2).max_by(d => d) else 0.0 }
 
+// One detector is offered every item, and its twin only ever sees those that are let in.
+test "an offer is an ordinary insertion, or leaves no trace" (
+  seed: Int,
+  k: SmallK,
+  measure: Measure,
+) {
+  var twin = Trial.new(k, measure, each(0.0, 1.5)), rng = random.new(seed)
+  var offered = copy twin.detector
+  for _ in 0..30 {
+    item = Item { number: twin.inserted, point: Point { x: rng.below(6), y: rng.below(6) } }
+    expected = twin.detector.check(item, (a, b) => measure.between(a.point, b.point))
+    level = [0.9, 1.1, 1.5, 3.0, expected.score][rng.below(5)]
+    var calls = List<(Int, Int)>()
+    verdict = offered.offer(item, level, (a, b) => measure.recorded(a, b, edit calls))
+    expect calls.sorted() == twin.oldest_of_each_group().map(oldest => (oldest, item.number))
+    if expected.score < level {
+      twin.insert(item.point)
+      expect verdict == :let_in(twin.ids[twin.ids.size - 1], expected)
+    } else {
+      expect verdict == :turned_away(item, expected)
+    }
+
+    if rng.below(4) == 0 and twin.ids.first() is some(oldest) {
+      _ = offered.remove(oldest, (a, b) => measure.between(a.point, b.point))
+      twin.remove(0)
+    }
+
+    expect offered.outliers(30) == twin.detector.outliers(30)
+    expect offered.rescored() == twin.detector.rescored()
+    expect twin.ids.map(id => offered.get(id)) == twin.ids.map(id => twin.detector.get(id))
+  }
+}
+
 // Whole numbers times a power of two are exact, even where an F64 has only a few bits left. The
 // units run from the smallest F64, through those where only some means lose bits, to a huge one.
 test "no score or density ratio depends on the unit" {

@@ -1,6 +1,8 @@
 // Examples of screening a newcomer before it joins the collection.
 
 import lof { Detector, Id, InvalidDistance, Neighbor, Report }
+import random
+import sim
 import tasks
 import ./fresh { is_close }
 
@@ -114,4 +116,88 @@ test "several tasks can check against one detector at the same time" {
   }))
 
   expect reports == readings.map(reading => detector.check(reading, apart))
+}
+
+fn steady() -> Detector<F64> { holding(List.filled(100, 20.0), 10, 0.5).0 }
+
+test "an offer is turned away at or above the level, however often it's made" {
+  var detector = steady()
+  for (reading, score) in List.filled(50, (70.0, 100.0)) + [(21.5, 3.0)] {
+    expect detector.offer(reading, 3.0, apart) is :turned_away(item, found)
+      and item == reading
+      and found.score == score
+  }
+
+  expect detector.size() == 100
+  expect_same(detector, steady())
+
+  var calls = List<(F64, F64)>()
+  :let_in(id, report) =
+    detector.offer(21.0, 3.0, (a, b) => recorded(a, b, edit calls)) else panic("21 is let in")
+  expect report.score == 2.0 and report == report_of(detector, id)
+  expect id.number == 100 and detector.get(id) == 21.0
+  expect calls == [(20.0, 21.0)] and detector.rescored() == [id]
+}
+
+test "the first item is let in at any level above 1" {
+  var detector = Detector<F64>.new(2)
+  alone = Report { score: 1.0, neighbors: [] }
+  expect detector.offer(7.0, 1.0, apart) == :turned_away(7.0, alone)
+  expect detector.offer(7.0, 1.5, apart) is :let_in(id, report)
+    and id.number == 0
+    and report == alone
+}
+
+test "an item that was let in stays when its score rises" {
+  (start, ids) = holding([0.0, 1.0, 10.0], 1)
+  var detector = start
+  :let_in(id, _) = detector.offer(11.0, 2.0, apart) else panic("11 is let in")
+  _ = detector.remove(ids[2], apart)
+  expect detector.offer(-1.0, 2.0, apart) is :let_in(_, _) and detector.score(id) == 10.0
+}
+
+test "a level that's negative, infinite or NaN panics" {
+  bad = each(-1.0, -5e-324, F64.infinity(), 0.0 / 0.0)
+  sim.allow_panics(1)
+  expect tasks.isolated(() => {
+    var detector = Detector<F64>.new(2)
+    _ = detector.offer(7.0, bad, apart)
+  }) fails tasks.StopReport { reason: :panic, .. }
+}
+
+test "an offer fails as an insertion does, and leaves no trace" {
+  (start, _) = holding([0.0, 1.0, 3.0], 2)
+  var detector = copy start
+  bad = each(0.0 / 0.0, -1.0, F64.infinity())
+  expect detector.offer(10.0, 100.0, (a, b) => broken(a, b, bad)) fails InvalidDistance { .. }
+  expect detector.offer(10.0, 100.0, (a, b) => broken(a, b, none)) fails NoRoute {}
+  expect_same(detector, start)
+}
+
+test "a lasting fault hides itself if it's inserted, but not if it's offered" {
+  var rng = random.new(1)
+  (start, _) = holding(List.filled_by(500, _ => 20.0 + rng.float()), 20)
+  var kept = copy start, screened = copy start
+  faults = List.filled_by(100, _ => 70.0 + rng.float())
+  ids = faults.map(fault => kept.insert(fault, apart))
+  expect ids.all(id => report_of(kept, id).score < 3.0)
+  for fault in faults {
+    expect screened.offer(fault, 3.0, apart) is :turned_away(_, _)
+  }
+}
+
+unique type Sample { reading: F64 }
+
+fn samples_apart(a: Sample, b: Sample) -> F64 { apart(a.reading, b.reading) }
+
+test "an item that can't be copied can be checked, turned away and offered again" {
+  var detector = Detector<Sample>.new(1)
+  sample = Sample { reading: 7.0 }
+  expect detector.check(sample, samples_apart).score == 1.0
+  match take detector.offer(sample, 1.0, samples_apart) {
+    :turned_away(again, _) => { _ = detector.offer(again, 2.0, samples_apart) }
+    :let_in(_, _) => panic("a score at the level is turned away")
+  }
+
+  expect detector.size() == 1
 }
