@@ -43,6 +43,9 @@ pub data Outlier { id: Id, score: Score, neighbors: List<Neighbor> }
 // What an Outlier would say about an item that hasn't been inserted, and so has no id.
 pub data Report { score: Score, neighbors: List<Neighbor> }
 
+// An item of a list that was checked. Positions count from 0.
+pub data Checked { position: Size, report: Report }
+
 // An item that's turned away is given back.
 pub type Verdict<T: Owned> = let_in(Id, Report) | turned_away(T, Report)
 
@@ -168,6 +171,36 @@ pub fn Detector.check<T: Owned, E>(self, item: T, distance: fn(T, T) -> F64 fail
     fails InvalidDistance | E {
   @report_for(@links_to_newcomer(item, distance))
 }
+
+// Checks each item against the collection alone, and returns at most `limit` of those that would
+// score at least min_score. The highest score is first, and the earlier position is first where two
+// are equal. Every item is measured, whatever the limit.
+pub fn Detector.check_list<T: Owned, E>(
+  self,
+  items: [T],
+  limit: Size,
+  distance: fn(T, T) -> F64 fails E,
+  min_score: Score = 0.0,
+) -> List<Checked> fails InvalidDistance | E {
+  var oddest = List<Checked>()
+  for position, item in items {
+    report = @check(item, distance)
+    if report.score >= min_score { oddest.push(Checked { position, report }) }
+
+    // A long list's reports would otherwise all be in memory at once.
+    if oddest.size > 2 * limit { keep_oddest(edit oddest, limit) }
+  }
+
+  keep_oddest(edit oddest, limit)
+  oddest
+}
+
+fn keep_oddest(edit entries: List<Checked>, limit: Size) {
+  entries.sort_with((a, b) => ranking.ranks_above(a.candidate(), b.candidate()))
+  entries.truncate(limit)
+}
+
+fn Checked.candidate(self) -> Candidate { Candidate { number: @position, score: @report.score } }
 
 // Inserts an item only if its score would be below the alarm level. Otherwise it changes nothing,
 // and gives the item back. Either way, it measures only as much as insert does.

@@ -51,6 +51,6 @@ fn shortlist(candidates: [Candidate], limit: Size) -> List<Candidate> {
   if best.size >= limit { best } else { copy candidates }
 }
 
-fn ranks_above(a: Candidate, b: Candidate) -> Bool {
+pub fn ranks_above(a: Candidate, b: Candidate) -> Bool {
   a.score > b.score or (a.score == b.score and a.number < b.number)
 }

@@ -157,3 +157,16 @@ test "piles that have left don't keep their memory" {
 
   expect size == 200
 }
+
+test "a long list only keeps the reports that may be among its oddest" {
+  var detector = Detector<F64>.new(20)
+  for reading in 0..30 { _ = detector.insert(F64(reading), apart) }
+
+  // Each is odder than the last.
+  readings = List.filled_by(10_000, at => 100.0 + F64(at))
+  top = tasks.isolated(limits: Limits { memory: 1 << 20 }, () => {
+    detector.check_list(readings, 3, apart).map(entry => entry.position)
+  })
+
+  expect top == [9999, 9998, 9997]
+}

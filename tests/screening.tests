@@ -1,6 +1,6 @@
 // Examples of screening a newcomer before it joins the collection.
 
-import lof { Detector, Id, InvalidDistance, Neighbor, Report }
+import lof { Checked, Detector, Id, InvalidDistance, Neighbor, Report }
 import random
 import sim
 import tasks
@@ -200,4 +200,60 @@ test "an item that can't be copied can be checked, turned away and offered again
   }
 
   expect detector.size() == 1
+  expect detector.check_list([Sample { reading: 8.0 }], 1, samples_apart).size == 1
+}
+
+fn scores(entries: [Checked]) -> List<(Int, F64)> {
+  entries.map(entry => (entry.position, entry.report.score))
+}
+
+test "a list gives its oddest first, and a burst in it doesn't hide itself" {
+  detector = steady()
+  readings = [21.5] + List.filled(12, 70.0) + [20.5, 120.0]
+  expect scores(detector.check_list(readings, 100, apart, min_score: 3.0))
+    == [(14, 200.0)] + List.filled_by(12, i => (i + 1, 100.0)) + [(0, 3.0)]
+  expect scores(detector.check_list(readings, 3, apart)) == [(14, 200.0), (1, 100.0), (2, 100.0)]
+  expect detector.check_list(readings, 0, apart).is_empty()
+  expect detector.check_list([], 100, apart).is_empty()
+}
+
+type Small = Int where 0 <= it < 12
+
+test "a list's answer is that of checking each alone, and sorting them all" (
+  held: List<Small>,
+  newcomers: List<Small>,
+  limit: Small,
+) {
+  (detector, _) = holding(held.map(x => F64(x)), 2)
+  readings = newcomers.map(x => 1.5 * F64(x))
+  min_score = each(0.0, 1.0, 1.5)
+  var all = List<Checked>(), expected_calls = List<(F64, F64)>(), calls = List<(F64, F64)>()
+  for position, reading in readings {
+    report = detector.check(reading, (a, b) => recorded(a, b, edit expected_calls))
+    all.push(Checked { position, report })
+  }
+
+  ranked = all.filter(one => one.report.score >= min_score).sorted_by(one => -one.report.score)
+  found = detector.check_list(readings, limit, (a, b) => recorded(a, b, edit calls), min_score)
+  expect found == ranked.first_items(limit) and calls == expected_calls
+}
+
+test "a list fails as a whole, whatever its limit" {
+  (detector, _) = holding([0.0, 1.0, 3.0], 2)
+  readings = [2.0, 10.0]
+  limit = each(0, 2, Size.largest())
+  bad = each(0.0 / 0.0, -1.0, F64.infinity())
+  expect detector.check_list(readings, limit, (a, b) => broken(a, b, bad)) fails InvalidDistance {
+    ..,
+  }
+
+  expect detector.check_list(readings, limit, (a, b) => broken(a, b, none)) fails NoRoute {}
+}
+
+test "a negative limit, or a lowest score that's negative, infinite or NaN, panics" {
+  (limit, min_score) = each((-1, 0.0), (1, -1.0), (1, F64.infinity()), (1, 0.0 / 0.0))
+  sim.allow_panics(1)
+  expect tasks.isolated(() => {
+    Detector<F64>.new(2).check_list([], limit, apart, min_score).size
+  }) fails tasks.StopReport { reason: :panic, .. }
 }
