@@ -170,3 +170,44 @@ test "a long list only keeps the reports that may be among its oddest" {
 
   expect top == [9999, 9998, 9997]
 }
+
+test "screening beside a pile doesn't slow down as the pile grows" {
+  var pile = Detector<F64>.new(10, each(0.0, 0.5))
+  for _ in 0..60_000 { _ = pile.insert(20.0, apart) }
+  size = tasks.isolated(limits: Limits { cpu: :total(50ms) }, () => {
+    var detector = copy pile
+    for _ in 0..1000 {
+      for reading in [20.0, 70.0] {
+        _ = detector.check(reading, apart)
+        _ = detector.offer(reading, 3.0, apart)
+      }
+    }
+
+    detector.size()
+  })
+
+  expect size == 61_000
+}
+
+// The limit is the one that each of these has as an insertion.
+test "a check that reaches every item takes time in proportion to their neighbors" {
+  detector = converging(2000, each(1, 3))
+  for (axis, length) in [(-1, 1.0), (1999, 11.0), (-1, 1e6)] {
+    report = tasks.isolated(limits: Limits { cpu: :total(8ms) }, () => {
+      detector.check(Spoke { axis, length }, spokes_apart)
+    })
+
+    expect not report.neighbors.is_empty()
+  }
+}
+
+// Each item has all of the others as neighbors, so working out their densities would be quadratic.
+test "a check doesn't work out a density that its newcomer wouldn't change" {
+  var detector = Detector<Int>.new(2)
+  for item in 0..300 { _ = detector.insert(item, (_, _) => 1.0) }
+  report = tasks.isolated(limits: Limits { cpu: :total(300us) }, () => {
+    detector.check(300, (_, _) => 5.0)
+  })
+
+  expect report.score == 5.0 and report.neighbors.size == 300
+}
