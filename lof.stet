@@ -122,30 +122,34 @@ pub fn Detector.insert<T: Owned, E>(
   distance: fn(T, T) -> F64 fails E,
 ) -> Id fails InvalidDistance | E {
   claim if fails { identical(self, old self) }
-  claim if succeeds {
-    result.number == old @inserted and @inserted == old @inserted + 1
-  }
-
-  claim if succeeds { @site_of.has(result) and @size() == (old self).size() + 1 }
-  claim if succeeds {
-    identical(@get(result), item) and @has_same_others(old self, result)
-  }
-
+  claim if succeeds { @has_gained(old self, result, item) }
   claim if is_lawful(distance) and (old self).is_measured_by(distance) { @is_measured_by(distance) }
 
   links = @links_to_newcomer(item, distance)
   id = @add(item, links)
-  prove @has_joined(old self, @site_of[id], id.number, distance)
   proof if is_lawful(distance) and (old self).is_measured_by(distance) {
-    inserting(old self, self, @site_of[id], id.number, distance)
+    inserting(old self, self, @site_of[id], id.number, links, distance)
   }
 
   id
 }
 
+// The item is there under the next id, and no other item has changed.
+spec fn Detector.has_gained(self, before: Detector<T>, id: Id, item: T) -> Bool {
+  id.number == before.inserted
+    and @inserted == before.inserted + 1
+    and @site_of.has(id)
+    and @size() == before.size() + 1
+    and identical(@get(id), item)
+    and @has_same_others(before, id)
+}
+
 // Adds an item that has been measured.
 fn Detector.add(edit self, take item: T, links: [Link]) -> Id {
   proved require @sites.graph.is_covered_by(links, [])
+
+  claim @has_gained(old self, result, item)
+  claim @has_joined(old self, @site_of[result], result.number, links)
 
   id = Id { number: @inserted }
   var site = 0
@@ -210,10 +214,25 @@ pub fn Detector.offer<T: Owned, E>(
   level: Score,
   distance: fn(T, T) -> F64 fails E,
 ) -> Verdict<T> fails InvalidDistance | E {
+  claim if fails or result is :turned_away(_, _) { identical(self, old self) }
+  claim if succeeds {
+    match result {
+      :let_in(id, report) => report.score < level and @has_gained(old self, id, item)
+      :turned_away(returned, report) => report.score >= level and identical(returned, item)
+    }
+  }
+
+  claim if is_lawful(distance) and (old self).is_measured_by(distance) { @is_measured_by(distance) }
+
   links = @links_to_newcomer(item, distance)
   report = @report_for(links)
   if report.score >= level { return :turned_away(item, report) }
-  :let_in(@add(item, links), report)
+  id = @add(item, links)
+  proof if is_lawful(distance) and (old self).is_measured_by(distance) {
+    inserting(old self, self, @site_of[id], id.number, links, distance)
+  }
+
+  :let_in(id, report)
 }
 
 fn Detector.report_for(self, links: [Link]) -> Report {
@@ -488,6 +507,9 @@ fn Detector.links_to_newcomer<T: Owned, E>(
   item: T,
   distance: fn(T, T) -> F64 fails E,
 ) -> List<Link> fails InvalidDistance | E {
+  claim if succeeds { @sites.graph.is_covered_by(result, []) }
+  claim if succeeds { @are_links_to(item, result, distance) }
+
   @links_to([], other => checked(distance(other.item, item)))
 }
 

@@ -1,7 +1,7 @@
 // This file is only here for its proofs. A function that takes a closure is proved for the closures
 // that the package passes it, so these pass one that may give any number, or fail, for any pair.
 
-import ./lof { Detector, Distance, Id, NeighborCount }
+import ./lof { Detector, Distance, Id, NeighborCount, Score, Verdict }
 
 pub data Unmeasured {}
 
@@ -17,7 +17,16 @@ pub fn remove(edit detector: Detector<Int>, id: Id, distances: Map<(Int, Int), F
   detector.remove(id, (a, b) => look_up(a, b, distances))
 }
 
-pub type Edit = insert(Int) | remove(Id)
+pub fn offer(
+  edit detector: Detector<Int>,
+  item: Int,
+  level: Score,
+  distances: Map<(Int, Int), F64>,
+) -> Verdict<Int> {
+  detector.offer(item, level, (a, b) => look_up(a, b, distances))
+}
+
+pub type Edit = insert(Int) | remove(Id) | offer(Int, Score)
 
 // A claim can't fail, so here a missing distance is one that's refused.
 fn given(a: Int, b: Int, distances: Map<(Int, Int), F64>) -> F64 { distances.get((a, b)) else -1.0 }
@@ -48,6 +57,9 @@ pub fn after_edits(
       :remove(id) => {
         _ = detector.remove(id, (a, b) => given(a, b, distances)) catch _ {}
       }
+      :offer(item, level) => {
+        _ = detector.offer(item, level, (a, b) => given(a, b, distances)) catch _ {}
+      }
     }
   }
 
@@ -56,7 +68,7 @@ pub fn after_edits(
 
 // A distance that comes from outside the program, as from a file or a service. Nothing is known
 // about its answers, and it may give different ones for the same pair. An importer's release has to
-// prove the package's preconditions for such a function, so these two show that it can.
+// prove the package's preconditions for such a function, so these show that it can.
 pub port Ruler {
   between(a: Int, b: Int) -> F64 fails Unmeasured
 }
@@ -67,4 +79,8 @@ pub fn insert_by_ruler(edit detector: Detector<Int>, item: Int) -> Id {
 
 pub fn remove_by_ruler(edit detector: Detector<Int>, id: Id) -> Int? {
   detector.remove(id, (a, b) => Ruler.between(a, b))
+}
+
+pub fn offer_by_ruler(edit detector: Detector<Int>, item: Int, level: Score) -> Verdict<Int> {
+  detector.offer(item, level, (a, b) => Ruler.between(a, b))
 }

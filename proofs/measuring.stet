@@ -85,17 +85,16 @@ proof fn removing<T: Owned, E>(
   claim now.is_measured_by(distance)
 }
 
-// The item with this number has been added at this site, after it was measured against the oldest
-// item at each site.
-spec fn Detector.has_joined<T: Owned, E>(
+// The item with this number has been added at this site, and had these links to the others.
+spec fn Detector.has_joined(
   self,
   before: Detector<T>,
   site: Site,
   number: Size,
-  distance: fn(T, T) -> F64 fails E,
+  links: [Link],
 ) -> Bool {
-  item = item_at(@groups, site, number) else return false
-  item_at(before.groups, site, number) is none
+  item_at(@groups, site, number) is not none
+    and item_at(before.groups, site, number) is none
     and (every other: Site {
       every i: Size {
         (other == site and i == number)
@@ -110,16 +109,30 @@ spec fn Detector.has_joined<T: Owned, E>(
       }
     })
     and if before.has_site(site) {
-      before.answer_from(site, item, distance) == 0.0
+      distance_to(links, site) == 0.0
     } else {
       every other: Site {
         if before.has_site(other) {
-          before.answer_from(other, item, distance) == @between(other, site)
+          distance_to(links, other) == @between(other, site)
             and @between(site, other) == @between(other, site)
             and @between(site, other) > 0.0
         }
       }
     }
+}
+
+// The links have what the distance function gives for the item and the oldest at each site.
+spec fn Detector.are_links_to<T: Owned, E>(
+  self,
+  item: T,
+  links: [Link],
+  distance: fn(T, T) -> F64 fails E,
+) -> Bool {
+  every site: Site {
+    if @has_site(site) {
+      @answer_from(site, item, distance) == distance_to(links, site)
+    }
+  }
 }
 
 // What the distance function gives from a site's oldest item to this one.
@@ -137,11 +150,14 @@ proof fn inserting<T: Owned, E>(
   now: Detector<T>,
   site: Site,
   number: Size,
+  links: [Link],
   distance: fn(T, T) -> F64 fails E,
 ) {
-  require now.has_joined(before, site, number, distance),
+  require now.has_joined(before, site, number, links),
     before.is_measured_by(distance),
     is_lawful(distance)
+  require item_at(now.groups, site, number) is some(item)
+    and before.are_links_to(item, links, distance)
 
   claim now.is_measured_by(distance)
 
@@ -153,11 +169,11 @@ proof fn inserting<T: Owned, E>(
     }
   } by {
     if item_at(before.groups, from, i) is not none {
-      newcomer_is_measured(before, now, site, number, from, i, distance)
+      newcomer_is_measured(before, now, site, number, links, from, i, distance)
     }
 
     if item_at(before.groups, to, j) is not none {
-      newcomer_is_measured(before, now, site, number, to, j, distance)
+      newcomer_is_measured(before, now, site, number, links, to, j, distance)
     }
   }
 }
@@ -168,13 +184,16 @@ proof fn newcomer_is_measured<T: Owned, E>(
   now: Detector<T>,
   site: Site,
   number: Size,
+  links: [Link],
   other: Site,
   i: Size,
   distance: fn(T, T) -> F64 fails E,
 ) {
-  require now.has_joined(before, site, number, distance),
+  require now.has_joined(before, site, number, links),
     before.is_measured_by(distance),
     is_lawful(distance)
+  require item_at(now.groups, site, number) is some(newcomer)
+    and before.are_links_to(newcomer, links, distance)
   require item_at(before.groups, other, i) is not none
 
   claim now.is_pair_measured_by(other, i, site, number, distance)

@@ -19,12 +19,12 @@ pub fn of_new_site(now: Scores, links: [Link]) -> Forecast {
 
   // Ties go by site, so the number that it would get decides the order of the sums that it's in.
   site = now.graph.next_site()
-  var draft = Draft.new(now, site, Nearest.among(links, now.graph.k).links)
+  var draft = Draft.new(now, site, Nearest.among(links, now.graph.k))
   for link in links {
     if link.distance <= now.graph.nearest[link.site].horizon {
       var nearest = copy now.graph.nearest[link.site]
       _ = nearest.admit(Link { site, distance: link.distance }, now.graph.k)
-      draft.revise(now, link.site, nearest.links)
+      draft.revise(now, link.site, nearest)
     }
   }
 
@@ -35,9 +35,9 @@ pub fn of_new_site(now: Scores, links: [Link]) -> Forecast {
 pub fn of_duplicate(now: Scores, site: Site) -> Forecast {
   proved require now.is_valid(), now.graph.has(site)
 
-  var draft = Draft.new(now, site, now.graph.nearest[site].links)
+  var draft = Draft.new(now, site, now.graph.nearest[site])
   for lister in now.graph.listed_by[site] {
-    draft.revise(now, lister.site, now.graph.nearest[lister.site].links)
+    draft.revise(now, lister.site, now.graph.nearest[lister.site])
   }
 
   draft.forecast(now, site)
@@ -53,11 +53,11 @@ type Draft {
   stale: Set<Site>,
 }
 
-// Puts the newcomer at a site, whose list would have these links.
-fn Draft.new(now: Scores, site: Site, links: [Link]) -> Draft {
+// Puts the newcomer at a site, which would have this list.
+fn Draft.new(now: Scores, site: Site, nearest: Nearest) -> Draft {
   var counts = extended(now.counts, 0), radii = extended(now.radii, 0.0)
   counts[site] += 1
-  own = neighborhood_of(site, links, counts, now.graph.k, now.smallest_distance)
+  own = neighborhood_of(site, nearest.links, counts, now.graph.k, now.smallest_distance)
 
   // This makes no site stale, since any that has this one as a neighbor is revised anyway.
   radii[site] = own.radius
@@ -75,9 +75,11 @@ fn extended<T: Plain>(values: [T], last: T) -> List<T> {
   longer
 }
 
-// Works out the neighborhood of a site whose list would have these links.
-fn Draft.revise(edit self, now: Scores, site: Site, links: [Link]) {
-  around = neighborhood_of(site, links, @counts, now.graph.k, now.smallest_distance)
+// Works out the neighborhood of a site that would have this list.
+fn Draft.revise(edit self, now: Scores, site: Site, nearest: Nearest) {
+  proved require now.is_valid(), now.graph.has(site)
+
+  around = neighborhood_of(site, nearest.links, @counts, now.graph.k, now.smallest_distance)
   if around.radius != @radii[site] {
     now.add_reverse_neighbors(site, edit @stale)
     @radii[site] = around.radius
