@@ -178,3 +178,54 @@ pub proof fn a_lone_equal_neighbor_scores_1(
   prove weight(neighbors, 1) == F64(neighbors[0].count)
   prove weighted_sum(neighbors, values, 1) == F64(neighbors[0].count)
 }
+
+// The next three say that equal inputs give equal results, which isn't obvious to the prover, since
+// 0 and -0 are equal without being the same.
+pub proof fn equal_means(a: [Neighbor], b: [Neighbor], xs: [F64], ys: [F64]) {
+  require a == b, xs == ys, every x in xs { 0.0 <= x <= F64.max_value() }
+
+  claim defined_mean(a, xs) == defined_mean(b, ys)
+
+  equal_sums(a, b, xs, ys, max(weight(a, a.size), 1.0), a.size)
+}
+
+proof fn equal_sums(a: [Neighbor], b: [Neighbor], xs: [F64], ys: [F64], items: F64, n: Int) {
+  require a == b, xs == ys, every x in xs { 0.0 <= x <= F64.max_value() }
+
+  claim identical(weight(a, n), weight(b, n)) and weight(a, n) >= 0.0
+  claim weighted_sum(a, xs, n) == weighted_sum(b, ys, n) >= 0.0
+  claim if items >= 1.0 {
+    sum_of_shares(a, xs, items, n) == sum_of_shares(b, ys, items, n) >= 0.0
+  }
+
+  if 0 < n <= a.size { equal_sums(a, b, xs, ys, items, n - 1) }
+}
+
+pub proof fn equal_reaches(
+  a: Neighborhood,
+  b: Neighborhood,
+  radii_a: [Distance],
+  radii_b: [Distance],
+  smallest_distance: Distance,
+  is_magnified: Bool,
+) {
+  require a == b
+  require every near in a.neighbors { value_at(radii_a, near.site) == value_at(radii_b, near.site) }
+
+  claim defined_reach(a, radii_a, smallest_distance, is_magnified)
+    == defined_reach(b, radii_b, smallest_distance, is_magnified)
+
+  spec xs = reaches(a.neighbors, radii_a, smallest_distance, is_magnified)
+  spec ys = reaches(b.neighbors, radii_b, smallest_distance, is_magnified)
+  prove every i in 0..xs.size { xs[i] == ys[i] and 0.0 <= xs[i] <= F64.max_value() } by {
+    prove a.neighbors[i] == b.neighbors[i]
+  }
+
+  equal_means(a.neighbors, b.neighbors, xs, ys)
+}
+
+pub proof fn equal_ratios(own_a: Sparseness, a: Sparseness, own_b: Sparseness, b: Sparseness) {
+  require own_a == own_b, a == b
+
+  claim defined_ratio(own_a, a) == defined_ratio(own_b, b)
+}

@@ -4,47 +4,111 @@
 // needs, and keeps the new values to one side. It uses the same formulas, on the same neighbors in
 // the same order, so it rounds exactly as the repair would.
 
-import ./definition { Sparseness }
+part proofs/forecast
+
+import ./definition { Sparseness, defined_ratio, sparseness_at, value_at }
 import ./formula { Score, density_ratio, mean_ratio, sparseness_of }
-import ./nearest { Distance, Link, Nearest, Site }
-import ./neighborhood { Neighbor, Neighborhood, neighborhood_of }
+import ./measured { Measured }
+import ./nearest { Distance, Link, Nearest, Site, distance_to, within }
+import ./neighborhood { Neighbor, Neighborhood, count_at, is_neighborhood, neighborhood_of }
 import ./scores { Scores }
 
 // There's a density ratio for each neighbor.
 pub data Forecast { score: Score, neighbors: List<Neighbor>, ratios: List<Score> }
 
+// The items at this site have exactly what was forecast.
+pub spec fn Forecast.came_true(self, after: Scores, site: Site) -> Bool {
+  after.is_well_formed()
+    and after.graph.has(site)
+    and @score == after.scores[site]
+    and @neighbors == after.neighborhoods[site].neighbors
+    and @ratios.size == @neighbors.size
+    and every i, near in @neighbors {
+      @ratios[i]
+        == defined_ratio(after.sparseness[site], sparseness_at(after.sparseness, near.site))
+    }
+}
+
+// `after` has one more item at this site and these distances between sites, and nothing is stale.
+// This doesn't say how it got there, so the forecast is checked against the definitions.
+pub spec fn has_arrived(after: Scores, now: Scores, site: Site, measured: Measured) -> Bool {
+  after.is_valid()
+    and after.has_same_settings(now)
+    and has_one_more(after.counts, now.counts, site)
+    and identical(after.graph.measured, measured)
+}
+
+spec fn has_one_more(counts: [Size], before: [Size], site: Site) -> Bool {
+  every other: Site {
+    count_at(counts, other) == count_at(before, other) + Int(other == site)
+  }
+}
+
+// The distances between sites, once there's a new one with these links.
+pub spec fn measured_with(now: Scores, links: [Link]) -> Measured {
+  site = now.graph.next_site()
+  now.graph.measured.with_links_from(site, links).with_links_to(site, links)
+}
+
 // What Scores.add_site would give, for the same links.
 pub fn of_new_site(now: Scores, links: [Link]) -> Forecast {
   proved require now.is_valid(), now.graph.is_covered_by(links, [])
 
+  spec measured = measured_with(now, links)
+
+  claim every after: Scores {
+    if has_arrived(after, now, now.graph.next_site(), measured) {
+      result.came_true(after, now.graph.next_site())
+    }
+  }
+
   // Ties go by site, so the number that it would get decides the order of the sums that it's in.
   site = now.graph.next_site()
   var draft = Draft.new(now, site, Nearest.among(links, now.graph.k))
-  for link in links {
+  for at, link in links {
+    invariant draft.is_right_so_far(now, measured) and draft.is_drawn_from(now, site)
+    invariant every done in links[..at] {
+      draft.neighborhoods.has(done.site) or done.distance > now.graph.nearest[done.site].horizon
+    }
+
     if link.distance <= now.graph.nearest[link.site].horizon {
       var nearest = copy now.graph.nearest[link.site]
       _ = nearest.admit(Link { site, distance: link.distance }, now.graph.k)
+      proof a_list_that_admits_it(now, links, link, nearest, draft.counts)
       draft.revise(now, link.site, nearest)
     }
   }
 
-  draft.forecast(now, site)
+  proof a_new_site_changes_no_other(draft, now, links)
+  draft.forecast(now)
 }
 
 // What Scores.set_count would give, for one more item at this site.
 pub fn of_duplicate(now: Scores, site: Site) -> Forecast {
   proved require now.is_valid(), now.graph.has(site)
 
+  claim every after: Scores {
+    if has_arrived(after, now, site, now.graph.measured) { result.came_true(after, site) }
+  }
+
   var draft = Draft.new(now, site, now.graph.nearest[site])
-  for lister in now.graph.listed_by[site] {
+  proof a_list_is_still_complete(now, site, site, draft.counts)
+  for at, lister in now.graph.listed_by[site] {
+    invariant draft.is_right_so_far(now, now.graph.measured) and draft.is_drawn_from(now, site)
+    invariant every done in now.graph.listed_by[site][..at] { draft.neighborhoods.has(done.site) }
+
+    proof a_list_is_still_complete(now, site, lister.site, draft.counts)
     draft.revise(now, lister.site, now.graph.nearest[lister.site])
   }
 
-  draft.forecast(now, site)
+  proof a_duplicate_changes_no_other(draft, now)
+  draft.forecast(now)
 }
 
 // What the sites would be like with the newcomer there.
 type Draft {
+  // The newcomer's.
+  site: Site,
   counts: List<Size>,
   radii: List<Distance>,
   // Those of the newcomer's site, and of the sites that would list it. No other would change.
@@ -55,6 +119,15 @@ type Draft {
 
 // Puts the newcomer at a site, which would have this list.
 fn Draft.new(now: Scores, site: Site, nearest: Nearest) -> Draft {
+  proved require now.is_valid(), site <= now.counts.size
+
+  claim result.is_drawn_from(now, site)
+  claim every measured: Measured {
+    if is_complete(nearest, site, result.counts, measured, now) {
+      result.is_right_so_far(now, measured)
+    }
+  }
+
   var counts = extended(now.counts, 0), radii = extended(now.radii, 0.0)
   counts[site] += 1
   own = neighborhood_of(site, nearest.links, counts, now.graph.k, now.smallest_distance)
@@ -63,7 +136,7 @@ fn Draft.new(now: Scores, site: Site, nearest: Nearest) -> Draft {
   radii[site] = own.radius
   var neighborhoods = Map<Site, Neighborhood>()
   neighborhoods[site] = own
-  Draft { counts, radii, neighborhoods, stale: Set() }
+  Draft { site, counts, radii, neighborhoods, stale: Set() }
 }
 
 // A copy with one more entry, in case the newcomer needs a site that has never been used.
@@ -77,7 +150,19 @@ fn extended<T: Plain>(values: [T], last: T) -> List<T> {
 
 // Works out the neighborhood of a site that would have this list.
 fn Draft.revise(edit self, now: Scores, site: Site, nearest: Nearest) {
-  proved require now.is_valid(), now.graph.has(site)
+  proved require now.is_valid(), now.graph.has(site), @is_drawn_from(now, @site)
+
+  claim @is_drawn_from(now, old @site) and identical(@counts, old @counts)
+  claim every other: Site {
+    @neighborhoods.has(other) == (other == site or (old @neighborhoods).has(other))
+  }
+
+  claim every measured: Measured {
+    if (old self).is_right_so_far(now, measured)
+        and is_complete(nearest, site, @counts, measured, now) {
+      @is_right_so_far(now, measured)
+    }
+  }
 
   around = neighborhood_of(site, nearest.links, @counts, now.graph.k, now.smallest_distance)
   if around.radius != @radii[site] {
@@ -89,6 +174,12 @@ fn Draft.revise(edit self, now: Scores, site: Site, nearest: Nearest) {
 }
 
 fn Draft.sparseness(self, now: Scores, site: Site) -> Sparseness {
+  claim every after: Scores {
+    if @agrees_with(now, after) and after.graph.has(site) { result == after.sparseness[site] }
+  } by {
+    sparseness_is_foreseen(self, now, after, site)
+  }
+
   if @neighborhoods.get(site) is some(around) {
     sparseness_of(around, @radii, now.smallest_distance)
   } else if @stale.has(site) {
@@ -98,9 +189,21 @@ fn Draft.sparseness(self, now: Scores, site: Site) -> Sparseness {
   }
 }
 
-fn Draft.forecast(self, now: Scores, site: Site) -> Forecast {
-  own = @sparseness(now, site)
-  neighbors = @neighborhoods[site].neighbors
+fn Draft.forecast(self, now: Scores) -> Forecast {
+  claim every after: Scores {
+    if @agrees_with(now, after) { result.came_true(after, @site) }
+  }
+
+  own = @sparseness(now, @site)
+  neighbors = @neighborhoods[@site].neighbors
   ratios = neighbors.map(near => density_ratio(own, @sparseness(now, near.site)))
-  Forecast { score: mean_ratio(neighbors, ratios), neighbors, ratios }
+  made = Forecast { score: mean_ratio(neighbors, ratios), neighbors, ratios }
+  spec theirs = neighbors.map(near => @sparseness(now, near.site))
+  prove every after: Scores {
+    if @agrees_with(now, after) { made.came_true(after, @site) }
+  } by {
+    score_is_foreseen(self, now, after, own, theirs, made)
+  }
+
+  made
 }

@@ -123,7 +123,7 @@ pub fn Graph.add(edit self, links: [Link]) -> Site {
 
   claim @is_valid() and @k == old @k
   claim result <= old @nearest.size and @nearest.size == max(old @nearest.size, result + 1)
-  claim not (old self).has(result)
+  claim result == (old self).next_site() and not (old self).has(result)
   claim every site: Site { @has(site) == (site == result or (old self).has(site)) }
   claim identical(
     @measured,
@@ -218,7 +218,7 @@ fn Graph.vacancy(edit self) -> Site {
 
   claim @is_valid() and @k == old @k and identical(@measured, old @measured)
   claim result <= old @nearest.size and @nearest.size == max(old @nearest.size, result + 1)
-  claim not @has(result) and not @vacant.has(result)
+  claim result == (old self).next_site() and not @has(result) and not @vacant.has(result)
   claim every site: Site { @has(site) == (old self).has(site) }
   claim every site in 0..old @nearest.size { identical(@nearest[site], (old @nearest)[site]) }
 

@@ -118,7 +118,7 @@ pub fn Scores.add_site(edit self, links: [Link]) -> Site {
   proved require @is_valid(), @graph.is_covered_by(links, [])
 
   claim @is_valid() and @has_new_count(old self, result, 1)
-  claim not (old @graph).has(result)
+  claim result == (old @graph).next_site() and not (old @graph).has(result)
   claim result <= old @counts.size and @counts.size == max(old @counts.size, result + 1)
   claim identical(
     @graph.measured,

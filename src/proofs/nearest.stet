@@ -88,3 +88,44 @@ pub proof fn swapping_out(links: [Link], at: Size) {
     )
   }
 }
+
+// Two lists of the same sites start alike, since a list has only one order.
+pub proof fn a_nearer_horizon_trims(short: Nearest, long: Nearest, k: NeighborCount) {
+  require short.has_enough(k), is_part_of(short, long)
+
+  claim short.is_trimmed_from(long, k)
+
+  starts_alike(short, long, short.links.size)
+  each_is_found(long.links)
+  if short.links.size < long.links.size {
+    spec next = long.links[short.links.size]
+    prove every link in short.links { link.site != next.site }
+    prove distance_to(short.links, next.site) is none
+    prove next.distance > short.horizon
+  }
+}
+
+pub spec fn is_part_of(short: Nearest, long: Nearest) -> Bool {
+  every site: Site {
+    identical(distance_to(short.links, site), within(distance_to(long.links, site), short.horizon))
+  }
+}
+
+proof fn starts_alike(short: Nearest, long: Nearest, n: Size) {
+  require is_part_of(short, long), n <= short.links.size
+
+  claim n <= long.links.size and every i in 0..n { identical(short.links[i], long.links[i]) }
+
+  if n > 0 {
+    starts_alike(short, long, n - 1)
+    each_is_found(short.links)
+    each_is_found(long.links)
+    spec a = short.links[n - 1]
+    prove identical(distance_to(long.links, a.site), a.distance)
+    prove any j in n - 1..long.links.size { identical(long.links[j], a) }
+    spec b = long.links[n - 1]
+    prove b.distance <= a.distance
+    prove identical(distance_to(short.links, b.site), b.distance)
+    prove any j in n - 1..short.links.size { identical(short.links[j], b) }
+  }
+}

@@ -84,3 +84,68 @@ pub proof fn total_is_at_least_size(neighbors: [Neighbor]) {
 
   claim item_total(neighbors) >= neighbors.size
 }
+
+// A list of links has only one neighborhood.
+pub proof fn there_is_only_one(
+  a: Neighborhood,
+  b: Neighborhood,
+  site: Site,
+  links: [Link],
+  counts: [Size],
+  k: NeighborCount,
+  smallest_distance: Distance,
+) {
+  require is_closest_first(links)
+  require is_neighborhood(a, site, links, counts, k, smallest_distance)
+  require is_neighborhood(b, site, links, counts, k, smallest_distance)
+
+  claim a == b
+
+  none_is_longer(a, b, site, links, counts, k, smallest_distance)
+  none_is_longer(b, a, site, links, counts, k, smallest_distance)
+  spec own = if count_at(counts, site) > 1 { 1 } else { 0 }
+  prove every i in own..a.neighbors.size { a.neighbors[i] == b.neighbors[i] } by {
+    prove is_entry_for(a.neighbors[i], links[i - own], counts)
+    prove is_entry_for(b.neighbors[i], links[i - own], counts)
+  }
+}
+
+proof fn none_is_longer(
+  a: Neighborhood,
+  b: Neighborhood,
+  site: Site,
+  links: [Link],
+  counts: [Size],
+  k: NeighborCount,
+  smallest_distance: Distance,
+) {
+  require is_closest_first(links)
+  require is_neighborhood(a, site, links, counts, k, smallest_distance)
+  require is_neighborhood(b, site, links, counts, k, smallest_distance)
+
+  claim b.neighbors.size <= a.neighbors.size
+
+  spec own = if count_at(counts, site) > 1 { 1 } else { 0 }
+  if a.neighbors.size < b.neighbors.size {
+    prove a.radius < b.radius
+    prove every i in own..a.neighbors.size {
+      a.neighbors[i].count == b.neighbors[i].count and b.neighbors[i].distance < b.radius
+    } by {
+      prove is_entry_for(a.neighbors[i], links[i - own], counts)
+      prove is_entry_for(b.neighbors[i], links[i - own], counts)
+    }
+
+    a_start_is_closer(a.neighbors, b.neighbors, b.radius)
+  }
+}
+
+proof fn a_start_is_closer(start: [Neighbor], all: [Neighbor], radius: F64) {
+  require start.size <= all.size
+  require every i in 0..start.size { start[i].count == all[i].count and all[i].distance < radius }
+
+  claim item_total(start) <= items_closer(all, radius)
+
+  if all.size > 0 {
+    a_start_is_closer(start[..min(start.size, all.size - 1)], all[..all.size - 1], radius)
+  }
+}

@@ -40,7 +40,7 @@ spec fn Scores.is_in_step_2(self, stale: Set<Site>) -> Bool {
   }
 }
 
-proof fn neighbors_are_seen(now: Scores, site: Site) {
+pub proof fn neighbors_are_seen(now: Scores, site: Site) {
   require now.is_well_formed(), now.graph.has(site), now.has_right_neighborhood(site)
 
   claim every neighbor in now.neighborhoods[site].neighbors {
