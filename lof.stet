@@ -10,10 +10,10 @@
 
 pub module
 
-part proofs/measuring
+part proofs/measuring, proofs/screening
 
 import ./src/definition
-import ./src/forecast
+import ./src/forecast { Forecast }
 import ./src/formula
 import ./src/fresh
 import ./src/graph { Refill }
@@ -123,6 +123,10 @@ pub fn Detector.insert<T: Owned, E>(
 ) -> Id fails InvalidDistance | E {
   claim if fails { identical(self, old self) }
   claim if succeeds { @has_gained(old self, result, item) }
+  claim if succeeds {
+    (old self).links_to_newcomer(item, distance) returns links and @has_added(old self, links)
+  }
+
   claim if is_lawful(distance) and (old self).is_measured_by(distance) { @is_measured_by(distance) }
 
   links = @links_to_newcomer(item, distance)
@@ -148,7 +152,7 @@ spec fn Detector.has_gained(self, before: Detector<T>, id: Id, item: T) -> Bool 
 fn Detector.add(edit self, take item: T, links: [Link]) -> Id {
   proved require @sites.graph.is_covered_by(links, [])
 
-  claim @has_gained(old self, result, item)
+  claim @has_gained(old self, result, item) and @has_added(old self, links)
   claim @has_joined(old self, @site_of[result], result.number, links)
 
   id = Id { number: @inserted }
@@ -169,10 +173,21 @@ fn Detector.add(edit self, take item: T, links: [Link]) -> Id {
   id
 }
 
+// The report is what explain gives for this item, to the last digit.
+pub spec fn Detector.has_report(self, id: Id, report: Report) -> Bool {
+  if @explain(id) returns explained {
+    explained?.score == report.score and explained?.neighbors == report.neighbors
+  }
+}
+
 // Returns the score and neighbors that an item would have if it were inserted now, to the last
 // digit. This measures as insert does, and changes nothing.
 pub fn Detector.check<T: Owned, E>(self, item: T, distance: fn(T, T) -> F64 fails E) -> Report
     fails InvalidDistance | E {
+  claim if succeeds {
+    @links_to_newcomer(item, distance) returns links and @foresees(links, result)
+  }
+
   @report_for(@links_to_newcomer(item, distance))
 }
 
@@ -217,7 +232,9 @@ pub fn Detector.offer<T: Owned, E>(
   claim if fails or result is :turned_away(_, _) { identical(self, old self) }
   claim if succeeds {
     match result {
-      :let_in(id, report) => report.score < level and @has_gained(old self, id, item)
+      :let_in(id, report) => {
+        report.score < level and @has_gained(old self, id, item) and @has_report(id, report)
+      }
       :turned_away(returned, report) => report.score >= level and identical(returned, item)
     }
   }
@@ -238,6 +255,8 @@ pub fn Detector.offer<T: Owned, E>(
 fn Detector.report_for(self, links: [Link]) -> Report {
   proved require @sites.graph.is_covered_by(links, [])
 
+  claim @foresees(links, result)
+
   foreseen = if duplicate_site(links) is some(site) {
     forecast.of_duplicate(@sites, site)
   } else {
@@ -254,7 +273,10 @@ fn Detector.report_for(self, links: [Link]) -> Report {
     }
   })
 
-  Report { score: foreseen.score, neighbors: in_order(neighbors) }
+  spec named = neighbors
+  report = Report { score: foreseen.score, neighbors: in_order(neighbors) }
+  proof a_report_comes_true(self, links, foreseen, named, report)
+  report
 }
 
 // Removes an item and returns it, or returns none if it had already been removed.
@@ -377,19 +399,27 @@ pub fn Detector.explain(self, id: Id) -> Outlier? {
   claim (result is not none) == @site_of.has(id)
   claim if result is some(outlier) { outlier.id == id and @score(id) == outlier.score }
 
-  claim if result is some(outlier) {
-    is_permutation(outlier.neighbors, @neighbors_of(id)) and every i in 1..outlier.neighbors.size {
-      is_in_order(outlier.neighbors[i - 1], outlier.neighbors[i])
-    }
-  }
+  claim if result is some(outlier) { is_arranged(outlier.neighbors, @neighbors_of(id)) }
 
   site = try @site_of.get(id)
   Outlier { id, score: @sites.scores[site], neighbors: in_order(@neighbors_of(id)) }
 }
 
 fn in_order(take neighbors: List<Neighbor>) -> List<Neighbor> {
+  claim if are_measured(old neighbors) { is_arranged(result, old neighbors) }
+
   neighbors.sort_by(neighbor => (-neighbor.density_ratio, neighbor.distance, neighbor.id))
   neighbors
+}
+
+// No distance is NaN, which has no place in the order.
+spec fn are_measured(neighbors: [Neighbor]) -> Bool {
+  every neighbor in neighbors { not neighbor.distance.is_nan() }
+}
+
+spec fn is_arranged(shown: [Neighbor], neighbors: [Neighbor]) -> Bool {
+  is_permutation(shown, neighbors)
+    and every i in 1..shown.size { is_in_order(shown[i - 1], shown[i]) }
 }
 
 // The greatest density ratio goes first, then the nearest, and then the oldest.
@@ -409,6 +439,8 @@ fn Detector.neighbors_of(self, id: Id) -> List<Neighbor> {
   claim every i in 0..around.size {
     @site_of.get(result[i].id) == around[i].site
       and result[i].id != id
+      and (result[i].id.number == @oldest_at(around[i].site)
+        or id.number == @oldest_at(around[i].site))
       and result[i].count == around[i].count
       and result[i].distance == around[i].distance
       and result[i].density_ratio

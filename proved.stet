@@ -1,7 +1,7 @@
 // This file is only here for its proofs. A function that takes a closure is proved for the closures
 // that the package passes it, so these pass one that may give any number, or fail, for any pair.
 
-import ./lof { Detector, Distance, Id, NeighborCount, Score, Verdict }
+import ./lof { Detector, Distance, Id, NeighborCount, Report, Score, Verdict }
 
 pub data Unmeasured {}
 
@@ -15,6 +15,28 @@ pub fn insert(edit detector: Detector<Int>, item: Int, distances: Map<(Int, Int)
 
 pub fn remove(edit detector: Detector<Int>, id: Id, distances: Map<(Int, Int), F64>) -> Int? {
   detector.remove(id, (a, b) => look_up(a, b, distances))
+}
+
+// Screening an item tells exactly what inserting it then gives.
+pub fn check_then_insert(
+  edit detector: Detector<Int>,
+  item: Int,
+  distances: Map<(Int, Int), F64>,
+) -> (Report, Id) {
+  claim if succeeds { detector.has_report(result.1, result.0) }
+
+  with_one_function(edit detector, item, (a, b) => look_up(a, b, distances))
+}
+
+fn with_one_function<E>(
+  edit detector: Detector<Int>,
+  item: Int,
+  distance: fn(Int, Int) -> F64 fails E,
+) -> (Report, Id) fails lof.InvalidDistance | E {
+  claim if succeeds { detector.has_report(result.1, result.0) }
+
+  report = detector.check(item, distance)
+  (report, detector.insert(item, distance))
 }
 
 pub fn offer(
