@@ -201,21 +201,90 @@ pub fn Detector.check_list<T: Owned, E>(
   distance: fn(T, T) -> F64 fails E,
   min_score: Score = 0.0,
 ) -> List<Checked> fails InvalidDistance | E {
+  claim if succeeds { result.size <= limit and is_ranked(result) }
+  claim if succeeds {
+    every shown in result {
+      @is_entry_for(shown, items, distance) and shown.report.score >= min_score
+    }
+  }
+
+  // An item is only left out for a low score, or for lack of room.
+  claim if succeeds {
+    every position, item in items {
+      @check(item, distance) returns report
+        and (report.score < min_score
+          or is_accounted_for(Candidate { number: position, score: report.score }, result, limit))
+    }
+  }
+
   var oddest = List<Checked>()
   for position, item in items {
+    invariant oddest.all_distinct(kept => kept.position)
+    invariant every kept in oddest { kept.position < position and kept.report.score >= min_score }
+
     report = @check(item, distance)
     if report.score >= min_score { oddest.push(Checked { position, report }) }
 
     // A long list's reports would otherwise all be in memory at once.
     if oddest.size > 2 * limit { keep_oddest(edit oddest, limit) }
+
+    // As an invariant, this would be refused for a distance function that has effects.
+    prove every done in 0..position + 1 {
+      @check(items[done], distance) returns found
+        and (found.score < min_score
+          or is_accounted_for(Candidate { number: done, score: found.score }, oddest, limit))
+    }
   }
 
   keep_oddest(edit oddest, limit)
   oddest
 }
 
+// The entry has the report that `check` gives for the item at its position.
+spec fn Detector.is_entry_for<T: Owned, E>(
+  self,
+  entry: Checked,
+  items: [T],
+  distance: fn(T, T) -> F64 fails E,
+) -> Bool {
+  entry.position < items.size
+    and @check(items[entry.position], distance) returns report
+    and identical(report, entry.report)
+}
+
+spec fn is_ranked(entries: [Checked]) -> Bool {
+  every j in 0..entries.size {
+    every i in 0..j {
+      ranking.belongs_above(entries[i].candidate(), entries[j].candidate())
+    }
+  }
+}
+
+// It's among the entries, or enough of them rank above it.
+spec fn is_accounted_for(one: Candidate, entries: [Checked], limit: Size) -> Bool {
+  entries.any(entry => entry.candidate() == one) or count_above(one, entries) >= limit
+}
+
+spec fn count_above(one: Candidate, entries: [Checked]) -> Int {
+  entries.count(entry => ranking.belongs_above(entry.candidate(), one))
+}
+
 fn keep_oddest(edit entries: List<Checked>, limit: Size) {
+  proved require entries.all_distinct(entry => entry.position)
+
+  claim entries.size <= limit
+    and is_ranked(entries)
+    and entries.all_distinct(entry => entry.position)
+  claim every kept in entries {
+    any entry in old entries { identical(entry, kept) }
+  }
+
+  claim every one: Candidate {
+    if is_accounted_for(one, old entries, limit) { is_accounted_for(one, entries, limit) }
+  }
+
   entries.sort_with((a, b) => ranking.ranks_above(a.candidate(), b.candidate()))
+  proof the_first_account_for_as_much(old entries, entries, limit)
   entries.truncate(limit)
 }
 

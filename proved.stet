@@ -1,7 +1,7 @@
 // This file is only here for its proofs. A function that takes a closure is proved for the closures
 // that the package passes it, so these pass one that may give any number, or fail, for any pair.
 
-import ./lof { Detector, Distance, Id, NeighborCount, Report, Score, Verdict }
+import ./lof { Checked, Detector, Distance, Id, NeighborCount, Report, Score, Verdict }
 
 pub data Unmeasured {}
 
@@ -37,6 +37,16 @@ fn with_one_function<E>(
 
   report = detector.check(item, distance)
   (report, detector.insert(item, distance))
+}
+
+pub fn check_list(
+  detector: Detector<Int>,
+  items: [Int],
+  limit: Size,
+  min_score: Score,
+  distances: Map<(Int, Int), F64>,
+) -> List<Checked> {
+  detector.check_list(items, limit, (a, b) => look_up(a, b, distances), min_score)
 }
 
 pub fn offer(
@@ -105,4 +115,8 @@ pub fn remove_by_ruler(edit detector: Detector<Int>, id: Id) -> Int? {
 
 pub fn offer_by_ruler(edit detector: Detector<Int>, item: Int, level: Score) -> Verdict<Int> {
   detector.offer(item, level, (a, b) => Ruler.between(a, b))
+}
+
+pub fn check_list_by_ruler(detector: Detector<Int>, items: [Int], limit: Size) -> List<Checked> {
+  detector.check_list(items, limit, (a, b) => Ruler.between(a, b))
 }

@@ -1,4 +1,5 @@
-// Ties a newcomer's report to what explain gives once it has been inserted.
+// Ties a newcomer's report to what explain gives once it has been inserted, and shows that a list's
+// ranking loses nothing by being cut short as it goes.
 
 part of lof
 
@@ -133,5 +134,28 @@ proof fn same_members_are_equal(a: [Neighbor], b: [Neighbor]) {
   } else {
     prove a.size == 0 or b.has(a[0])
     prove b.size == 0 or a.has(b[0])
+  }
+}
+
+proof fn the_first_account_for_as_much(entries: [Checked], ranked: [Checked], limit: Size) {
+  require is_permutation(ranked, entries), is_ranked(ranked)
+
+  spec first = ranked[..min(limit, ranked.size)]
+
+  claim every one: Candidate {
+    if is_accounted_for(one, entries, limit) { is_accounted_for(one, first, limit) }
+  } by {
+    prove count_above(one, ranked) == count_above(one, entries)
+    if limit < ranked.size {
+      if ranking.belongs_above(one, ranked[limit].candidate()) {
+        prove count_above(one, ranked[limit..]) == 0
+        prove count_above(one, ranked)
+          == count_above(one, first) + count_above(one, ranked[limit..])
+        prove every entry in ranked[limit..] { entry.candidate() != one }
+      } else {
+        prove every entry in first { ranking.belongs_above(entry.candidate(), one) }
+        prove count_above(one, first) == limit
+      }
+    }
   }
 }
