@@ -19,6 +19,8 @@ fn logged(a: Text, b: Text) -> F64 {
   F64((a.size - b.size).abs())
 }
 
+fn apart(a: F64, b: F64) -> F64 { (a - b).abs() }
+
 fn main() {
   var words = Detector<Text>.new(1)
   first = words.insert("a", logged)
@@ -28,8 +30,19 @@ fn main() {
   var coarse = Detector<Text>.new(1, smallest_distance: 2.0)
   for word in ["a", "a", "heron"] { _ = coarse.insert(word, logged) }
   Console.print("{words.outliers(1).size} left, top score {coarse.outliers(1)[0].score}")
+
+  oddest = coarse.check_list(["b", "kingfisher"], 1, logged)[0]
+  is_let_in = coarse.offer("ox", 3.0, logged) is :let_in(_, _)
+  Console.print("{coarse.check("b", logged).score} {oddest.position} {is_let_in}")
+
+  // More of the claims are proved again for a function that has no effects.
+  var numbers = Detector<F64>.new(1)
+  _ = numbers.offer(1.0, 3.0, apart)
+  Console.print("{numbers.check(2.0, apart).score} {numbers.check_list([2.0], 1, apart).size}")
 }
 END
 
 stet release
-test "$(out/main)" = "1 left, top score 2"
+test "$(out/main)" = "1 left, top score 2
+1 1 true
+1 1"
