@@ -74,7 +74,6 @@ proof fn a_report_comes_true<T: Owned>(
         prove before.oldest_at(around[i].site) < before.inserted
       }
 
-      prove found.all_distinct(near => near.id)
       there_is_one_arrangement(outlier.neighbors, report.neighbors, found, named)
     }
   }
@@ -85,21 +84,6 @@ proof fn there_is_one_arrangement(a: [Neighbor], b: [Neighbor], xs: [Neighbor], 
 
   claim a == b
 
-  prove ys.all_distinct(near => near.id)
-  prove a.all_distinct(near => near.id) and b.all_distinct(near => near.id)
-
-  prove are_measured(a) and are_measured(b)
-
-  order_carries(a)
-  order_carries(b)
-  prove every x in a { b.has(x) } by {
-    prove any i in 0..xs.size { identical(xs[i], x) }
-  }
-
-  prove every y in b { a.has(y) } by {
-    prove any i in 0..ys.size { identical(ys[i], y) }
-  }
-
   same_members_are_equal(a, b)
 }
 
@@ -107,18 +91,6 @@ spec fn is_strictly_in_order(shown: [Neighbor]) -> Bool {
   every j in 0..shown.size {
     every i in 0..j { not is_in_order(shown[j], shown[i]) }
   }
-}
-
-proof fn order_carries(shown: [Neighbor]) {
-  require every i in 1..shown.size {
-    is_in_order(shown[i - 1], shown[i]) and shown[i - 1].id != shown[i].id
-  }
-
-  require are_measured(shown)
-
-  claim is_strictly_in_order(shown)
-
-  if shown.size > 0 { order_carries(shown[..shown.size - 1]) }
 }
 
 proof fn same_members_are_equal(a: [Neighbor], b: [Neighbor]) {
@@ -129,11 +101,7 @@ proof fn same_members_are_equal(a: [Neighbor], b: [Neighbor]) {
 
   if a.size > 0 and b.size > 0 {
     prove b.has(a[a.size - 1]) and a.has(b[b.size - 1])
-    prove a[a.size - 1] == b[b.size - 1]
     same_members_are_equal(a[..a.size - 1], b[..b.size - 1])
-  } else {
-    prove a.size == 0 or b.has(a[0])
-    prove b.size == 0 or a.has(b[0])
   }
 }
 
@@ -146,16 +114,5 @@ proof fn the_first_account_for_as_much(entries: [Checked], ranked: [Checked], li
     if is_accounted_for(one, entries, limit) { is_accounted_for(one, first, limit) }
   } by {
     prove count_above(one, ranked) == count_above(one, entries)
-    if limit < ranked.size {
-      if ranking.belongs_above(one, ranked[limit].candidate()) {
-        prove count_above(one, ranked[limit..]) == 0
-        prove count_above(one, ranked)
-          == count_above(one, first) + count_above(one, ranked[limit..])
-        prove every entry in ranked[limit..] { entry.candidate() != one }
-      } else {
-        prove every entry in first { ranking.belongs_above(entry.candidate(), one) }
-        prove count_above(one, first) == limit
-      }
-    }
   }
 }

@@ -66,6 +66,7 @@ pub fn of_new_site(now: Scores, links: [Link]) -> Forecast {
   site = now.graph.next_site()
   var draft = Draft.new(now, site, Nearest.among(links, now.graph.k))
   for at, link in links {
+    // Each neighborhood that's been worked out is the one that its site would have.
     invariant draft.is_right_so_far(now, measured) and draft.is_drawn_from(now, site)
     invariant every done in links[..at] {
       draft.neighborhoods.has(done.site) or done.distance > now.graph.nearest[done.site].horizon
@@ -92,10 +93,9 @@ pub fn of_duplicate(now: Scores, site: Site) -> Forecast {
   }
 
   var draft = Draft.new(now, site, now.graph.nearest[site])
-  proof a_list_is_still_complete(now, site, site, draft.counts)
-  for at, lister in now.graph.listed_by[site] {
+  for lister in now.graph.listed_by[site] {
+    // The same holds as for a new site.
     invariant draft.is_right_so_far(now, now.graph.measured) and draft.is_drawn_from(now, site)
-    invariant every done in now.graph.listed_by[site][..at] { draft.neighborhoods.has(done.site) }
 
     proof a_list_is_still_complete(now, site, lister.site, draft.counts)
     draft.revise(now, lister.site, now.graph.nearest[lister.site])

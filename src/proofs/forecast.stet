@@ -86,8 +86,6 @@ proof fn a_list_is_still_complete(now: Scores, joined: Site, site: Site, counts:
   require has_one_more(counts, now.counts, joined)
 
   claim is_complete(now.graph.nearest[site], site, counts, now.graph.measured, now)
-
-  prove now.graph.is_complete(site)
 }
 
 proof fn a_duplicate_changes_no_other(draft: Draft, now: Scores) {
@@ -101,8 +99,6 @@ proof fn a_duplicate_changes_no_other(draft: Draft, now: Scores) {
     if now.graph.has(site) {
       is_complete(now.graph.nearest[site], site, draft.counts, now.graph.measured, now)
     }
-  } by {
-    a_list_is_still_complete(now, draft.site, site, draft.counts)
   }
 }
 
@@ -139,7 +135,6 @@ proof fn a_new_site_changes_no_other(draft: Draft, now: Scores, links: [Link]) {
 
   claim draft.is_finished(now, measured_with(now, links))
 
-  prove not now.graph.has(draft.site)
   prove every site: Site {
     if now.graph.has(site) and not draft.neighborhoods.has(site) {
       now.graph.listed(site, draft.site) is none
@@ -147,7 +142,6 @@ proof fn a_new_site_changes_no_other(draft: Draft, now: Scores, links: [Link]) {
     }
   } by {
     prove now.graph.is_complete(site)
-    prove distance_to(links, site) is some(distance) and distance > now.graph.nearest[site].horizon
   }
 }
 
@@ -167,16 +161,11 @@ proof fn any_complete_list_will_do(
 
   claim after.graph.has(site) and around == after.neighborhoods[site]
 
-  prove after.graph.has(site)
-
   spec kept = after.graph.nearest[site]
   spec found = after.neighborhoods[site]
   spec k = now.graph.k
   spec smallest = now.smallest_distance
-  prove after.graph.is_complete(site) and after.has_right_neighborhood(site)
   prove is_complete(kept, site, counts, after.graph.measured, now)
-  nearest.each_is_found(list.links)
-  nearest.each_is_found(kept.links)
   if kept.horizon <= list.horizon {
     nearest.a_nearer_horizon_trims(kept, list, k)
     neighborhood.spares_do_not_matter(around, site, list, kept, counts, after.counts, k, smallest)
@@ -212,13 +201,7 @@ proof fn neighborhood_is_foreseen(draft: Draft, now: Scores, after: Scores, site
       any_complete_list_will_do(around, site, list, draft.counts, now, after)
     }
   } else {
-    prove now.graph.has(site)
     spec list = now.graph.nearest[site]
-    prove now.graph.is_complete(site) and now.has_right_neighborhood(site)
-    nearest.each_is_found(list.links)
-    neighborhood.spares_do_not_matter(
-      around, site, list, list, now.counts, draft.counts, k, smallest,
-    )
     any_complete_list_will_do(around, site, list, draft.counts, now, after)
   }
 }
@@ -243,11 +226,9 @@ proof fn sparseness_is_foreseen(draft: Draft, now: Scores, after: Scores, site: 
     neighborhood_is_foreseen(draft, now, after, near.site)
   }
 
-  prove after.has_right_sparseness(site)
   definition.equal_reaches(found, around, after.radii, draft.radii, smallest, false)
   definition.equal_reaches(found, around, after.radii, draft.radii, smallest, true)
   if not draft.neighborhoods.has(site) and not draft.stale.has(site) {
-    prove now.graph.has(site) and now.has_right_sparseness(site)
     scores.neighbors_are_seen(now, site)
     prove every near in around.neighbors {
       value_at(now.radii, near.site) == value_at(draft.radii, near.site)
@@ -288,7 +269,6 @@ proof fn score_is_foreseen(
   prove every i in 0..found.size {
     after.graph.has(made.neighbors[i].site) and made.ratios[i] == ratios[i]
   } by {
-    prove made.neighbors[i] == found[i] and after.graph.has(found[i].site)
     definition.equal_ratios(
       own,
       theirs[i],

@@ -97,12 +97,6 @@ pub proof fn a_nearer_horizon_trims(short: Nearest, long: Nearest, k: NeighborCo
 
   starts_alike(short, long, short.links.size)
   each_is_found(long.links)
-  if short.links.size < long.links.size {
-    spec next = long.links[short.links.size]
-    prove every link in short.links { link.site != next.site }
-    prove distance_to(short.links, next.site) is none
-    prove next.distance > short.horizon
-  }
 }
 
 pub spec fn is_part_of(short: Nearest, long: Nearest) -> Bool {
@@ -119,13 +113,5 @@ proof fn starts_alike(short: Nearest, long: Nearest, n: Size) {
   if n > 0 {
     starts_alike(short, long, n - 1)
     each_is_found(short.links)
-    each_is_found(long.links)
-    spec a = short.links[n - 1]
-    prove identical(distance_to(long.links, a.site), a.distance)
-    prove any j in n - 1..long.links.size { identical(long.links[j], a) }
-    spec b = long.links[n - 1]
-    prove b.distance <= a.distance
-    prove identical(distance_to(short.links, b.site), b.distance)
-    prove any j in n - 1..short.links.size { identical(short.links[j], b) }
   }
 }

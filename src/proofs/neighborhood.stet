@@ -103,11 +103,6 @@ pub proof fn there_is_only_one(
 
   none_is_longer(a, b, site, links, counts, k, smallest_distance)
   none_is_longer(b, a, site, links, counts, k, smallest_distance)
-  spec own = if count_at(counts, site) > 1 { 1 } else { 0 }
-  prove every i in own..a.neighbors.size { a.neighbors[i] == b.neighbors[i] } by {
-    prove is_entry_for(a.neighbors[i], links[i - own], counts)
-    prove is_entry_for(b.neighbors[i], links[i - own], counts)
-  }
 }
 
 proof fn none_is_longer(
@@ -125,18 +120,7 @@ proof fn none_is_longer(
 
   claim b.neighbors.size <= a.neighbors.size
 
-  spec own = if count_at(counts, site) > 1 { 1 } else { 0 }
-  if a.neighbors.size < b.neighbors.size {
-    prove a.radius < b.radius
-    prove every i in own..a.neighbors.size {
-      a.neighbors[i].count == b.neighbors[i].count and b.neighbors[i].distance < b.radius
-    } by {
-      prove is_entry_for(a.neighbors[i], links[i - own], counts)
-      prove is_entry_for(b.neighbors[i], links[i - own], counts)
-    }
-
-    a_start_is_closer(a.neighbors, b.neighbors, b.radius)
-  }
+  if a.neighbors.size < b.neighbors.size { a_start_is_closer(a.neighbors, b.neighbors, b.radius) }
 }
 
 proof fn a_start_is_closer(start: [Neighbor], all: [Neighbor], radius: F64) {
