@@ -30,6 +30,9 @@ demo/main.stet is a longer example, which also prints why an item is odd. Build 
 | `Detector<T>.new(k, smallest_distance = 0.0)` | Makes an empty detector, whose neighborhoods have k items. 10 to 20 is usual. Scores say little until there are well over k items. Give a smallest distance if items may repeat (see below). |
 | `insert(item, distance)` | Adds an item and returns its `Id`. |
 | `remove(id, distance)` | Takes the item out and returns it. |
+| `check(item, distance)` | Returns the `Report` that the item would have if it were inserted now: its `score` and `neighbors`. |
+| `check_list(items, limit, distance, min_score = 0.0)` | Checks each item, and returns the highest scores first, each with its `position` and `report`. |
+| `offer(item, level, distance)` | Inserts the item only if its score would be below the level. Returns `:let_in(id, report)` or `:turned_away(item, report)`. |
 | `score(id)` | Returns the item's score. |
 | `outliers(limit, min_score = 0.0)` | Returns the highest scores first, each with its neighbors and how many times as crowded each of those is. |
 | `explain(id)` | Returns the same for one item. |
@@ -38,6 +41,37 @@ demo/main.stet is a longer example, which also prints why an item is odd. Build 
 | `get(id)`, `size()` | Return an item, and the number of items. |
 
 A call that takes an id returns none if that item has been removed. Only give a detector its own ids. One from another detector isn't detected, and may find or remove a different item.
+
+## Screening
+A fault that's kept soon hides itself, since its readings become each other's neighbors. So a monitor should offer each reading, which keeps the odd ones out:
+
+```stet
+import local/lof { Detector }
+
+fn apart(a: F64, b: F64) -> F64 { (a - b).abs() }
+
+fn main() {
+  // Start with readings that are known to be normal, and well over k of them.
+  var normal = Detector<F64>.new(10, smallest_distance: 0.5)
+  for _ in 0..100 { _ = normal.insert(20.0, apart) }
+
+  for reading in [20.5, 70.0, 70.0, 70.0, 20.0] {
+    match normal.offer(reading, 3.0, apart) {
+      :let_in(_, _) => {}
+      // Each 70 raises an alarm, however long the fault lasts.
+      :turned_away(odd, report) => Console.print("Alarm: {odd} scores {report.score.to_fixed(1)}")
+    }
+  }
+}
+```
+
+**A real and lasting shift is turned away for good.** The detector can't tell it from a fault, and never learns from what it turns away. If the new readings are the new normal, add them with a plain `insert`. Once it has more than k that are like them, offers will start to be let in.
+
+- A report is exactly what `explain` would give after inserting the item, to the last digit, apart from the id. It includes what the item's arrival would do to the radii and densities of the others.
+- `check` and `check_list` only read the detector, and you keep the items. They, an offer that's turned away and a call that fails all leave the items, the scores, `rescored` and the next id as they were.
+- `check_list` checks each item against the collection alone, so a burst of one fault can't hide itself. It ranks as `outliers` does, with the earlier position first among equal scores, and duplicates each get an entry. It measures every item whatever the limit, and fails as a whole.
+- An offer whose score is exactly the level is turned away. One that's let in is an ordinary insertion, and stays even if its score rises later.
+- A negative limit panics, as does a level or `min_score` that's negative, infinite or NaN.
 
 ## The smallest distance
 This is the smallest difference that matters to you. **Give one whenever the same item may come many times,** as readings do from a sensor that's steady, coarse or stuck. More than k duplicates are a *pile*, and without a smallest distance, the scores beside a pile can miss a wild reading or raise a false alarm. With k = 10:
@@ -55,7 +89,7 @@ An item's density is one over the mean of how far away its neighbors count as be
 It's fixed for the detector's life, and 0 is the same as none. One that's negative, infinite or NaN panics.
 
 ## The distance function
-Pass the same one to every edit of a detector. It has to be symmetric, and items at distance 0 have to be equally far from everything else. It doesn't have to obey the triangle inequality. If it returns a number that's negative, infinite or NaN, the edit fails with `InvalidDistance`. It may also fail in its own way, or have effects such as reading a file. A function that isn't symmetric, or whose duplicates differ, isn't detected, and its scores may not match a fresh calculation.
+Pass the same one to every edit and check of a detector. It has to be symmetric, and items at distance 0 have to be equally far from everything else. It doesn't have to obey the triangle inequality. If it returns a number that's negative, infinite or NaN, the call fails with `InvalidDistance`. It may also fail in its own way, or have effects such as reading a file. A function that isn't symmetric, or whose duplicates differ, isn't detected, and its scores may not match a fresh calculation.
 
 Distances are compared exactly, so round away any noise in yours. Cosine distance, for one, can come out just above or below 0 for equal items, and 0.1 + 0.2 isn't a duplicate of 0.3. A smallest distance keeps such noise from inflating scores, but it still breaks ties, and a distance below 0 is still refused.
 
@@ -71,12 +105,17 @@ An insertion measures the distance to each distinct item once. A removal does th
 
 With 20,000 points in four dimensions and k = 20, removing one and inserting another takes 0.3 to 1 ms, and the top ten take 0.2 ms (bench/main.stet). Large ties cost more, since each item keeps all that tie with its kth nearest distinct item. If all distances are equal, memory and an edit's time are quadratic, and inserting 1,000 items takes 5 s.
 
-A release of your program proves some of this package's claims again, for your items and distance function. The first one takes a minute or two.
+Screening measures each newcomer as an insertion does, and an offer that's let in doesn't measure again. A check takes about as long as an insertion, with 20,000 items or beside a large pile: 0.5 to 1.2 times as long with a very cheap distance function (bench/screening.stet). A newcomer that ties with hundreds of items or more takes up to twice as long, since its report lists them all in order. An offer takes no longer than a check and an insertion. `check_list` holds about twice `limit` reports at most, however long the list is.
+
+A release of your program proves some of this package's claims again, for your items and distance function. The first one takes a few minutes.
 
 ## What's proved
-The proofs are about calls that return, for any k, and for any smallest distance or none. They're for a detector of Ints, with a distance function that's any finite table, so it may give any number or fail for any pair. All but the first are also proved for a function that asks a port, and so may change its answers.
+The proofs are about calls that return, for any k, and for any smallest distance or none. They're for a detector of Ints, with a distance function that's any finite table, so it may give any number or fail for any pair. Those that aren't marked † are also proved for a function that asks a port, and so may change its answers.
 
-- **After any series of edits, each score is the one that a fresh calculation defines,** if the distance function keeps the rules above. An item's neighbors are exactly its k nearest and all that tie with the last, each counted once, and its density and score are what the formulas give for those. src/fresh.stet and src/definition.stet have that definition.
+- † **After any series of insertions, removals and offers, each score is the one that a fresh calculation defines,** if the distance function keeps the rules above. An item's neighbors are exactly its k nearest and all that tie with the last, each counted once, and its density and score are what the formulas give for those. src/fresh.stet and src/definition.stet have that definition.
+- † **If an item is checked and then inserted, its report has exactly the score and neighbors that `explain` then gives,** in the same order, even if the function breaks the rules.
+- An offer that's let in has that same report, with a score below the level, and adds just its own item, under the next id. One that's turned away has a score at or above the level, and gives its item back. That changes nothing, and nor does an offer that fails. The compiler sees to it that `check` and `check_list` change nothing.
+- † `check_list` gives each entry the report that `check` gives for the item at its position. It returns the highest scores that reach `min_score`, in order, earliest first among equals, and each once. It only leaves one out when it has `limit` that rank above it.
 - The smallest distance has no part in that definition of the neighbors, and no edit changes it. If no radius is below it, each score is also the one that's defined for none. With one, a pile's density is exactly one over it and the pile's items score 1, if the function keeps the rules.
 - Even if the function breaks those rules, each list of nearest items is complete for the distances that it last measured, the reverse lists match, and no stored value is stale.
 - A repair works out a score only for the item that was added or removed and its duplicates, an item whose neighborhood changed, or an item with a neighbor whose radius or density changed. It changes no other score.
@@ -88,15 +127,16 @@ The proofs are about calls that return, for any k, and for any smallest distance
 The definition rounds as the code does. So the proofs don't say how large the rounding error is, or that the definition is the paper's, with the rules above for piles and a smallest distance. Both are tested.
 
 ## What's only tested
-The detector is compared with a plain calculation from scratch, which shares no code with it, after each step of generated and seeded series of edits. Those use k from 1 to 5, 10 and 20, six distance functions, and many ties and duplicates, with and without a smallest distance. Only tests show that:
+The detector is compared with a plain calculation from scratch, which shares no code with it, after each step of generated and seeded series of edits. Those use k from 1 to 5, 10 and 20, six distance functions, and many ties and duplicates, with and without a smallest distance. Each item is also checked before it's inserted. Only tests show that:
 - Scores and density ratios are those of the paper and the rules above, to one part in 10^12, even where distances are as small as an F64 can be.
-- An edit succeeds when its distances are valid.
-- A smallest distance that's negative, infinite or NaN panics.
+- An edit or a check succeeds when its distances are valid, and fails when one isn't.
+- An offer that's turned away has the report that `check` gives, and one that's let in leaves the same `rescored` as an insertion.
+- A smallest distance, a level or `check_list`'s `min_score` that's negative, infinite or NaN panics, as does a negative limit for `check_list`.
 - `rescored` names exactly the affected items. That's checked with the five functions whose distances are whole numbers.
-- The distance function gets the older item first, and only the oldest of a group of duplicates. An insertion calls it once for each group.
+- The distance function gets the older item first, and only the oldest of a group of duplicates. An insertion, a check or an offer calls it once for each group.
 - `outliers` gives each item its right neighbors, a group of neighbors is named by its oldest, and `duplicates_of` is right.
 
-Nothing is proved about time or memory. tests/costs.tests puts limits on both, for large piles, ties that come and go, and an item that's every other's neighbor. slow/release_an_importer.sh, which the gate doesn't run, releases a program that uses the package. Run it after changing a claim.
+Nothing is proved about time or memory. tests/costs.tests puts limits on both, for large piles, ties that come and go, an item that's every other's neighbor, and screening. slow/release_an_importer.sh, which the gate doesn't run, releases a program that uses the package. Run it after changing a claim.
 
 ## What's checked at run time
 Indexes into the internal lists, overflow of counts, that a link's reverse or an item is there when it's looked up, and that a stored score is finite. A check that failed would panic. It isn't proved that none can.

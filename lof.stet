@@ -2,11 +2,11 @@
 //
 // A score near 1 means that an item is about as crowded as its neighbors are, and a score of 3 that
 // they're three times as crowded. Inserting or removing an item repairs only the scores that it
-// affects.
+// affects. A newcomer can be screened first, so that a fault is kept out and can't hide itself.
 //
-// Give every edit of a detector the same distance function. It has to be symmetric, and items at
-// distance 0, which are called duplicates, have to be equally far from everything else. It doesn't
-// have to obey the triangle inequality.
+// Give every edit and check of a detector the same distance function. It has to be symmetric, and
+// items at distance 0, which are called duplicates, have to be equally far from everything else. It
+// doesn't have to obey the triangle inequality.
 
 pub module
 
@@ -292,6 +292,8 @@ fn Checked.candidate(self) -> Candidate { Candidate { number: @position, score: 
 
 // Inserts an item only if its score would be below the alarm level. Otherwise it changes nothing,
 // and gives the item back. Either way, it measures only as much as insert does.
+//
+// A real and lasting shift is turned away for good, until the caller adds it with insert.
 pub fn Detector.offer<T: Owned, E>(
   edit self,
   take item: T,

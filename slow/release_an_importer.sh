@@ -1,7 +1,7 @@
 #!/bin/sh
 # Releases a program that imports this package. Such a release proves the package's preconditions
 # again, for the program's own items and distance functions, so it can fail where the gate passes.
-# Run it from the project's folder. It takes a minute or two.
+# Run it from the project's folder. It takes a few minutes.
 set -e
 
 package=$PWD

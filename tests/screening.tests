@@ -186,6 +186,16 @@ test "a lasting fault hides itself if it's inserted, but not if it's offered" {
   }
 }
 
+test "a lasting shift is turned away until it has been inserted plainly" {
+  var detector = steady()
+  for _ in 0..11 {
+    expect detector.offer(70.0, 3.0, apart) is :turned_away(_, _)
+  }
+
+  for _ in 0..11 { _ = detector.insert(70.0, apart) }
+  expect detector.offer(70.5, 3.0, apart) is :let_in(_, _)
+}
+
 unique type Sample { reading: F64 }
 
 fn samples_apart(a: Sample, b: Sample) -> F64 { apart(a.reading, b.reading) }
