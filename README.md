@@ -114,7 +114,8 @@ The proofs are about calls that return, for any k, and for any smallest distance
 
 - † **After any series of insertions, removals and offers, each score is the one that a fresh calculation defines,** if the distance function keeps the rules above. An item's neighbors are exactly its k nearest and all that tie with the last, each counted once, and its density and score are what the formulas give for those. src/fresh.stet and src/definition.stet have that definition.
 - † **If an item is checked and then inserted, its report has exactly the score and neighbors that `explain` then gives,** in the same order, even if the function breaks the rules.
-- An offer that's let in has that same report, with a score below the level, and adds just its own item, under the next id. One that's turned away has a score at or above the level, and gives its item back. That changes nothing, and nor does an offer that fails. The compiler sees to it that `check` and `check_list` change nothing.
+- An offer that's let in has the report that `explain` then gives, with a score below the level, and adds just its own item, under the next id. One that's turned away has a score at or above the level, and gives its item back. That changes nothing, and nor does an offer that fails. The compiler sees to it that `check` and `check_list` change nothing.
+- † An offer that's turned away has the report that `check` gives.
 - † `check_list` gives each entry the report that `check` gives for the item at its position. It returns the highest scores that reach `min_score`, in order, earliest first among equals, and each once. It only leaves one out when it has `limit` that rank above it.
 - The smallest distance has no part in that definition of the neighbors, and no edit changes it. If no radius is below it, each score is also the one that's defined for none. With one, a pile's density is exactly one over it and the pile's items score 1, if the function keeps the rules.
 - Even if the function breaks those rules, each list of nearest items is complete for the distances that it last measured, the reverse lists match, and no stored value is stale.
@@ -130,7 +131,7 @@ The definition rounds as the code does. So the proofs don't say how large the ro
 The detector is compared with a plain calculation from scratch, which shares no code with it, after each step of generated and seeded series of edits. Those use k from 1 to 5, 10 and 20, six distance functions, and many ties and duplicates, with and without a smallest distance. Each item is also checked before it's inserted. Only tests show that:
 - Scores and density ratios are those of the paper and the rules above, to one part in 10^12, even where distances are as small as an F64 can be.
 - An edit or a check succeeds when its distances are valid, and fails when one isn't.
-- An offer that's turned away has the report that `check` gives, and one that's let in leaves the same `rescored` as an insertion.
+- An offer that's let in leaves the same `rescored` as an insertion.
 - A smallest distance, a level or `check_list`'s `min_score` that's negative, infinite or NaN panics, as does a negative limit for `check_list`.
 - `rescored` names exactly the affected items. That's checked with the five functions whose distances are whole numbers.
 - The distance function gets the older item first, and only the oldest of a group of duplicates. An insertion, a check or an offer calls it once for each group.

@@ -310,6 +310,10 @@ pub fn Detector.offer<T: Owned, E>(
     }
   }
 
+  claim if succeeds and result is :turned_away(_, report) {
+    (old self).check(item, distance) returns expected and identical(report, expected)
+  }
+
   claim if is_lawful(distance) and (old self).is_measured_by(distance) { @is_measured_by(distance) }
 
   links = @links_to_newcomer(item, distance)
