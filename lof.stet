@@ -374,7 +374,7 @@ pub fn Detector.remove<T: Owned, E>(edit self, id: Id, distance: fn(T, T) -> F64
     @sites.set_count(site, group.size() - 1)
     group.remove(id.number)
   } else {
-    refills = @refills_without(site, distance)
+    refills = @refills_without(Set.of([site]), distance)
     @sites.remove_site(site, refills)
     prove if (old self).is_measured_by(distance) {
       @sites.graph.measured.is_same_as(old @sites.graph.measured)
@@ -546,10 +546,10 @@ pub fn Detector.rescored(self) -> List<Id> {
 
 fn Detector.refills_without<T: Owned, E>(
   self,
-  leaving: Site,
+  leaving: Set<Site>,
   distance: fn(T, T) -> F64 fails E,
 ) -> List<Refill> fails InvalidDistance | E {
-  proved require @sites.graph.has(leaving)
+  proved require every site in leaving { @sites.graph.has(site) }
 
   claim if succeeds { @sites.graph.can_remove(leaving, result) }
   claim if succeeds and @is_measured_by(distance) {
@@ -569,14 +569,14 @@ fn Detector.refills_without<T: Owned, E>(
   refills
 }
 
-// Finds a site's nearest sites again, without one that's about to be removed.
+// Finds a site's nearest sites again, without those that are about to be removed.
 fn Detector.refill<T: Owned, E>(
   self,
   site: Site,
-  leaving: Site,
+  leaving: Set<Site>,
   distance: fn(T, T) -> F64 fails E,
 ) -> Refill fails InvalidDistance | E {
-  proved require @sites.graph.listed(site, leaving) is not none
+  proved require @sites.graph.is_short_without(site, leaving)
 
   claim if succeeds {
     result.site == site and @sites.graph.is_refill(result, leaving)
@@ -588,7 +588,7 @@ fn Detector.refill<T: Owned, E>(
 
   // The older item goes first, as it does in insert. A function that rounds differently in the two
   // directions would otherwise make and break ties.
-  links = @links_to([site, leaving], other => {
+  links = @links_to([site] + leaving.keys(), other => {
     checked(
       if other.number < own.number {
         distance(other.item, own.item)
@@ -639,6 +639,13 @@ fn Detector.links_to<T: Owned, E>(
     }
   }
 
+  // Many may be skipped, and even a Set would take longer to ask than a cheap distance function.
+  var is_skipped = List<Bool>()
+  for site in skipped {
+    is_skipped.grow_to(site + 1, false)
+    is_skipped[site] = true
+  }
+
   var links = List<Link>()
   links.reserve(@groups.size)
   for site, entry in @groups {
@@ -648,7 +655,7 @@ fn Detector.links_to<T: Owned, E>(
     }
 
     group = entry else continue
-    if not skipped.has(site) { links.push(Link { site, distance: measure(group.oldest) }) }
+    if is_skipped.get(site) != true { links.push(Link { site, distance: measure(group.oldest) }) }
   }
 
   links

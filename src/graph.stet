@@ -80,23 +80,32 @@ pub spec fn Graph.is_covered_by(self, links: [Link], skipped: [Site]) -> Bool {
   }
 }
 
-pub spec fn Graph.is_refill(self, refill: Refill, leaving: Site) -> Bool {
-  @listed(refill.site, leaving) is not none
-    and @is_covered_by(refill.chosen_from, [refill.site, leaving])
+pub spec fn Graph.is_refill(self, refill: Refill, leaving: Set<Site>) -> Bool {
+  @is_short_without(refill.site, leaving)
+    and @is_covered_by(refill.chosen_from, [refill.site] + leaving.keys())
     and refill.nearest.is_chosen_from(refill.chosen_from, @k)
 }
 
-pub spec fn Graph.is_short_without(self, site: Site, leaving: Site) -> Bool {
-  @listed(site, leaving) is not none and @nearest[site].has_none_to_spare(@k)
+pub spec fn Graph.lists_any(self, from: Site, sites: Set<Site>) -> Bool {
+  any to in sites { @listed(from, to) is not none }
+}
+
+// The site is staying, and would be left with too few links.
+pub spec fn Graph.is_short_without(self, site: Site, leaving: Set<Site>) -> Bool {
+  @lists_any(site, leaving)
+    and not leaving.has(site)
+    and not @nearest[site].has_enough_without(leaving, @k)
 }
 
 // There's a refill for each site that short_without names.
-pub spec fn Graph.can_remove(self, leaving: Site, refills: [Refill]) -> Bool {
-  @has(leaving) and (every refill in refills { @is_refill(refill, leaving) }) and every site: Site {
-    if @is_short_without(site, leaving) {
-      any refill in refills { refill.site == site }
+pub spec fn Graph.can_remove(self, leaving: Set<Site>, refills: [Refill]) -> Bool {
+  (every site in leaving { @has(site) })
+    and (every refill in refills { @is_refill(refill, leaving) })
+    and every site: Site {
+      if @is_short_without(site, leaving) {
+        any refill in refills { refill.site == site }
+      }
     }
-  }
 }
 
 // The refill found each distance to be what it had been.
@@ -150,53 +159,47 @@ pub fn Graph.add(edit self, links: [Link]) -> Site {
   site
 }
 
-// The sites that need a Refill if this one is removed.
-pub fn Graph.short_without(self, site: Site) -> List<Site> {
-  proved require @is_valid(), @has(site)
+// The sites that need a Refill if these are removed.
+pub fn Graph.short_without(self, leaving: Set<Site>) -> List<Site> {
+  proved require @is_valid(), every site in leaving { @has(site) }
 
-  claim every other in result { @is_short_without(other, site) }
+  claim every other in result { @is_short_without(other, leaving) }
   claim every other: Site {
-    if @is_short_without(other, site) { result.has(other) }
+    if @is_short_without(other, leaving) { result.has(other) }
   }
 
-  @listers(site).filter(other => @nearest[other].has_none_to_spare(@k))
+  @listers_of_any(leaving).keys().filter(other => {
+    @nearest[other].is_short_without(leaving, @k) and not leaving.has(other)
+  })
 }
 
-pub fn Graph.remove(edit self, site: Site, take refills: List<Refill>) {
-  proved require @is_valid(), @can_remove(site, refills)
+pub fn Graph.remove(edit self, leaving: Set<Site>, take refills: List<Refill>) {
+  proved require @is_valid(), @can_remove(leaving, refills)
 
   claim @is_valid() and @k == old @k and @nearest.size == old @nearest.size
-  claim every other: Site { @has(other) == (other != site and (old self).has(other)) }
+  claim every other: Site {
+    @has(other) == (not leaving.has(other) and (old self).has(other))
+  }
+
   claim if every refill in refills { (old self).agrees_with(refill) } {
     @measured.is_same_as(old @measured)
   }
 
-  // Only the lists that had the site have changed.
+  // Only the lists that had one of the sites have changed.
   claim every other in 0..@nearest.size {
-    if other != site and (old self).listed(other, site) is none {
+    if not leaving.has(other) and not (old self).lists_any(other, leaving) {
       identical(@nearest[other], (old @nearest)[other])
     }
   }
 
   for at, refill in take refills {
-    invariant @is_being_refilled(old self, site)
-    invariant every done in (old refills)[..at] { @listed(done.site, site) is none }
+    invariant @is_being_refilled(old self, leaving)
+    invariant every done in (old refills)[..at] { @can_do_without(done.site, leaving) }
 
-    @refill(refill, proof_only(old self), proof_only(site))
+    @refill(refill, proof_only(old self), proof_only(leaving))
   }
 
-  spec refilled = self
-  @forget_everywhere(site)
-  @set_nearest(site, Nearest.new())
-  @vacant.push(site)
-  @in_use = proof_only(@in_use.with_item_at(site, false))
-  prove every other in 0..@nearest.size { @is_complete(other) } by {
-    prove (old self).is_complete(other)
-    prove refilled.is_complete(other) or refilled.is_complete_without(other, site)
-    prove not refilled.is_short_without(other, site) by {
-      cases (old self).is_short_without(other, site)
-    }
-  }
+  for site in leaving { @vacate(site) }
 }
 
 // The sites whose lists this one is in.
@@ -210,6 +213,20 @@ pub fn Graph.listers(self, site: Site) -> List<Site> {
   }
 
   @listed_by[site].map(link => link.site)
+}
+
+// The sites whose lists any of these are in.
+pub fn Graph.listers_of_any(self, sites: Set<Site>) -> Set<Site> {
+  proved require @reverses_match(), every site in sites { site < @nearest.size }
+
+  claim every other: Site { result.has(other) == @lists_any(other, sites) }
+
+  var listers = Set<Site>()
+  for site in sites {
+    for link in @listed_by[site] { listers.add(link.site) }
+  }
+
+  listers
 }
 
 // Takes a number that no site has.
@@ -298,16 +315,17 @@ fn Graph.refill(
   edit self,
   take refill: Refill,
   before: ProofOnly<Graph>,
-  leaving: ProofOnly<Site>,
+  leaving: ProofOnly<Set<Site>>,
 ) {
   proved require @is_being_refilled(before, leaving),
     before.is_refill(refill, leaving),
     before.is_valid()
 
   claim @is_being_refilled(before, leaving)
-  claim @listed(refill.site, leaving) is none
   claim every other: Site {
-    other == refill.site or identical(@listed(other, leaving), (old self).listed(other, leaving))
+    if other == refill.site or (old self).can_do_without(other, leaving) {
+      @can_do_without(other, leaving)
+    }
   }
 
   claim if before.agrees_with(refill) and (old @measured).is_same_as(before.measured) {
@@ -318,7 +336,15 @@ fn Graph.refill(
   proof nearest.each_is_found(refill.nearest.links)
   @measured = proof_only(@measured.with_links_from(refill.site, refill.chosen_from))
   @set_nearest(refill.site, refill.nearest)
-  prove @is_complete_without((old refill).site, leaving)
+  prove @can_do_without((old refill).site, leaving)
+}
+
+// Takes out one of the sites that are leaving, and frees its number.
+fn Graph.vacate(edit self, site: Site) {
+  @forget_everywhere(site)
+  @set_nearest(site, Nearest.new())
+  @vacant.push(site)
+  @in_use = proof_only(@in_use.with_item_at(site, false))
 }
 
 // Takes a site out of every list that has it.

@@ -47,6 +47,14 @@ pub spec fn Nearest.has_enough(self, k: NeighborCount) -> Bool {
   @links.size >= k or @horizon == F64.infinity()
 }
 
+pub spec fn Nearest.has_enough_without(self, leaving: Set<Site>, k: NeighborCount) -> Bool {
+  count_without(@links, leaving) >= k or @horizon == F64.infinity()
+}
+
+pub spec fn count_without(links: [Link], leaving: Set<Site>) -> Int {
+  links.count(link => not leaving.has(link.site))
+}
+
 pub spec fn Nearest.is_chosen_from(self, links: [Link], k: NeighborCount) -> Bool {
   @has_enough(k) and every site: Site {
     identical(distance_to(@links, site), within(distance_to(links, site), @horizon))
@@ -183,9 +191,13 @@ pub fn release_room(edit links: List<Link>, had: Size) {
   if links.size.bit_width() < had.bit_width() { links.shrink_to_fit() }
 }
 
-// Whether losing one link would leave too few, while there may be others beyond the horizon.
-pub fn Nearest.has_none_to_spare(self, k: NeighborCount) -> Bool {
-  @links.size <= k and @horizon.is_finite()
+// Whether losing these sites would leave too few, while there may be others beyond the horizon.
+pub fn Nearest.is_short_without(self, leaving: Set<Site>, k: NeighborCount) -> Bool {
+  claim result == not @has_enough_without(leaving, k)
+
+  // Most lists have spares enough for all of them, and needn't be searched.
+  if @links.size - leaving.size >= k { return false }
+  @horizon.is_finite() and @links.count(link => not leaving.has(link.site)) < k
 }
 
 // A list holds spare links, so that it seldom has to be measured again when it loses one.

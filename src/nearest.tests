@@ -21,18 +21,24 @@ test "a closer site crowds out a whole tie" {
 
 test "a list that has every site never runs short" {
   var nearest = offered([1.0, 2.0], 2)
-  expect not nearest.has_none_to_spare(2)
+  expect not nearest.is_short_without(Set.of([0]), 2)
   nearest.forget(0)
-  expect nearest.sites() == [1] and not nearest.has_none_to_spare(2)
+  expect nearest.sites() == [1] and not nearest.is_short_without(Set.of([1]), 2)
 }
 
 test "a list that left a site out can run short" {
   var nearest = offered([1.0, 2.0, 3.0, 4.0, 5.0], 2)
   expect nearest.sites() == [0, 1, 2, 3]
   nearest.forget(0)
-  expect not nearest.has_none_to_spare(2)
+  expect not nearest.is_short_without(Set.of([3]), 2)
   nearest.forget(3)
-  expect nearest.has_none_to_spare(2)
+  expect nearest.is_short_without(Set.of([1]), 2)
+}
+
+test "only the leaving sites that are in a list can make it short" {
+  nearest = offered([1.0, 2.0, 3.0, 4.0, 5.0], 2)
+  expect not nearest.is_short_without(Set.of([0, 3, 4]), 2)
+  expect nearest.is_short_without(Set.of([0, 1, 3]), 2)
 }
 
 test "choosing all at once and admitting one at a time both start with the k nearest" (

@@ -154,7 +154,7 @@ pub fn Scores.set_count(edit self, site: Site, count: Size) {
 }
 
 pub fn Scores.remove_site(edit self, site: Site, take refills: List<Refill>) {
-  proved require @is_valid(), @graph.can_remove(site, refills)
+  proved require @is_valid(), @graph.can_remove(Set.of([site]), refills)
 
   claim @is_valid() and @has_new_count(old self, site, 0)
   claim @counts.size == old @counts.size
@@ -163,7 +163,7 @@ pub fn Scores.remove_site(edit self, site: Site, take refills: List<Refill>) {
   }
 
   listers = @graph.listers(site)
-  @graph.remove(site, refills)
+  @graph.remove(Set.of([site]), refills)
   @counts[site] = 0
   @neighborhoods[site] = Neighborhood {}
   @radii[site] = 0.0

@@ -24,7 +24,7 @@ test "a change of count spreads to the sites that see it" {
 
 test "a removal leaves a distant cluster alone" {
   var scores = on_a_line([0.0, 1.0, 100.0, 102.0, 105.0], 1)
-  expect scores.graph.short_without(4).is_empty()
+  expect scores.graph.short_without(Set.of([4])).is_empty()
   scores.remove_site(4, [])
   expect scores.rescored.is_empty()
 }

@@ -121,21 +121,23 @@ spec fn Graph.has_forgotten(self, before: Graph, site: Site, gone: Site, link: D
     }
 }
 
-spec fn Graph.is_complete_without(self, site: Site, leaving: Site) -> Bool {
-  site < @nearest.size and @nearest[site].has_enough(@k) and every other: Site {
-    identical(
-      @listed(site, other),
-      if @has(site) and @has(other) and other != site and other != leaving {
-        within(@measured.between(site, other), @nearest[site].horizon)
-      } else {
-        none
-      },
-    )
+// The site's list will be complete once it has lost its links to those that are leaving.
+spec fn Graph.can_do_without(self, site: Site, leaving: Set<Site>) -> Bool {
+  site < @nearest.size and @nearest[site].has_enough_without(leaving, @k) and every other: Site {
+    leaving.has(other)
+      or identical(
+        @listed(site, other),
+        if @has(site) and @has(other) and other != site {
+          within(@measured.between(site, other), @nearest[site].horizon)
+        } else {
+          none
+        },
+      )
   }
 }
 
-// Each list is either as it was, or had the site that's leaving and has been refilled.
-spec fn Graph.is_being_refilled(self, before: Graph, leaving: Site) -> Bool {
+// Each list is either as it was, or would have run short and has been refilled.
+spec fn Graph.is_being_refilled(self, before: Graph, leaving: Set<Site>) -> Bool {
   @reverses_match()
     and @k == before.k
     and @nearest.size == before.nearest.size
@@ -143,6 +145,6 @@ spec fn Graph.is_being_refilled(self, before: Graph, leaving: Site) -> Bool {
     and identical(@in_use, before.in_use)
     and every site in 0..@nearest.size {
       (identical(@nearest[site], before.nearest[site]) and @is_complete(site))
-        or (before.listed(site, leaving) is not none and @is_complete_without(site, leaving))
+        or (before.is_short_without(site, leaving) and @can_do_without(site, leaving))
     }
 }
