@@ -374,8 +374,9 @@ pub fn Detector.remove<T: Owned, E>(edit self, id: Id, distance: fn(T, T) -> F64
     @sites.set_count(site, group.size() - 1)
     group.remove(id.number)
   } else {
-    refills = @refills_without(Set.of([site]), distance)
-    @sites.remove_site(site, refills)
+    leaving = Set.of([site])
+    refills = @refills_without(leaving, distance)
+    @sites.remove_items(Map.of_pairs([(site, 0)]), leaving, refills)
     prove if (old self).is_measured_by(distance) {
       @sites.graph.measured.is_same_as(old @sites.graph.measured)
     }

@@ -153,26 +153,41 @@ pub fn Scores.set_count(edit self, site: Site, count: Size) {
   @repair(site, listers)
 }
 
-pub fn Scores.remove_site(edit self, site: Site, take refills: List<Refill>) {
-  proved require @is_valid(), @graph.can_remove(Set.of([site]), refills)
+// Takes items from any number of sites, and repairs once. `left` has the new count of each of those
+// sites, and `leaving` has those whose count is 0.
+pub fn Scores.remove_items(
+  edit self,
+  left: Map<Site, Size>,
+  leaving: Set<Site>,
+  take refills: List<Refill>,
+) {
+  proved require @is_valid(), @graph.can_remove(leaving, refills)
+  proved require every site, _ in left { @graph.has(site) }
+  proved require every site: Site { leaving.has(site) == (left.get(site) == 0) }
 
-  claim @is_valid() and @has_new_count(old self, site, 0)
-  claim @counts.size == old @counts.size
+  claim @is_valid() and @has_same_settings(old self) and @counts.size == old @counts.size
+  claim every site in 0..@counts.size { @counts[site] == (left.get(site) else (old @counts)[site]) }
+
   claim if every refill in refills { (old @graph).agrees_with(refill) } {
     @graph.measured.is_same_as(old @graph.measured)
   }
 
-  listers = @graph.listers(site)
-  @graph.remove(Set.of([site]), refills)
-  @counts[site] = 0
-  @neighborhoods[site] = Neighborhood {}
-  @radii[site] = 0.0
-  proof the_rest_carries_over(old self, self, site, listers)
-  @repair(none, listers)
+  edited = Set.of(left.keys())
+  touched = @graph.listers_of_any(edited).union(edited).keys().filter(site => not leaving.has(site))
+  @graph.remove(leaving, refills)
+  for site, count in left {
+    @counts[site] = count
+    if count == 0 {
+      @neighborhoods[site] = Neighborhood {}
+      @radii[site] = 0.0
+    }
+  }
+
+  @repair(none, touched)
 }
 
-// edited is the site that gained or lost an item, if it still exists. listers have it in their
-// lists, or had it.
+// edited is a site that gained or lost an item, and is rescored in any case. listers are the other
+// sites whose neighborhoods may be wrong.
 fn Scores.repair(edit self, edited: Site?, listers: [Site]) {
   proved require @can_be_repaired(edited, listers)
   proved require listers.all_distinct(site => site), every site in listers { edited != site }
