@@ -19,6 +19,7 @@ import ./src/fresh
 import ./src/graph { Refill }
 import ./src/group { Group, Member }
 import ./src/nearest { Link, Site, distance_to }
+import ./src/queue
 import ./src/ranking { Candidate }
 import ./src/scores { Scores }
 
@@ -74,10 +75,14 @@ pub type Detector<T: Owned> {
   // The items at each site, if it's in use.
   groups: List<Group<T>?>,
   site_of: Map<Id, Site>,
+  // The ids, oldest first.
+  by_age: Deque<Id>,
   inserted: Size,
   sites: Scores,
 }
   claim every id, _ in @site_of { id.number < @inserted }
+  claim every id in @by_age.items() { id.number < @inserted }
+  claim queue.is_queue_for(@by_age.items(), @site_of)
   claim every entry in @groups {
     if entry is some(group) { group.is_older_than(@inserted) }
   }
@@ -110,7 +115,13 @@ pub fn Detector.new(k: NeighborCount, smallest_distance: Distance = 0.0) -> Dete
   claim result.size() == 0 and result.sites.graph.k == k
   claim identical(result.sites.smallest_distance, smallest_distance)
 
-  Detector { groups: [], site_of: Map(), inserted: 0, sites: Scores.new(k, smallest_distance) }
+  Detector {
+    groups: [],
+    site_of: Map(),
+    by_age: Deque(),
+    inserted: 0,
+    sites: Scores.new(k, smallest_distance),
+  }
 }
 
 pub fn Detector.size(self) -> Size { @site_of.size }
@@ -170,6 +181,7 @@ fn Detector.add(edit self, take item: T, links: [Link]) -> Id {
 
   @inserted += 1
   @site_of[id] = site
+  @by_age.push_back(id)
   id
 }
 
@@ -386,6 +398,7 @@ pub fn Detector.remove<T: Owned, E>(edit self, id: Id, distance: fn(T, T) -> F64
   }
 
   _ = @site_of.swap_remove(id)
+  queue.tidy(edit @by_age, @site_of)
   proof if (old self).is_measured_by(distance) { removing(old self, self, distance) }
   item
 }

@@ -1,27 +1,21 @@
 // The items at one site, which are duplicates of each other. Each is known by a number, and a lower
 // number is an older item. Any of them can be removed without moving the rest.
 
+import ./queue { is_queue_for, tidy }
+
 pub data Member<T: Owned> { number: Size, item: T }
 
 pub type Group<T: Owned> {
   // This is kept apart because every insertion measures the distance to it.
   pub readonly oldest: Member<T>,
   younger: Map<Size, T>,
-  // The numbers of the younger items, oldest first. Behind the first, it may still have some
-  // that have been removed.
+  // The numbers of the younger items, oldest first.
   queue: Deque<Size>,
   // The most younger items that there have been since spare room was last freed.
   peak: Size,
 }
-  claim every number, _ in @younger { number > @oldest.number and @queue.items().has(number) }
-  claim is_rising(@queue.items())
-  claim @queue.is_empty() or @younger.has(@queue.items()[0])
-
-spec fn is_rising(numbers: [Size]) -> Bool {
-  every j in 0..numbers.size {
-    every i in 0..j { numbers[i] < numbers[j] }
-  }
-}
+  claim every number, _ in @younger { number > @oldest.number }
+  claim is_queue_for(@queue.items(), @younger)
 
 pub fn Group.new(number: Size, take item: T) -> Group<T> {
   Group { oldest: Member { number, item }, younger: Map(), queue: Deque(), peak: 0 }
@@ -94,10 +88,9 @@ pub fn Group.remove(edit self, number: Size) -> T {
   }
 
   if number == @oldest.number { swap(edit member, edit @oldest) }
-  while @queue.first() is some(first) and not @younger.has(first) { @queue.pop_front() }
+  tidy(edit @queue, @younger)
 
-  // Each of these waits until half has gone, so it takes constant time for each removal.
-  if @queue.size > 2 * @younger.size { @queue.retain(queued => @younger.has(queued)) }
+  // This waits until half has gone, so it takes constant time for each removal.
   if @peak > 2 * @younger.size {
     @younger.shrink_to_fit()
     @queue.shrink_to_fit()
