@@ -17,7 +17,7 @@ import ./src/forecast { Forecast }
 import ./src/formula
 import ./src/fresh
 import ./src/graph { Refill }
-import ./src/group { Group, Member }
+import ./src/group { Group, Member, take_out }
 import ./src/nearest { Link, Site, distance_to }
 import ./src/queue
 import ./src/ranking { Candidate }
@@ -49,6 +49,9 @@ pub data Checked { position: Size, report: Report }
 
 // An item that's turned away is given back.
 pub type Verdict<T: Owned> = let_in(Id, Report) | turned_away(T, Report)
+
+// An item that keep_newest removed, and the id that it had.
+pub data Dropped<T: Owned> { id: Id, item: T }
 
 // Neighbors that are duplicates of each other share an entry, so that a report stays small however
 // many there are.
@@ -382,9 +385,8 @@ pub fn Detector.remove<T: Owned, E>(edit self, id: Id, distance: fn(T, T) -> F64
   claim if (old self).is_measured_by(distance) { @is_measured_by(distance) }
 
   site = try @site_of.get(id)
-  item = if edit @groups[site] is some(group) and group.size() > 1 {
-    @sites.set_count(site, group.size() - 1)
-    group.remove(id.number)
+  if @sites.counts[site] > 1 {
+    @sites.set_count(site, @sites.counts[site] - 1)
   } else {
     leaving = Set.of([site])
     refills = @refills_without(leaving, distance)
@@ -392,15 +394,50 @@ pub fn Detector.remove<T: Owned, E>(edit self, id: Id, distance: fn(T, T) -> F64
     prove if (old self).is_measured_by(distance) {
       @sites.graph.measured.is_same_as(old @sites.graph.measured)
     }
-
-    last = @groups[site].take() else panic("an item's site is in use")
-    last.into_item()
   }
 
+  item = take_out(edit @groups[site], id.number)
   _ = @site_of.swap_remove(id)
   queue.tidy(edit @by_age, @site_of)
   proof if (old self).is_measured_by(distance) { removing(old self, self, distance) }
   item
+}
+
+// Removes all but the `count` items that were inserted last, and returns those that it removed,
+// oldest first. This is one edit, so if it fails, it removes nothing.
+pub fn Detector.keep_newest<T: Owned, E>(
+  edit self,
+  count: Size,
+  distance: fn(T, T) -> F64 fails E,
+) -> List<Dropped<T>> fails InvalidDistance | E {
+  if @size() <= count { return [] }
+  ids = queue.oldest(@by_age, @site_of, @size() - count)
+  (left, leaving) = @counts_without(ids)
+
+  // All of the measuring comes first, since it may fail.
+  refills = @refills_without(leaving, distance)
+  @sites.remove_items(left, leaving, refills)
+  var dropped = List<Dropped<T>>()
+  for id in ids {
+    site = @site_of.swap_remove(id) else panic("the item is in the detector")
+    dropped.push(Dropped { id, item: take_out(edit @groups[site], id.number) })
+  }
+
+  queue.tidy(edit @by_age, @site_of)
+  dropped
+}
+
+// How many items each of these items' sites would have left, and which of them would have none.
+fn Detector.counts_without(self, ids: [Id]) -> (Map<Site, Size>, Set<Site>) {
+  var left = Map<Site, Size>(), leaving = Set<Site>()
+  for id in ids {
+    site = @site_of[id]
+    count = (left.get(site) else @sites.counts[site]) - 1
+    left[site] = count
+    if count == 0 { leaving.add(site) }
+  }
+
+  (left, leaving)
 }
 
 // k and the smallest distance are as they were, and so is every item but this one.

@@ -67,8 +67,8 @@ pub fn Group.add(edit self, number: Size, take item: T) {
   @peak = max(@peak, @younger.size)
 }
 
-// A group can't be empty, so use into_item for its last item.
-pub fn Group.remove(edit self, number: Size) -> T {
+// A group can't be empty, so use take_out for its last item.
+fn Group.remove(edit self, number: Size) -> T {
   proved require @has(number), @size() > 1
 
   claim @size() == (old self).size() - 1 and identical(result, (old self).get(number))
@@ -100,4 +100,11 @@ pub fn Group.remove(edit self, number: Size) -> T {
   take member.item
 }
 
-pub fn Group.into_item(take self) -> T { take @oldest.item }
+fn Group.into_item(take self) -> T { take @oldest.item }
+
+// Removes an item, and the group too if that was its last.
+pub fn take_out<T: Owned>(edit entry: Group<T>?, number: Size) -> T {
+  if edit entry is some(group) and group.size() > 1 { return group.remove(number) }
+  last = entry.take() else panic("an item's site is in use")
+  last.into_item()
+}

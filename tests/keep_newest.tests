@@ -1,0 +1,147 @@
+// Examples of keeping only the newest items.
+
+import lof { Detector, Dropped, Id, InvalidDistance }
+import sim
+import tasks
+import ./fresh { is_close }
+
+fn apart(a: F64, b: F64) -> F64 { (a - b).abs() }
+
+fn insert_all(edit detector: Detector<F64>, readings: [F64]) -> List<Id> {
+  readings.map(reading => detector.insert(reading, apart))
+}
+
+fn scores_about(detector: Detector<F64>, id: Id, expected: F64) -> Bool {
+  detector.score(id) is some(score) and is_close(score, expected)
+}
+
+data NoRoute {}
+
+test "an old item no longer makes a new one look ordinary" {
+  var detector = Detector<F64>.new(2)
+  ids = insert_all(edit detector, [11.0, 0.0, 1.0, 3.0, 10.0])
+  expect scores_about(detector, ids[4], 2.0)
+  expect detector.keep_newest(4, apart) == [Dropped { id: ids[0], item: 11.0 }]
+  expect scores_about(detector, ids[4], 44.0 / 15.0)
+  expect detector.get(ids[0]) is none and detector.score(ids[0]) is none
+}
+
+test "several items are dropped oldest first" {
+  var detector = Detector<F64>.new(2)
+  ids = insert_all(edit detector, [90.0, 80.0, 0.0, 10.0, 11.0, 30.0, 12.0])
+  expect detector.keep_newest(5, apart)
+    == [Dropped { id: ids[0], item: 90.0 }, Dropped { id: ids[1], item: 80.0 }]
+  expect scores_about(detector, ids[6], 7.0 / 8.0) and scores_about(detector, ids[2], 49.0 / 8.0)
+}
+
+test "each duplicate has its own age" {
+  var detector = Detector<F64>.new(2)
+  ids = insert_all(edit detector, [5.0, 9.0, 5.0, 5.0, 5.0, 15.0])
+  expect detector.keep_newest(4, apart)
+    == [Dropped { id: ids[0], item: 5.0 }, Dropped { id: ids[1], item: 9.0 }]
+  expect scores_about(detector, ids[5], 1.5)
+  expect detector.explain(ids[5])?.neighbors.map(near => (near.id, near.count)) == [(ids[2], 3)]
+
+  expect detector.keep_newest(3, apart) == [Dropped { id: ids[2], item: 5.0 }]
+  expect scores_about(detector, ids[5], 1.0)
+}
+
+test "items that were removed by id don't count" {
+  var detector = Detector<F64>.new(2)
+  var ids = insert_all(edit detector, [1.0, 2.0, 3.0, 4.0, 5.0, 6.0])
+  expect detector.remove(ids[1], apart) == 2.0 and detector.remove(ids[4], apart) == 5.0
+  ids.push(detector.insert(7.0, apart))
+  expect detector.keep_newest(4, apart) == [Dropped { id: ids[0], item: 1.0 }]
+  expect ids.filter_map(id => detector.get(id)) == [3.0, 4.0, 6.0, 7.0] and detector.size() == 4
+}
+
+test "keeping as many as there are does nothing, and keeping 0 empties the detector" {
+  var detector = Detector<F64>.new(2)
+  readings = [0.0, 1.0, 3.0]
+  ids = insert_all(edit detector, readings)
+  for count in [3, 100, Size.largest()] {
+    expect detector.keep_newest(count, (_, _) => panic("nothing is measured")).is_empty()
+    expect detector.size() == 3 and detector.rescored() == ids
+  }
+
+  expect detector.keep_newest(0, apart)
+    == List.filled_by(3, at => Dropped { id: ids[at], item: readings[at] })
+  expect detector.size() == 0 and detector.rescored().is_empty()
+  expect detector.keep_newest(0, apart).is_empty()
+
+  id = detector.insert(7.0, apart)
+  expect id.number == 3 and detector.score(id) == 1.0
+}
+
+test "a negative number to keep panics" {
+  readings = each([], [0.0, 1.0, 3.0])
+  count = each(-1, Int.min_value())
+  sim.allow_panics(1)
+  expect tasks.isolated(() => {
+    var detector = Detector<F64>.new(2)
+    _ = insert_all(edit detector, readings)
+    detector.keep_newest(count, apart).size
+  }) fails tasks.StopReport { reason: :panic, .. }
+}
+
+test "what was normal long ago is turned away, and the detector may grow again" {
+  var detector = Detector<F64>.new(10, smallest_distance: 0.5)
+  ids = insert_all(edit detector, List.filled(100, 20.0) + List.filled(100, 70.0))
+  expect detector.check(20.0, apart).score == 1.0
+  expect detector.keep_newest(100, apart) == ids[..100].map(id => Dropped { id, item: 20.0 })
+  expect detector.offer(20.0, 3.0, apart) is :turned_away(_, report) and report.score == 100.0
+  expect detector.offer(70.0, 3.0, apart) is :let_in(id, _) and id.number == 200
+  expect detector.size() == 101
+}
+
+test "an item that was let in is as old as its offer" {
+  var detector = Detector<F64>.new(2)
+  first = detector.insert(1.0, apart)
+  :let_in(second, _) = detector.offer(2.0, 3.0, apart) else panic("2 is let in")
+  expect detector.offer(9.0, 0.0, apart) is :turned_away(_, _)
+  _ = detector.insert(3.0, apart)
+  expect detector.keep_newest(1, apart).map(dropped => dropped.id) == [first, second]
+}
+
+// Removed one by one, the pile and the first few others would go before anything was measured.
+test "a call drops nothing, whichever of its distances fails" {
+  var start = Detector<F64>.new(2)
+  _ = insert_all(edit start, List.filled(4, -50.0) + List.filled_by(20, at => F64(at * 7 % 20)))
+  var finished = copy start, needed = 0
+  expected = finished.keep_newest(5, (a, b) => {
+    needed += 1
+    apart(a, b)
+  })
+
+  expect needed > 4
+  for failing in 1..=needed {
+    var detector = copy start, calls = 0
+    for bad in [-1.0, F64.infinity(), 0.0 / 0.0] {
+      calls = 0
+      expect detector.keep_newest(5, (a, b) => {
+        calls += 1
+        if calls == failing { bad } else { apart(a, b) }
+      }) fails InvalidDistance { .. }
+    }
+
+    calls = 0
+    expect detector.keep_newest(5, (a, b) => {
+      calls += 1
+      if calls == failing { fail NoRoute {} }
+      apart(a, b)
+    }) fails NoRoute {}
+
+    expect detector.outliers(24) == start.outliers(24) and detector.rescored() == start.rescored()
+    expect detector.keep_newest(5, apart) == expected
+  }
+}
+
+unique type Sample { reading: F64 }
+
+fn samples_apart(a: Sample, b: Sample) -> F64 { apart(a.reading, b.reading) }
+
+test "items that can't be copied are given back" {
+  var detector = Detector<Sample>.new(1)
+  for reading in [7.0, 8.0, 7.0, 9.0] { _ = detector.insert(Sample { reading }, samples_apart) }
+  expect detector.keep_newest(1, samples_apart).map(gone => gone.item.reading) == [7.0, 8.0, 7.0]
+}
