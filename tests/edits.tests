@@ -1,7 +1,7 @@
 // Runs series of edits, and compares the detector with a fresh calculation after each one. Each
 // item is also checked before it's inserted, and has to get exactly the report that it then has.
 
-import lof { Detector, Id, Neighbor, Outlier, Report }
+import lof { Detector, Dropped, Id, Neighbor, Outlier, Report }
 import random
 import ./fresh { Fresh, is_close }
 
@@ -86,6 +86,31 @@ fn Trial.remove(edit self, pick: Int) {
   if not calls.is_empty() { @refills += 1 }
 }
 
+// Returns whether that was an edit, which it isn't if there was nothing to drop.
+fn Trial.keep_newest(edit self, count: Int) -> Bool {
+  measure = @measure
+  unit = @unit
+  oldest = @oldest_of_each_group()
+  rescored = @detector.rescored()
+  var calls = List<(Int, Int)>(), expected = List<Dropped<Item>>()
+  dropped = @detector.keep_newest(count, (a, b) => measure.recorded(a, b, edit calls) * unit)
+  while @ids.size > count {
+    expected.push(Dropped { id: @ids.remove(0), item: @items.remove(0) })
+  }
+
+  expect dropped == expected and dropped.all(gone => @detector.get(gone.id) is none)
+  if dropped.is_empty() { expect calls.is_empty() and @detector.rescored() == rescored }
+
+  // A group that leaves whole isn't measured.
+  gone = dropped
+    .filter(one => @items.all(kept => measure.between(one.item.point, kept.point) > 0.0))
+    .map(one => one.item.number)
+  measurable = oldest.filter(number => not gone.has(number))
+  for (a, b) in calls { expect a < b and measurable.has(a) and measurable.has(b) }
+  if not calls.is_empty() { @refills += 1 }
+  not dropped.is_empty()
+}
+
 fn Measure.recorded(self, a: Item, b: Item, edit calls: List<(Int, Int)>) -> F64 {
   calls.push((a.number, b.number))
   @between(a.point, b.point)
@@ -103,8 +128,12 @@ fn Trial.oldest_of_each_group(self) -> List<Int> {
   found
 }
 
+fn Trial.calculate(self) -> Fresh {
+  fresh.calculate(@items, @k, @smallest, (a, b) => @measure.between(a.point, b.point))
+}
+
 fn Trial.check(edit self) {
-  expected = fresh.calculate(@items, @k, @smallest, (a, b) => @measure.between(a.point, b.point))
+  expected = @calculate()
   expect @detector.size() == @ids.size
   for at, id in @ids {
     expect @detector.get(id) == @items[at]
@@ -126,7 +155,26 @@ fn Trial.check(edit self) {
   @check_rescored(expected)
 }
 
+// Catches up with edits that weren't checked, so that the next one can be.
+fn Trial.note_scores(edit self) {
+  for id in @ids {
+    @last_scores[id] = @detector.score(id) else panic("the item is there")
+  }
+
+  _ = @note_inputs(@calculate())
+}
+
 fn Trial.check_rescored(edit self, expected: Fresh) {
+  affected = @note_inputs(expected)
+
+  // Square roots add up differently in a different order, so with those the two calculations can
+  // disagree on whether a density has changed. The other distances are whole numbers, and the
+  // smallest distances are whole numbers or halves.
+  if @measure != :straight { expect @detector.rescored() == affected }
+}
+
+// Returns the items whose inputs have changed since they were last noted.
+fn Trial.note_inputs(edit self, expected: Fresh) -> List<Id> {
   var affected = List<Id>()
   for at, id in @ids {
     inputs = Inputs {
@@ -142,10 +190,7 @@ fn Trial.check_rescored(edit self, expected: Fresh) {
     @last_inputs[id] = inputs
   }
 
-  // Square roots add up differently in a different order, so with those the two calculations can
-  // disagree on whether a density has changed. The other distances are whole numbers, and the
-  // smallest distances are whole numbers or halves.
-  if @measure != :straight { expect @detector.rescored() == affected }
+  affected
 }
 
 fn Trial.check_neighbors(self, outlier: Outlier, expected: Fresh) {
@@ -182,7 +227,12 @@ fn Trial.position(self, id: Id) -> Int { @ids.find(id) else panic("a removed ite
 type Coordinate = Int where 0 <= it < 5
 type SmallK = Int where 1 <= it <= 4
 type Halves = Int where 1 <= it <= 12
-type Step = insert(Coordinate, Coordinate) | insert_twice(Coordinate, Coordinate) | remove(u8)
+
+type Step =
+  | insert(Coordinate, Coordinate)
+  | insert_twice(Coordinate, Coordinate)
+  | remove(u8)
+  | keep_newest(u8)
 
 test "any series of edits matches a fresh calculation" (
   k: SmallK,
@@ -200,6 +250,9 @@ test "any series of edits matches a fresh calculation" (
         trial.insert(Point { x, y })
       }
       :remove(pick) => trial.remove(pick)
+      :keep_newest(pick) => {
+        if not trial.keep_newest(Int(pick) % (trial.ids.size + 2)) { continue }
+      }
     }
 
     trial.check()
@@ -232,6 +285,53 @@ test "a detector with a usual k matches a fresh calculation, through piles and r
 
   // Nine columns are too few sites for a list to leave any out.
   expect trial.refills > 0 or (trial.measure == :by_column and width == 9)
+}
+
+// Some items leave by id between the calls, so there are gaps among the oldest.
+test "a detector that keeps its newest now and then matches a fresh calculation" {
+  k = each(1, 2, 5, 10)
+  var trial = Trial.new(k, each(Measure.all), each(0.0, 2.5)), rng = random.new(k)
+  width = each(4, 1000)
+  var has_measured = false
+  for drop in [1, 2, 3 * k + 12, 1, k, 2 * k + 7, 4 * k + 20] {
+    while trial.ids.size < 4 * k + 20 {
+      trial.insert(Point { x: rng.below(width), y: rng.below(width) })
+      if rng.below(4) == 0 { trial.remove(rng.below(1000)) }
+    }
+
+    trial.note_scores()
+    trial.refills = 0
+    expect trial.keep_newest(trial.ids.size - drop)
+    if trial.refills > 0 { has_measured = true }
+    trial.check()
+  }
+
+  expect trial.ids.is_empty()
+
+  // A list leaves no site out if there are few, or if they all tie.
+  expect has_measured or width == 4 or trial.measure == :discrete
+}
+
+// Nothing is allowed for rounding, even after the sites that were freed have been used again.
+test "keeping the newest leaves what removing the oldest one by one does" (
+  seed: Int,
+  k: SmallK,
+  measure: Measure,
+) {
+  var together = Trial.new(k, measure, each(0.0, 1.5)), rng = random.new(seed)
+  var singly = copy together
+  for _ in 0..4 {
+    for _ in 0..15 {
+      point = Point { x: rng.below(6), y: rng.below(6) }
+      together.insert(point)
+      singly.insert(point)
+    }
+
+    count = rng.below(25)
+    _ = together.keep_newest(count)
+    while singly.ids.size > count { singly.remove(0) }
+    expect together.detector.outliers(60) == singly.detector.outliers(60)
+  }
 }
 
 // Makes random edits on a square grid, and checks each.
@@ -387,6 +487,20 @@ test "a check matches its insertion even if the distance function breaks the rul
     while rng.below(40) < ids.size - 10 {
       _ = detector.remove(ids.remove(rng.below(ids.size)), (_, _) => tenths(edit rng))
     }
+  }
+}
+
+test "the newest are kept even if the distance function breaks the rules" (seed: Int) {
+  var detector = Detector<Int>.new(each(1, 3), each(0.0, 0.25))
+  var ids = List<Id>(), rng = random.new(seed)
+  for item in 0..80 {
+    ids.push(detector.insert(item, (_, _) => tenths(edit rng)))
+    if item % 16 < 15 { continue }
+    count = rng.below(ids.size)
+    kept = ids.split_off(ids.size - count)
+    expect detector.keep_newest(count, (_, _) => tenths(edit rng)).map(gone => gone.id) == ids
+    ids = kept
+    expect ids.all(id => detector.score(id) is some(score) and score.is_finite())
   }
 }
 
