@@ -86,13 +86,13 @@ pub spec fn Graph.is_refill(self, refill: Refill, leaving: Set<Site>) -> Bool {
     and refill.nearest.is_chosen_from(refill.chosen_from, @k)
 }
 
-pub spec fn Graph.lists_any(self, from: Site, sites: Set<Site>) -> Bool {
+pub spec fn Graph.lists_any(self, from: Site, sites: [Site]) -> Bool {
   any to in sites { @listed(from, to) is not none }
 }
 
 // The site is staying, and would be left with too few links.
 pub spec fn Graph.is_short_without(self, site: Site, leaving: Set<Site>) -> Bool {
-  @lists_any(site, leaving)
+  @lists_any(site, leaving.keys())
     and not leaving.has(site)
     and not @nearest[site].has_enough_without(leaving, @k)
 }
@@ -168,7 +168,7 @@ pub fn Graph.short_without(self, leaving: Set<Site>) -> List<Site> {
     if @is_short_without(other, leaving) { result.has(other) }
   }
 
-  @listers_of_any(leaving).keys().filter(other => {
+  @with_listers(leaving.keys()).filter(other => {
     @nearest[other].is_short_without(leaving, @k) and not leaving.has(other)
   })
 }
@@ -187,7 +187,7 @@ pub fn Graph.remove(edit self, leaving: Set<Site>, take refills: List<Refill>) {
 
   // Only the lists that had one of the sites have changed.
   claim every other in 0..@nearest.size {
-    if not leaving.has(other) and not (old self).lists_any(other, leaving) {
+    if not leaving.has(other) and not (old self).lists_any(other, leaving.keys()) {
       identical(@nearest[other], (old @nearest)[other])
     }
   }
@@ -215,18 +215,20 @@ pub fn Graph.listers(self, site: Site) -> List<Site> {
   @listed_by[site].map(link => link.site)
 }
 
-// The sites whose lists any of these are in.
-pub fn Graph.listers_of_any(self, sites: Set<Site>) -> Set<Site> {
-  proved require @reverses_match(), every site in sites { site < @nearest.size }
+// These sites, and those whose lists any of them is in.
+pub fn Graph.with_listers(self, sites: [Site]) -> List<Site> {
+  proved require @is_valid(), every site in sites { site < @nearest.size }
 
-  claim every other: Site { result.has(other) == @lists_any(other, sites) }
-
-  var listers = Set<Site>()
-  for site in sites {
-    for link in @listed_by[site] { listers.add(link.site) }
+  claim result.all_distinct(other => other)
+  claim every other: Site {
+    result.has(other) == (sites.has(other) or @lists_any(other, sites))
   }
 
-  listers
+  // One site's listers have no repeats, so a single removal needn't pay for a Set.
+  if sites.size == 1 { return @listers(sites[0]) + sites }
+  var found = Set.of(sites)
+  for site in sites { found.extend(@listers(site)) }
+  found.keys()
 }
 
 // Takes a number that no site has.

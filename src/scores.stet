@@ -172,8 +172,8 @@ pub fn Scores.remove_items(
     @graph.measured.is_same_as(old @graph.measured)
   }
 
-  edited = Set.of(left.keys())
-  touched = @graph.listers_of_any(edited).union(edited).keys().filter(site => not leaving.has(site))
+  var touched = @graph.with_listers(left.keys())
+  touched.retain(site => not leaving.has(site))
   @graph.remove(leaving, refills)
   for site, count in left {
     @counts[site] = count
