@@ -211,3 +211,69 @@ test "a check doesn't work out a density that its newcomer wouldn't change" {
 
   expect report.score == 5.0 and report.neighbors.size == 300
 }
+
+test "a monitor that keeps its newest after each reading doesn't slow down as its pile grows" {
+  left = tasks.isolated(limits: Limits { cpu: :total(1s) }, () => {
+    var detector = Detector<F64>.new(10)
+    for _ in 0..100_000 {
+      _ = detector.insert(20.0, apart)
+      _ = detector.keep_newest(50_000, apart)
+    }
+
+    detector.size()
+  })
+
+  expect left == 50_000
+}
+
+test "ids that were removed long ago cost no memory, and no time when the oldest are dropped" {
+  start = tasks.isolated(limits: Limits { memory: 256 << 10 }, () => {
+    var detector = Detector<F64>.new(1)
+    _ = detector.insert(20.0, apart)
+    for _ in 0..100_000 { _ = detector.remove(detector.insert(20.0, apart), apart) }
+    _ = detector.insert(20.0, apart)
+    detector
+  })
+
+  dropped = tasks.isolated(limits: Limits { cpu: :total(20us) }, () => {
+    var detector = copy start
+    detector.keep_newest(0, apart).map(gone => gone.id.number)
+  })
+
+  expect dropped == [0, 100_001]
+}
+
+test "keeping the newest measures no more than removing the oldest one by one" {
+  var together = Detector<F64>.new(5), rng = random.new(1)
+  drift = each(0.0, 0.01, 1.0)
+  ids = List.filled_by(1000, at => together.insert(drift * F64(at) + rng.float(), apart))
+  count = each(1, 25, 500, 1000)
+  var singly = copy together, calls = 0, single_calls = 0
+  _ = together.keep_newest(1000 - count, (a, b) => counted(a, b, edit calls))
+  for id in ids[..count] {
+    _ = singly.remove(id, (a, b) => counted(a, b, edit single_calls))
+  }
+
+  expect calls <= single_calls
+}
+
+fn counted(a: F64, b: F64, edit calls: Int) -> F64 {
+  calls += 1
+  apart(a, b)
+}
+
+// The readings rise steadily, so no list runs short until fewer than k others are left.
+test "dropping a few items takes no time in proportion to those that stay" {
+  var start = Detector<F64>.new(2)
+  for reading in 0..3000 { _ = start.insert(F64(reading), apart) }
+  left = tasks.isolated(limits: Limits { cpu: :total(10ms) }, () => {
+    var detector = copy start
+    while detector.size() > 4 {
+      _ = detector.keep_newest(detector.size() - 2, (_, _) => panic("a list ran short"))
+    }
+
+    detector.size()
+  })
+
+  expect left == 4
+}
