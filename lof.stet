@@ -10,7 +10,7 @@
 
 pub module
 
-part proofs/measuring, proofs/screening
+part proofs/dropping, proofs/measuring, proofs/screening
 
 import ./src/definition
 import ./src/forecast { Forecast }
@@ -410,6 +410,14 @@ pub fn Detector.keep_newest<T: Owned, E>(
   count: Size,
   distance: fn(T, T) -> F64 fails E,
 ) -> List<Dropped<T>> fails InvalidDistance | E {
+  claim if fails or (old self).size() <= count { identical(self, old self) }
+  claim (old self).size() > count or succeeds
+  claim if succeeds {
+    @size() == min(count, (old self).size()) and @has_dropped(old self, result)
+  }
+
+  claim if (old self).is_measured_by(distance) { @is_measured_by(distance) }
+
   if @size() <= count { return [] }
   ids = queue.oldest(@by_age, @site_of, @size() - count)
   (left, leaving) = @counts_without(ids)
@@ -417,20 +425,51 @@ pub fn Detector.keep_newest<T: Owned, E>(
   // All of the measuring comes first, since it may fail.
   refills = @refills_without(leaving, distance)
   @sites.remove_items(left, leaving, refills)
-  var dropped = List<Dropped<T>>()
-  for id in ids {
-    site = @site_of.swap_remove(id) else panic("the item is in the detector")
-    dropped.push(Dropped { id, item: take_out(edit @groups[site], id.number) })
+  prove if (old self).is_measured_by(distance) {
+    @sites.graph.measured.is_same_as(old @sites.graph.measured)
   }
 
+  dropped = take_all(edit @groups, edit @site_of, ids)
   queue.tidy(edit @by_age, @site_of)
+  proof the_oldest_have_gone(old self, self, ids, dropped)
+  proof if (old self).is_measured_by(distance) { removing(old self, self, distance) }
   dropped
+}
+
+// These items have gone, and nothing else has changed. Each is older than the next, and than every
+// item that's still here.
+spec fn Detector.has_dropped(self, before: Detector<T>, dropped: [Dropped<T>]) -> Bool {
+  @inserted == before.inserted
+    and @sites.has_same_settings(before.sites)
+    and @size() + dropped.size == before.size()
+    and (every gone in dropped { identical(before.get(gone.id), gone.item) })
+    and (every j in 0..dropped.size {
+      every i in 0..j { dropped[i].id.number < dropped[j].id.number }
+    })
+    and (every gone in dropped {
+      every id, _ in @site_of { gone.id.number < id.number }
+    })
+    and every id: Id {
+      dropped.any(gone => gone.id == id) or identical(@get(id), before.get(id))
+    }
 }
 
 // How many items each of these items' sites would have left, and which of them would have none.
 fn Detector.counts_without(self, ids: [Id]) -> (Map<Site, Size>, Set<Site>) {
+  claim every site, _ in result.0 { @sites.graph.has(site) }
+  claim every site: Site { result.1.has(site) == (result.0.get(site) == 0) }
+  claim every site, count in @sites.counts {
+    (result.0.get(site) else count) == count - number_at(site, ids, @site_of)
+  }
+
   var left = Map<Site, Size>(), leaving = Set<Site>()
-  for id in ids {
+  for at, id in ids {
+    invariant every site, _ in left { @sites.graph.has(site) }
+    invariant every site: Site { leaving.has(site) == (left.get(site) == 0) }
+    invariant every site, count in @sites.counts {
+      (left.get(site) else count) == count - number_at(site, ids[..at], @site_of)
+    }
+
     site = @site_of[id]
     count = (left.get(site) else @sites.counts[site]) - 1
     left[site] = count
@@ -438,6 +477,29 @@ fn Detector.counts_without(self, ids: [Id]) -> (Map<Site, Size>, Set<Site>) {
   }
 
   (left, leaving)
+}
+
+fn take_all<T: Owned>(
+  edit groups: List<Group<T>?>,
+  edit site_of: Map<Id, Site>,
+  ids: [Id],
+) -> List<Dropped<T>> {
+  proved require is_indexed(groups, site_of)
+
+  claim has_lost(groups, old groups, ids, old site_of) and is_without(site_of, old site_of, ids)
+  claim is_indexed(groups, site_of) and are_taken(result, ids, old groups, old site_of)
+
+  var dropped = List<Dropped<T>>()
+  for at, id in ids {
+    invariant has_lost(groups, old groups, ids[..at], old site_of)
+    invariant is_without(site_of, old site_of, ids[..at]) and is_indexed(groups, site_of)
+    invariant are_taken(dropped, ids[..at], old groups, old site_of)
+
+    site = site_of.swap_remove(id) else panic("the item is in the detector")
+    dropped.push(Dropped { id, item: take_out(edit groups[site], id.number) })
+  }
+
+  dropped
 }
 
 // k and the smallest distance are as they were, and so is every item but this one.
@@ -691,12 +753,7 @@ fn Detector.links_to<T: Owned, E>(
   }
 
   // Many may be skipped, and even a Set would take longer to ask than a cheap distance function.
-  var is_skipped = List<Bool>()
-  for site in skipped {
-    is_skipped.grow_to(site + 1, false)
-    is_skipped[site] = true
-  }
-
+  is_skipped = marks_for(skipped)
   var links = List<Link>()
   links.reserve(@groups.size)
   for site, entry in @groups {
@@ -710,6 +767,21 @@ fn Detector.links_to<T: Owned, E>(
   }
 
   links
+}
+
+// The list is true at just these sites, and ends at the last of them.
+fn marks_for(sites: [Site]) -> List<Bool> {
+  claim every site: Site { (result.get(site) == true) == sites.has(site) }
+
+  var marks = List<Bool>()
+  for at, site in sites {
+    invariant every other: Site { (marks.get(other) == true) == sites[..at].has(other) }
+
+    marks.grow_to(site + 1, false)
+    marks[site] = true
+  }
+
+  marks
 }
 
 fn checked(distance: F64) -> Distance fails InvalidDistance {

@@ -1,7 +1,7 @@
 // This file is only here for its proofs. A function that takes a closure is proved for the closures
 // that the package passes it, so these pass one that may give any number, or fail, for any pair.
 
-import ./lof { Checked, Detector, Distance, Id, NeighborCount, Report, Score, Verdict }
+import ./lof { Checked, Detector, Distance, Dropped, Id, NeighborCount, Report, Score, Verdict }
 
 pub data Unmeasured {}
 
@@ -15,6 +15,14 @@ pub fn insert(edit detector: Detector<Int>, item: Int, distances: Map<(Int, Int)
 
 pub fn remove(edit detector: Detector<Int>, id: Id, distances: Map<(Int, Int), F64>) -> Int? {
   detector.remove(id, (a, b) => look_up(a, b, distances))
+}
+
+pub fn keep_newest(
+  edit detector: Detector<Int>,
+  count: Size,
+  distances: Map<(Int, Int), F64>,
+) -> List<Dropped<Int>> {
+  detector.keep_newest(count, (a, b) => look_up(a, b, distances))
 }
 
 // Screening an item tells exactly what inserting it then gives.
@@ -58,7 +66,7 @@ pub fn offer(
   detector.offer(item, level, (a, b) => look_up(a, b, distances))
 }
 
-pub type Edit = insert(Int) | remove(Id) | offer(Int, Score)
+pub type Edit = insert(Int) | remove(Id) | offer(Int, Score) | keep_newest(Size)
 
 // A claim can't fail, so here a missing distance is one that's refused.
 fn given(a: Int, b: Int, distances: Map<(Int, Int), F64>) -> F64 { distances.get((a, b)) else -1.0 }
@@ -77,25 +85,33 @@ pub fn after_edits(
   }
 
   var detector = Detector<Int>.new(k, smallest_distance)
+  apply_all(edit detector, edits, (a, b) => given(a, b, distances))
+  detector
+}
+
+fn apply_all(edit detector: Detector<Int>, edits: [Edit], distance: fn(Int, Int) -> F64) {
+  spec is_sound = lof.is_lawful(distance) and (old detector).is_measured_by(distance)
+
+  claim if is_sound { detector.is_measured_by(distance) }
+
   for step in edits {
-    invariant if lof.is_lawful((a: Int, b: Int) => given(a, b, distances)) {
-      detector.is_measured_by((a, b) => given(a, b, distances))
-    }
+    invariant if is_sound { detector.is_measured_by(distance) }
 
     match step {
       :insert(item) => {
-        _ = detector.insert(item, (a, b) => given(a, b, distances)) catch _ {}
+        _ = detector.insert(item, distance) catch _ {}
       }
       :remove(id) => {
-        _ = detector.remove(id, (a, b) => given(a, b, distances)) catch _ {}
+        _ = detector.remove(id, distance) catch _ {}
       }
       :offer(item, level) => {
-        _ = detector.offer(item, level, (a, b) => given(a, b, distances)) catch _ {}
+        _ = detector.offer(item, level, distance) catch _ {}
+      }
+      :keep_newest(count) => {
+        _ = detector.keep_newest(count, distance) catch _ {}
       }
     }
   }
-
-  detector
 }
 
 // A distance that comes from outside the program, as from a file or a service. Nothing is known
@@ -111,6 +127,10 @@ pub fn insert_by_ruler(edit detector: Detector<Int>, item: Int) -> Id {
 
 pub fn remove_by_ruler(edit detector: Detector<Int>, id: Id) -> Int? {
   detector.remove(id, (a, b) => Ruler.between(a, b))
+}
+
+pub fn keep_newest_by_ruler(edit detector: Detector<Int>, count: Size) -> List<Dropped<Int>> {
+  detector.keep_newest(count, (a, b) => Ruler.between(a, b))
 }
 
 pub fn offer_by_ruler(edit detector: Detector<Int>, item: Int, level: Score) -> Verdict<Int> {

@@ -199,7 +199,38 @@ pub fn Graph.remove(edit self, leaving: Set<Site>, take refills: List<Refill>) {
     @refill(refill, proof_only(old self), proof_only(leaving))
   }
 
-  for site in leaving { @vacate(site) }
+  prove every other in 0..@nearest.size {
+    leaving.has(other) or @can_do_without(other, leaving)
+  } by {
+    prove (old self).is_complete(other)
+    if not (old self).lists_any(other, leaving.keys()) {
+      nearest.none_is_leaving((old @nearest)[other].links, leaving)
+    }
+
+    cases (old self).is_short_without(other, leaving)
+  }
+
+  spec refilled = self
+  sites = leaving.keys()
+  for at, site in sites {
+    invariant @is_being_vacated(refilled, leaving)
+    invariant every other: Site {
+      @has(other) == (refilled.has(other) and not sites[..at].has(other))
+    }
+
+    invariant every done in sites[..at] { @is_vacated(done) }
+
+    @vacate(site, proof_only(refilled), proof_only(leaving))
+  }
+
+  prove every other in 0..@nearest.size { @is_complete(other) } by {
+    prove (old self).is_complete(other)
+    if leaving.has(other) {
+      prove @is_vacated(other)
+    } else {
+      prove @can_do_without(other, leaving)
+    }
+  }
 }
 
 // The sites whose lists this one is in.
@@ -227,7 +258,14 @@ pub fn Graph.with_listers(self, sites: [Site]) -> List<Site> {
   // One site's listers have no repeats, so a single removal needn't pay for a Set.
   if sites.size == 1 { return @listers(sites[0]) + sites }
   var found = Set.of(sites)
-  for site in sites { found.extend(@listers(site)) }
+  for at, site in sites {
+    invariant every other: Site {
+      found.has(other) == (sites.has(other) or @lists_any(other, sites[..at]))
+    }
+
+    found.extend(@listers(site))
+  }
+
   found.keys()
 }
 
@@ -336,17 +374,35 @@ fn Graph.refill(
 
   prove before.is_complete(refill.site)
   proof nearest.each_is_found(refill.nearest.links)
+  proof nearest.none_is_leaving(refill.nearest.links, leaving)
   @measured = proof_only(@measured.with_links_from(refill.site, refill.chosen_from))
   @set_nearest(refill.site, refill.nearest)
   prove @can_do_without((old refill).site, leaving)
 }
 
-// Takes out one of the sites that are leaving, and frees its number.
-fn Graph.vacate(edit self, site: Site) {
+// Takes out one of the sites that are leaving, and frees its number. Proofs are also given the
+// graph as it was before the first of them.
+fn Graph.vacate(edit self, site: Site, before: ProofOnly<Graph>, leaving: ProofOnly<Set<Site>>) {
+  proved require @is_being_vacated(before, leaving), @has(site), leaving.has(site)
+
+  claim @is_being_vacated(before, leaving)
+  claim every other: Site { @has(other) == (other != site and (old self).has(other)) }
+  claim every other: Site {
+    if other == site or (old self).is_vacated(other) { @is_vacated(other) }
+  }
+
   @forget_everywhere(site)
   @set_nearest(site, Nearest.new())
   @vacant.push(site)
   @in_use = proof_only(@in_use.with_item_at(site, false))
+  prove every other in 0..@nearest.size {
+    leaving.has(other) or @can_do_without(other, leaving)
+  } by {
+    prove (old self).can_do_without(other, leaving) or leaving.has(other)
+    if not leaving.has(other) {
+      nearest.as_many_stay((old @nearest)[other].links, @nearest[other].links, leaving)
+    }
+  }
 }
 
 // Takes a site out of every list that has it.

@@ -104,6 +104,20 @@ fn Group.into_item(take self) -> T { take @oldest.item }
 
 // Removes an item, and the group too if that was its last.
 pub fn take_out<T: Owned>(edit entry: Group<T>?, number: Size) -> T {
+  proved require entry?.get(number) is not none
+
+  claim identical(result, (old entry)?.get(number))
+  claim (entry?.size() else 0) == ((old entry)?.size() else 0) - 1
+  claim every other: Size {
+    identical(entry?.get(other), if other == number { none } else { (old entry)?.get(other) })
+  }
+
+  claim every later: Size {
+    if old entry is some(before) and before.is_older_than(later) and entry is some(after) {
+      after.is_older_than(later)
+    }
+  }
+
   if edit entry is some(group) and group.size() > 1 { return group.remove(number) }
   last = entry.take() else panic("an item's site is in use")
   last.into_item()

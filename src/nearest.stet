@@ -196,6 +196,7 @@ pub fn Nearest.is_short_without(self, leaving: Set<Site>, k: NeighborCount) -> B
   claim result == not @has_enough_without(leaving, k)
 
   // Most lists have spares enough for all of them, and needn't be searched.
+  proof few_are_leaving(@links, leaving)
   if @links.size - leaving.size >= k { return false }
   @horizon.is_finite() and @links.count(link => not leaving.has(link.site)) < k
 }

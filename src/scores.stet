@@ -175,7 +175,30 @@ pub fn Scores.remove_items(
   var touched = @graph.with_listers(left.keys())
   touched.retain(site => not leaving.has(site))
   @graph.remove(leaving, refills)
+  spec removed = self
   for site, count in left {
+    invariant identical(self, Scores {
+      ..removed,
+      counts: @counts,
+      neighborhoods: @neighborhoods,
+      radii: @radii,
+    })
+
+    invariant @counts.size == @neighborhoods.size == @radii.size == old @counts.size
+    invariant every other in 0..@counts.size {
+      @counts[other]
+        == if _rest.has(other) {
+          (old @counts)[other]
+        } else {
+          left.get(other) else (old @counts)[other]
+        }
+    }
+
+    invariant every other in 0..@counts.size {
+      @radii[other] == @neighborhoods[other].radius
+        and (leaving.has(other) or @has_same_values(old self, other))
+    }
+
     @counts[site] = count
     if count == 0 {
       @neighborhoods[site] = Neighborhood {}
@@ -183,6 +206,16 @@ pub fn Scores.remove_items(
     }
   }
 
+  prove @is_well_formed()
+  prove every site: Site {
+    if @graph.has(site) and not touched.has(site) { @is_untouched(old self, site) }
+  } by {
+    prove not left.has(site) and not (old @graph).lists_any(site, left.keys())
+    prove not (old @graph).lists_any(site, leaving.keys())
+    prove identical(@graph.nearest[site], (old @graph).nearest[site])
+  }
+
+  proof the_rest_carries_over(old self, self, none, touched)
   @repair(none, touched)
 }
 

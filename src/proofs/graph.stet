@@ -148,3 +148,27 @@ spec fn Graph.is_being_refilled(self, before: Graph, leaving: Set<Site>) -> Bool
         or (before.is_short_without(site, leaving) and @can_do_without(site, leaving))
     }
 }
+
+// No list has the site, and its own is empty.
+spec fn Graph.is_vacated(self, site: Site) -> Bool {
+  site < @nearest.size
+    and identical(@nearest[site], Nearest.new())
+    and every from: Site { @listed(from, site) is none }
+}
+
+// Each list that's staying has only lost links to sites that are leaving, and can do without the
+// rest of those.
+spec fn Graph.is_being_vacated(self, before: Graph, leaving: Set<Site>) -> Bool {
+  @reverses_match()
+    and @k == before.k
+    and @nearest.size == before.nearest.size == @in_use.size
+    and identical(@measured, before.measured)
+    and @vacant.all_distinct(site => site)
+    and (every site in @vacant { site < @nearest.size and not @has(site) })
+    and (every site in 0..@nearest.size { leaving.has(site) or @can_do_without(site, leaving) })
+    and every site in 0..@nearest.size {
+      leaving.has(site)
+        or before.lists_any(site, leaving.keys())
+        or identical(@nearest[site], before.nearest[site])
+    }
+}

@@ -64,6 +64,35 @@ proof fn forgetting(links: [Link], site: Site) {
   if not links.is_empty() { forgetting(links[..links.size - 1], site) }
 }
 
+pub proof fn none_is_leaving(links: [Link], leaving: Set<Site>) {
+  require every site in leaving { distance_to(links, site) is none }
+
+  claim count_without(links, leaving) == links.size
+}
+
+// Each site that leaves takes one link at most.
+proof fn few_are_leaving(links: [Link], leaving: Set<Site>) {
+  require has_no_repeats(links)
+
+  claim count_without(links, leaving) >= links.size - leaving.size
+
+  spec gone = links.filter(link => leaving.has(link.site))
+  pigeonhole(gone, link => link.site, leaving.keys())
+}
+
+pub proof fn as_many_stay(before: [Link], after: [Link], leaving: Set<Site>) {
+  require has_no_repeats(before)
+  require every site: Site {
+    leaving.has(site) or identical(distance_to(after, site), distance_to(before, site))
+  }
+
+  claim count_without(after, leaving) >= count_without(before, leaving)
+
+  spec staying = before.filter(link => not leaving.has(link.site))
+  spec stayed = after.filter(link => not leaving.has(link.site))
+  pigeonhole(staying, link => link.site, stayed.map(link => link.site))
+}
+
 // For a loop over links that has done those before `at`.
 pub proof fn one_more(links: [Link], at: Size) {
   require has_no_repeats(links), at < links.size

@@ -48,67 +48,69 @@ pub proof fn neighbors_are_seen(now: Scores, site: Site) {
   }
 }
 
-// One site has come, gone or changed its count, and nothing has been repaired yet.
-spec fn Scores.is_edited_from(self, before: Scores, site: Site, listers: [Site]) -> Bool {
+// Some sites have come, gone or changed their counts, and nothing has been repaired yet.
+spec fn Scores.is_edited_from(self, before: Scores, edited: Site?, touched: [Site]) -> Bool {
   before.is_valid()
     and @is_well_formed()
     and @has_same_settings(before)
-    and (every other: Site {
-      other == site or @graph.has(other) == before.graph.has(other)
+    and (if edited is some(site) { @graph.has(site) })
+    and (every site in touched { @graph.has(site) })
+    and (every site: Site {
+      if @graph.has(site) { edited == site or before.graph.has(site) }
     })
-    and (every other: Site {
-      listers.has(other)
-        == (@graph.listed(other, site) is not none or before.graph.listed(other, site) is not none)
+    and (every site: Site {
+      if @graph.has(site) and before.graph.has(site) { @has_same_values(before, site) }
     })
-    and every other: Site {
-      if @graph.has(other) and before.graph.has(other) {
-        identical(@neighborhoods[other], before.neighborhoods[other])
-          and identical(@radii[other], before.radii[other])
-          and identical(@sparseness[other], before.sparseness[other])
-          and identical(@scores[other], before.scores[other])
-          and (other == site or @counts[other] == before.counts[other])
-          and (listers.has(other)
-            or @graph.nearest[other].is_trimmed_from(before.graph.nearest[other], @graph.k))
+    and every site: Site {
+      if @graph.has(site) and edited != site and not touched.has(site) {
+        @is_untouched(before, site)
       }
     }
 }
 
-proof fn the_rest_carries_over(before: Scores, now: Scores, site: Site, listers: [Site]) {
-  require now.is_edited_from(before, site, listers)
+spec fn Scores.has_same_values(self, before: Scores, site: Site) -> Bool {
+  identical(@neighborhoods.get(site), before.neighborhoods.get(site))
+    and identical(@radii.get(site), before.radii.get(site))
+    and identical(@sparseness.get(site), before.sparseness.get(site))
+    and identical(@scores.get(site), before.scores.get(site))
+}
 
-  claim now.can_be_repaired(if now.graph.has(site) { site } else { none }, listers)
-  claim not listers.has(site)
+// The site's list has only lost spares, and no count that it can see has changed.
+spec fn Scores.is_untouched(self, before: Scores, site: Site) -> Bool {
+  site < min(@graph.nearest.size, before.graph.nearest.size)
+    and @graph.nearest[site].is_trimmed_from(before.graph.nearest[site], @graph.k)
+    and every other: Site {
+      if other == site or before.graph.listed(site, other) is not none {
+        count_at(@counts, other) == count_at(before.counts, other)
+      }
+    }
+}
 
-  prove every other in listers { now.graph.has(other) }
+proof fn the_rest_carries_over(before: Scores, now: Scores, edited: Site?, touched: [Site]) {
+  require now.is_edited_from(before, edited, touched)
+
+  claim now.can_be_repaired(edited, touched)
 
   prove every other: Site {
-    if now.graph.has(other) and other != site and not listers.has(other) {
+    if now.graph.has(other) and edited != other and not touched.has(other) {
       now.has_right_neighborhood(other)
     }
   } by {
-    neighborhood_carries_over(before, now, site, listers, other)
+    neighborhood_carries_over(before, now, other)
   }
 
   prove every other: Site {
-    if now.graph.has(other) and other != site and now.has_right_neighborhood(other) {
+    if now.graph.has(other) and edited != other and now.has_right_neighborhood(other) {
       now.has_right_sparseness(other) and now.has_right_score(other)
     }
   } by {
-    values_carry_over(before, now, site, listers, other)
+    values_carry_over(before, now, other)
   }
 }
 
-proof fn neighborhood_carries_over(
-  before: Scores,
-  now: Scores,
-  edited: Site,
-  listers: [Site],
-  site: Site,
-) {
-  require now.is_edited_from(before, edited, listers),
-    now.graph.has(site),
-    site != edited,
-    not listers.has(site)
+proof fn neighborhood_carries_over(before: Scores, now: Scores, site: Site) {
+  require before.is_valid(), now.is_well_formed(), now.has_same_settings(before)
+  require before.graph.has(site), now.has_same_values(before, site), now.is_untouched(before, site)
 
   claim now.has_right_neighborhood(site)
 
@@ -128,13 +130,16 @@ proof fn neighborhood_carries_over(
   )
 }
 
-proof fn values_carry_over(before: Scores, now: Scores, edited: Site, listers: [Site], site: Site) {
-  require now.is_edited_from(before, edited, listers),
-    now.graph.has(site),
-    site != edited,
-    now.has_right_neighborhood(site)
+proof fn values_carry_over(before: Scores, now: Scores, site: Site) {
+  require before.is_valid(), now.is_well_formed(), now.has_same_settings(before)
+  require before.graph.has(site), now.graph.has(site), now.has_right_neighborhood(site)
+  require every other: Site {
+    if now.graph.has(other) and before.graph.has(other) { now.has_same_values(before, other) }
+  }
 
   claim now.has_right_sparseness(site) and now.has_right_score(site)
+
+  prove now.has_same_values(before, site)
 
   neighbors_are_seen(before, site)
   neighbors_are_seen(now, site)

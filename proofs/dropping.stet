@@ -1,0 +1,97 @@
+// What has become of the groups and their index once some items have been taken out.
+
+part of lof
+
+spec fn number_at(site: Site, ids: [Id], site_of: Map<Id, Site>) -> Int {
+  ids.count(id => site_of.get(id) == site)
+}
+
+spec fn is_without(site_of: Map<Id, Site>, before: Map<Id, Site>, ids: [Id]) -> Bool {
+  site_of.size == before.size - ids.size and every id: Id {
+    site_of.get(id) == if ids.has(id) { none } else { before.get(id) }
+  }
+}
+
+// site_of is the index as it was before.
+spec fn has_lost<T: Owned>(
+  groups: [Group<T>?],
+  before: [Group<T>?],
+  ids: [Id],
+  site_of: Map<Id, Site>,
+) -> Bool {
+  groups.size == before.size
+    and (every site in 0..groups.size {
+      (groups[site]?.size() else 0) == (before[site]?.size() else 0) - number_at(site, ids, site_of)
+    })
+    and (every site: Site {
+      every number: Size {
+        item_at(groups, site, number) is none
+          or identical(item_at(groups, site, number), item_at(before, site, number))
+      }
+    })
+    and every later: Size {
+      if are_older_than(before, later) { are_older_than(groups, later) }
+    }
+}
+
+spec fn are_older_than<T: Owned>(groups: [Group<T>?], number: Size) -> Bool {
+  every entry in groups {
+    if entry is some(group) { group.is_older_than(number) }
+  }
+}
+
+// There's an entry for each id, with the item that was in these groups.
+spec fn are_taken<T: Owned>(
+  dropped: [Dropped<T>],
+  ids: [Id],
+  groups: [Group<T>?],
+  site_of: Map<Id, Site>,
+) -> Bool {
+  dropped.size == ids.size and every i, id in ids {
+    dropped[i].id == id
+      and site_of.get(id) is some(site)
+      and identical(item_at(groups, site, id.number), dropped[i].item)
+  }
+}
+
+proof fn the_oldest_have_gone<T: Owned>(
+  before: Detector<T>,
+  now: Detector<T>,
+  ids: [Id],
+  dropped: [Dropped<T>],
+) {
+  require now.inserted == before.inserted, now.sites.has_same_settings(before.sites)
+  require queue.is_rising(ids)
+  require every other, _ in before.site_of {
+    ids.has(other) or every id in ids { id < other }
+  }
+
+  require has_lost(now.groups, before.groups, ids, before.site_of)
+  require is_without(now.site_of, before.site_of, ids)
+  require are_taken(dropped, ids, before.groups, before.site_of)
+
+  claim now.has_dropped(before, dropped)
+
+  prove every i in 0..dropped.size { identical(before.get(dropped[i].id), dropped[i].item) }
+  prove every j in 0..dropped.size {
+    every i in 0..j { dropped[i].id.number < dropped[j].id.number }
+  }
+
+  prove every i in 0..dropped.size {
+    every id, _ in now.site_of { dropped[i].id.number < id.number }
+  }
+
+  prove every id: Id {
+    if ids.has(id) { dropped.any(gone => gone.id == id) }
+  }
+
+  prove every id: Id {
+    if not ids.has(id) { identical(now.get(id), before.get(id)) }
+  } by {
+    prove now.site_of.get(id) == before.site_of.get(id)
+    if now.site_of.get(id) is some(site) {
+      prove item_at(now.groups, site, id.number) is not none
+      prove identical(item_at(now.groups, site, id.number), item_at(before.groups, site, id.number))
+    }
+  }
+}
