@@ -425,10 +425,6 @@ pub fn Detector.keep_newest<T: Owned, E>(
   // All of the measuring comes first, since it may fail.
   refills = @refills_without(leaving, distance)
   @sites.remove_items(left, leaving, refills)
-  prove if (old self).is_measured_by(distance) {
-    @sites.graph.measured.is_same_as(old @sites.graph.measured)
-  }
-
   dropped = take_all(edit @groups, edit @site_of, ids)
   queue.tidy(edit @by_age, @site_of)
   proof the_oldest_have_gone(old self, self, ids, dropped)
@@ -463,12 +459,8 @@ fn Detector.counts_without(self, ids: [Id]) -> (Map<Site, Size>, Set<Site>) {
   }
 
   var left = Map<Site, Size>(), leaving = Set<Site>()
-  for at, id in ids {
+  for id in ids {
     invariant every site, _ in left { @sites.graph.has(site) }
-    invariant every site: Site { leaving.has(site) == (left.get(site) == 0) }
-    invariant every site, count in @sites.counts {
-      (left.get(site) else count) == count - number_at(site, ids[..at], @site_of)
-    }
 
     site = @site_of[id]
     count = (left.get(site) else @sites.counts[site]) - 1
@@ -774,9 +766,7 @@ fn marks_for(sites: [Site]) -> List<Bool> {
   claim every site: Site { (result.get(site) == true) == sites.has(site) }
 
   var marks = List<Bool>()
-  for at, site in sites {
-    invariant every other: Site { (marks.get(other) == true) == sites[..at].has(other) }
-
+  for site in sites {
     marks.grow_to(site + 1, false)
     marks[site] = true
   }

@@ -95,6 +95,7 @@ fn apply_all(edit detector: Detector<Int>, edits: [Edit], distance: fn(Int, Int)
   claim if is_sound { detector.is_measured_by(distance) }
 
   for step in edits {
+    // Each kind of edit claims to keep this, whether it succeeds or fails.
     invariant if is_sound { detector.is_measured_by(distance) }
 
     match step {

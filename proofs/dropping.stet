@@ -72,26 +72,11 @@ proof fn the_oldest_have_gone<T: Owned>(
 
   claim now.has_dropped(before, dropped)
 
-  prove every i in 0..dropped.size { identical(before.get(dropped[i].id), dropped[i].item) }
-  prove every j in 0..dropped.size {
-    every i in 0..j { dropped[i].id.number < dropped[j].id.number }
-  }
-
-  prove every i in 0..dropped.size {
-    every id, _ in now.site_of { dropped[i].id.number < id.number }
-  }
-
   prove every id: Id {
     if ids.has(id) { dropped.any(gone => gone.id == id) }
   }
 
   prove every id: Id {
     if not ids.has(id) { identical(now.get(id), before.get(id)) }
-  } by {
-    prove now.site_of.get(id) == before.site_of.get(id)
-    if now.site_of.get(id) is some(site) {
-      prove item_at(now.groups, site, id.number) is not none
-      prove identical(item_at(now.groups, site, id.number), item_at(before.groups, site, id.number))
-    }
   }
 }

@@ -398,7 +398,6 @@ fn Graph.vacate(edit self, site: Site, before: ProofOnly<Graph>, leaving: ProofO
   prove every other in 0..@nearest.size {
     leaving.has(other) or @can_do_without(other, leaving)
   } by {
-    prove (old self).can_do_without(other, leaving) or leaving.has(other)
     if not leaving.has(other) {
       nearest.as_many_stay((old @nearest)[other].links, @nearest[other].links, leaving)
     }

@@ -40,7 +40,6 @@ pub fn oldest<K: Key + Ordered + Copy, V>(queue: Deque<K>, map: Map<K, V>, count
 
   var keys = List<K>(), at = 0
   while keys.size < count {
-    invariant 0 <= at <= queue.size and keys.size <= count and is_rising(keys)
     invariant every key in keys { map.has(key) and queue.items()[..at].has(key) }
     invariant every i in 0..at { keys.has(queue.items()[i]) or not map.has(queue.items()[i]) }
 

@@ -116,8 +116,6 @@ proof fn neighborhood_carries_over(before: Scores, now: Scores, site: Site) {
 
   prove before.graph.is_complete(site) and before.has_right_neighborhood(site)
 
-  nearest.each_is_found(before.graph.nearest[site].links)
-
   neighborhood.spares_do_not_matter(
     before.neighborhoods[site],
     site,
@@ -138,8 +136,6 @@ proof fn values_carry_over(before: Scores, now: Scores, site: Site) {
   }
 
   claim now.has_right_sparseness(site) and now.has_right_score(site)
-
-  prove now.has_same_values(before, site)
 
   neighbors_are_seen(before, site)
   neighbors_are_seen(now, site)
@@ -220,9 +216,7 @@ proof fn step_1_misses_nothing(
 
   claim now.is_in_step_1(stale)
 
-  prove every other in stale { now.graph.has(other) } by {
-    prove if other < now.graph.nearest.size { now.graph.is_complete(other) }
-  }
+  prove every other in stale { now.graph.has(other) }
 
   prove every other: Site {
     if now.graph.has(other) and now.has_right_neighborhood(other) and not stale.has(other) {
