@@ -39,10 +39,14 @@ fn main() {
   var numbers = Detector<F64>.new(1)
   _ = numbers.offer(1.0, 3.0, apart)
   Console.print("{numbers.check(2.0, apart).score} {numbers.check_list([2.0], 1, apart).size}")
+
+  _ = numbers.insert(2.0, apart)
+  Console.print("{coarse.keep_newest(1, logged).size} {numbers.keep_newest(1, apart)[0].item}")
 }
 END
 
 stet release
 test "$(out/main)" = "1 left, top score 2
 1 1 true
-1 1"
+1 1
+3 1"
