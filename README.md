@@ -30,6 +30,7 @@ demo/main.stet is a longer example, which also prints why an item is odd. Build 
 | `Detector<T>.new(k, smallest_distance = 0.0)` | Makes an empty detector, whose neighborhoods have k items. 10 to 20 is usual. Scores say little until there are well over k items. Give a smallest distance if items may repeat (see below). |
 | `insert(item, distance)` | Adds an item and returns its `Id`. |
 | `remove(id, distance)` | Takes the item out and returns it. |
+| `keep_newest(count, distance)` | Removes all but the `count` newest items, and returns the others, oldest first, each with its `id` and `item`. |
 | `check(item, distance)` | Returns the `Report` that the item would have if it were inserted now: its `score` and `neighbors`. |
 | `check_list(items, limit, distance, min_score = 0.0)` | Checks each item, and returns the highest scores first, each with its `position` and `report`. |
 | `offer(item, level, distance)` | Inserts the item only if its score would be below the level. Returns `:let_in(id, report)` or `:turned_away(item, report)`. |
@@ -43,7 +44,7 @@ demo/main.stet is a longer example, which also prints why an item is odd. Build 
 A call that takes an id returns none if that item has been removed. Only give a detector its own ids. One from another detector isn't detected, and may find or remove a different item.
 
 ## Screening
-A fault that's kept soon hides itself, since its readings become each other's neighbors. So a monitor should offer each reading, which keeps the odd ones out:
+A fault that's kept soon hides itself, since its readings become each other's neighbors. So a monitor should offer each reading, which keeps the odd ones out. It should also keep only its newest readings, or it gets slower, and what was normal long ago still looks normal:
 
 ```stet
 import local/lof { Detector }
@@ -61,6 +62,9 @@ fn main() {
       // Each 70 raises an alarm, however long the fault lasts.
       :turned_away(odd, report) => Console.print("Alarm: {odd} scores {report.score.to_fixed(1)}")
     }
+
+    // Each reading that's let in pushes out the oldest.
+    for dropped in normal.keep_newest(100, apart) { Console.print("Archived: {dropped.item}") }
   }
 }
 ```
@@ -72,6 +76,13 @@ fn main() {
 - `check_list` checks each item against the collection alone, so a burst of one fault can't hide itself. It ranks as `outliers` does, with the earlier position first among equal scores, and duplicates each get an entry. It measures every item whatever the limit, and fails as a whole.
 - An offer whose score is exactly the level is turned away. One that's let in is an ordinary insertion, and stays even if its score rises later.
 - A negative limit panics, as does a level or `min_score` that's negative, infinite or NaN.
+
+## Keeping the newest
+Call `keep_newest` after each reading or once an hour, as you like. Keep well over k items, since scores say little with fewer.
+
+- An item's age is that of its insertion, or of the offer that let it in. Each duplicate has its own, so the older ones of a pile may go while the newer ones stay.
+- The count is for that call alone, and the detector may grow past it again. With that many items or fewer, the call returns an empty list and does nothing. A count of 0 empties the detector, and a negative one panics.
+- The call is one edit, however many items it drops. If the distance function fails, it drops none. Otherwise `rescored` names the items that the whole call affected, so if you want to know what an offer rescored, ask before this call.
 
 ## The smallest distance
 This is the smallest difference that matters to you. **Give one whenever the same item may come many times,** as readings do from a sensor that's steady, coarse or stuck. More than k duplicates are a *pile*, and without a smallest distance, the scores beside a pile can miss a wild reading or raise a false alarm. With k = 10:
@@ -107,13 +118,16 @@ With 20,000 points in four dimensions and k = 20, removing one and inserting ano
 
 Screening measures each newcomer as an insertion does, and an offer that's let in doesn't measure again. A check takes about as long as an insertion, with 20,000 items or beside a large pile: 0.5 to 1.2 times as long with a very cheap distance function (bench/screening.stet). A newcomer that ties with hundreds of items or more takes up to twice as long, since its report lists them all in order. An offer takes no longer than a check and an insertion. `check_list` holds about twice `limit` reports at most, however long the list is.
 
+`keep_newest` measures no more than removing its items one by one would, and repairs the scores once. With 20,000 items, dropping one takes about as long as removing it by its id, or 0.1 µs longer if that's from a pile. Dropping 500 takes a tenth as long as removing them one by one where readings drift, and about as long where they're scattered (bench/keep_newest.stet).
+
 A release of your program proves some of this package's claims again, for your items and distance function. The first one takes a few minutes.
 
 ## What's proved
 The proofs are about calls that return, for any k, and for any smallest distance or none. They're for a detector of Ints, with a distance function that's any finite table, so it may give any number or fail for any pair. Those that aren't marked † are also proved for a function that asks a port, and so may change its answers.
 
-- † **After any series of insertions, removals and offers, each score is the one that a fresh calculation defines,** if the distance function keeps the rules above. An item's neighbors are exactly its k nearest and all that tie with the last, each counted once, and its density and score are what the formulas give for those. src/fresh.stet and src/definition.stet have that definition.
+- † **After any series of insertions, removals, offers and calls of `keep_newest`, each score is the one that a fresh calculation defines,** if the distance function keeps the rules above. An item's neighbors are exactly its k nearest and all that tie with the last, each counted once, and its density and score are what the formulas give for those. src/fresh.stet and src/definition.stet have that definition.
 - † **If an item is checked and then inserted, its report has exactly the score and neighbors that `explain` then gives,** in the same order, even if the function breaks the rules.
+- **`keep_newest` leaves exactly the newest items that it was asked for,** or all if there were fewer, unchanged and under the ids that they had. It returns each of the others once, with its id, oldest first. If there's nothing to drop, it succeeds and changes nothing.
 - An offer that's let in has the report that `explain` then gives, with a score below the level, and adds just its own item, under the next id. One that's turned away has a score at or above the level, and gives its item back. That changes nothing, and nor does an offer that fails. The compiler sees to it that `check` and `check_list` change nothing.
 - † An offer that's turned away has the report that `check` gives.
 - † `check_list` gives each entry the report that `check` gives for the item at its position. It returns the highest scores that reach `min_score`, in order, earliest first among equals, and each once. It only leaves one out when it has `limit` that rank above it.
@@ -121,7 +135,7 @@ The proofs are about calls that return, for any k, and for any smallest distance
 - Even if the function breaks those rules, each list of nearest items is complete for the distances that it last measured, the reverse lists match, and no stored value is stale.
 - A repair works out a score only for the item that was added or removed and its duplicates, an item whose neighborhood changed, or an item with a neighbor whose radius or density changed. It changes no other score.
 - The formulas for a score and a density ratio give a finite number that's not negative, for any neighborhood and any finite distances. The largest F64 counts as finite.
-- An edit that fails changes nothing. One that succeeds adds or removes just its own item, and no id is given out twice.
+- An edit that fails changes nothing. An insertion or a removal that succeeds adds or removes just its own item, and no id is given out twice.
 - `outliers` returns the highest scores that reach `min_score`, in order, oldest first among equals, and each once. It only leaves one out when it has `limit` that rank above it.
 - `explain` lists the neighbors that the score was worked out from, with the ratios that it's the mean of: greatest ratio first, then nearest, then oldest.
 
@@ -133,11 +147,12 @@ The detector is compared with a plain calculation from scratch, which shares no 
 - An edit or a check succeeds when its distances are valid, and fails when one isn't.
 - An offer that's let in leaves the same `rescored` as an insertion.
 - A smallest distance, a level or `check_list`'s `min_score` that's negative, infinite or NaN panics, as does a negative limit for `check_list`.
+- `keep_newest` leaves exactly the scores and neighbors that removing its items one by one would, and measures no more. It measures nothing if there's nothing to drop, and a negative count panics.
 - `rescored` names exactly the affected items. That's checked with the five functions whose distances are whole numbers.
 - The distance function gets the older item first, and only the oldest of a group of duplicates. An insertion, a check or an offer calls it once for each group.
 - `outliers` gives each item its right neighbors, a group of neighbors is named by its oldest, and `duplicates_of` is right.
 
-Nothing is proved about time or memory. tests/costs.tests puts limits on both, for large piles, ties that come and go, an item that's every other's neighbor, and screening. slow/release_an_importer.sh, which the gate doesn't run, releases a program that uses the package. Run it after changing a claim.
+Nothing is proved about time or memory. tests/costs.tests puts limits on both, for large piles, ties that come and go, an item that's every other's neighbor, screening, and keeping the newest. slow/release_an_importer.sh, which the gate doesn't run, releases a program that uses the package. Run it after changing a claim.
 
 ## What's checked at run time
-Indexes into the internal lists, overflow of counts, that a link's reverse or an item is there when it's looked up, and that a stored score is finite. A check that failed would panic. It isn't proved that none can.
+Indexes into the internal lists, overflow of counts, that a link's reverse, an item or the next oldest id is there when it's looked up, and that a stored score is finite. A check that failed would panic. It isn't proved that none can.

@@ -3,6 +3,7 @@
 // A score near 1 means that an item is about as crowded as its neighbors are, and a score of 3 that
 // they're three times as crowded. Inserting or removing an item repairs only the scores that it
 // affects. A newcomer can be screened first, so that a fault is kept out and can't hide itself.
+// Keeping only the newest items forgets what was normal long ago.
 //
 // Give every edit and check of a detector the same distance function. It has to be symmetric, and
 // items at distance 0, which are called duplicates, have to be equally far from everything else. It
