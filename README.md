@@ -118,7 +118,7 @@ With 20,000 points in four dimensions and k = 20, removing one and inserting ano
 
 Screening measures each newcomer as an insertion does, and an offer that's let in doesn't measure again. A check takes about as long as an insertion, with 20,000 items or beside a large pile: 0.5 to 1.2 times as long with a very cheap distance function (bench/screening.stet). A newcomer that ties with hundreds of items or more takes up to twice as long, since its report lists them all in order. An offer takes no longer than a check and an insertion. `check_list` holds about twice `limit` reports at most, however long the list is.
 
-`keep_newest` measures no more than removing its items one by one would, and repairs the scores once. With 20,000 items, dropping one takes about as long as removing it by its id, or 0.1 µs longer if that's from a pile. Dropping 500 takes a tenth as long as removing them one by one where readings drift, and about as long where they're scattered (bench/keep_newest.stet).
+`keep_newest` measures no more than removing its items one by one would, and repairs the scores once. With 20,000 items, dropping one takes about as long as removing it by its id, even from a large pile. Dropping 500 takes a tenth as long as removing them one by one where readings drift, and about as long where they're scattered (bench/keep_newest.stet).
 
 A release of your program proves some of this package's claims again, for your items and distance function. The first one takes a few minutes.
 

@@ -379,6 +379,7 @@ pub fn Detector.remove<T: Owned, E>(edit self, id: Id, distance: fn(T, T) -> F64
   }
 
   claim @inserted == old @inserted
+  claim if succeeds and result is not none { @size() == (old self).size() - 1 }
   claim if succeeds {
     identical(result, (old self).get(id)) and @has_same_others(old self, id)
   }
@@ -420,6 +421,15 @@ pub fn Detector.keep_newest<T: Owned, E>(
   claim if (old self).is_measured_by(distance) { @is_measured_by(distance) }
 
   if @size() <= count { return [] }
+
+  // In a pile, setting up a batch of one would take as long as the removal itself.
+  if @size() == count + 1 {
+    id = @by_age[0]
+    item = @remove(id, distance) else panic("the item is in the detector")
+    proof the_rest_are_newer(old self, self, id)
+    return [Dropped { id, item }]
+  }
+
   ids = queue.oldest(@by_age, @site_of, @size() - count)
   (left, leaving) = @counts_without(ids)
 

@@ -80,3 +80,15 @@ proof fn the_oldest_have_gone<T: Owned>(
     if not ids.has(id) { identical(now.get(id), before.get(id)) }
   }
 }
+
+proof fn the_rest_are_newer<T: Owned>(before: Detector<T>, now: Detector<T>, gone: Id) {
+  require before.by_age.first() == gone,
+    not now.site_of.has(gone),
+    now.has_same_others(before, gone)
+
+  claim every id, _ in now.site_of { gone.number < id.number } by {
+    prove now.get(id) is not none
+    prove before.site_of.has(id)
+    prove before.by_age.items().has(id)
+  }
+}
