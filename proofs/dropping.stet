@@ -86,9 +86,5 @@ proof fn the_rest_are_newer<T: Owned>(before: Detector<T>, now: Detector<T>, gon
     not now.site_of.has(gone),
     now.has_same_others(before, gone)
 
-  claim every id, _ in now.site_of { gone.number < id.number } by {
-    prove now.get(id) is not none
-    prove before.site_of.has(id)
-    prove before.by_age.items().has(id)
-  }
+  claim every id, _ in now.site_of { gone.number < id.number } by { prove before.site_of.has(id) }
 }
