@@ -123,23 +123,33 @@ Screening measures each newcomer as an insertion does, and an offer that's let i
 A release of your program proves some of this package's claims again, for your items and distance function. The first one takes a few minutes.
 
 ## What's proved
-The proofs are about calls that return, for any k, and for any smallest distance or none. They're for a detector of Ints, with a distance function that's any finite table, so it may give any number or fail for any pair. Those that aren't marked † are also proved for a function that asks a port, and so may change its answers.
+These rules are proved for any k, and for any smallest distance or none. The proofs have three limits:
+- They say what a call does when it succeeds or fails. That it succeeds when its distances are valid, and doesn't panic or hang, is only tested.
+- They use Ints as the items, and a distance function that looks each pair up in any finite table, so it may give any number or fail.
+- A rule marked † is only proved for a function that always gives the same answer for a pair. The others are also proved for one that asks something outside the program, and so may change its answers.
 
-- † **After any series of insertions, removals, offers and calls of `keep_newest`, each score is the one that a fresh calculation defines,** if the distance function keeps the rules above. An item's neighbors are exactly its k nearest and all that tie with the last, each counted once, and its density and score are what the formulas give for those. src/fresh.stet and src/definition.stet have that definition.
-- † **If an item is checked and then inserted, its report has exactly the score and neighbors that `explain` then gives,** in the same order, even if the function breaks the rules.
-- **`keep_newest` leaves exactly the newest items that it was asked for,** or all if there were fewer, unchanged and under the ids that they had. It returns each of the others once, with its id, oldest first. If there's nothing to drop, it succeeds and changes nothing.
-- An offer that's let in has the report that `explain` then gives, with a score below the level, and adds just its own item, under the next id. One that's turned away has a score at or above the level, and gives its item back. That changes nothing, and nor does an offer that fails. The compiler sees to it that `check` and `check_list` change nothing.
-- † An offer that's turned away has the report that `check` gives.
-- † `check_list` gives each entry the report that `check` gives for the item at its position. It returns the highest scores that reach `min_score`, in order, earliest first among equals, and each once. It only leaves one out when it has `limit` that rank above it.
-- The smallest distance has no part in that definition of the neighbors, and no edit changes it. If no radius is below it, each score is also the one that's defined for none. With one, a pile's density is exactly one over it and the pile's items score 1, if the function keeps the rules.
-- Even if the function breaks those rules, each list of nearest items is complete for the distances that it last measured, the reverse lists match, and no stored value is stale.
-- A repair works out a score only for the item that was added or removed and its duplicates, an item whose neighborhood changed, or an item with a neighbor whose radius or density changed. It changes no other score.
-- The formulas for a score and a density ratio give a finite number that's not negative, for any neighborhood and any finite distances. The largest F64 counts as finite.
+Scores:
+- † **After any series of insertions, removals, offers and calls of `keep_newest`, each score is that of a fresh calculation, up to rounding,** if the distance function keeps the rules above. An item's neighbors are exactly its k nearest and all that tie with the last, each counted once. Its density and score are what the formulas in src/fresh.stet and src/definition.stet give for those. That those formulas are the ones described above, and that the rounding error is small, is only tested. A score's last digits can depend on earlier edits, so two nearly equal scores may rank the other way in a fresh detector.
+- Even if the function breaks the rules, the neighbors and scores are up to date for the distances that were last measured.
+- Scores and density ratios are finite and not negative, for any neighbors and any finite distances. They may be as large as the largest F64.
+- The smallest distance has no part in who the neighbors are, and no edit changes it. If no radius is below it, each score is what the formulas give without it.
+- † With a smallest distance, a pile's density is exactly one over it and the pile's items score 1, if the function keeps the rules.
+
+Edits:
 - An edit that fails changes nothing. An insertion or a removal that succeeds adds or removes just its own item, and no id is given out twice.
+- **When `keep_newest` succeeds, it leaves exactly the newest items that it was asked for,** or all if there were fewer, unchanged and under the ids that they had. It returns each of the others once, with its id, oldest first. If there's nothing to drop, it succeeds and changes nothing.
+- An edit works out only the scores that it affects: a new item's, and those of the items whose neighborhood changed, or that have a neighbor whose radius or density changed. That's proved of the step that repairs the scores. That it holds for the whole edit, and that `rescored` names those items, is only tested.
+
+Reports:
 - `outliers` returns the highest scores that reach `min_score`, in order, oldest first among equals, and each once. It only leaves one out when it has `limit` that rank above it.
 - `explain` lists the neighbors that the score was worked out from, with the ratios that it's the mean of: greatest ratio first, then nearest, then oldest.
 
-The definition rounds as the code does. So the proofs don't say how large the rounding error is, or that the definition is the paper's, with the rules above for piles and a smallest distance. Both are tested.
+Screening:
+- † **If an item is checked and then inserted, its report has exactly the score and neighbors that `explain` then gives,** in the same order, even if the function breaks the rules.
+- An offer that's let in has a score below the level, and the report that `explain` then gives. It adds just its own item, under the next id.
+- An offer that's turned away has a score at or above the level, gives its item back and changes nothing. The compiler sees to it that `check` and `check_list` change nothing either.
+- † An offer that's turned away has the report that `check` gives.
+- † `check_list` gives each entry the report that `check` gives for the item at its position. It chooses and ranks its entries as `outliers` does, with the earliest first among equals.
 
 ## What's only tested
 The detector is compared with a plain calculation from scratch, which shares no code with it, after each step of generated and seeded series of edits. Those use k from 1 to 5, 10 and 20, six distance functions, and many ties and duplicates, with and without a smallest distance. Each item is also checked before it's inserted. Only tests show that:
