@@ -137,6 +137,7 @@ pub fn Detector.insert<T: Owned, E>(
   distance: fn(T, T) -> F64 fails E,
 ) -> Id fails InvalidDistance | E {
   claim if fails { identical(self, old self) }
+  claim if (old self).size() == 0 { succeeds == can_be_first(item, distance) }
   claim if succeeds { @has_gained(old self, result, item) }
   claim if succeeds {
     (old self).links_to_newcomer(item, distance) returns links and @has_added(old self, links)
@@ -151,6 +152,11 @@ pub fn Detector.insert<T: Owned, E>(
   }
 
   id
+}
+
+// The item's distance to itself is a finite number, which may be negative.
+spec fn can_be_first<T: Owned, E>(item: T, distance: fn(T, T) -> F64 fails E) -> Bool {
+  distance(item, item) returns found and found.is_finite()
 }
 
 // The item is there under the next id, and no other item has changed.
@@ -200,6 +206,7 @@ pub spec fn Detector.has_report(self, id: Id, report: Report) -> Bool {
 // digit. This measures as insert does, and changes nothing.
 pub fn Detector.check<T: Owned, E>(self, item: T, distance: fn(T, T) -> F64 fails E) -> Report
     fails InvalidDistance | E {
+  claim if @size() == 0 { succeeds == can_be_first(item, distance) }
   claim if succeeds {
     @links_to_newcomer(item, distance) returns links and @foresees(links, result)
   }
@@ -317,6 +324,7 @@ pub fn Detector.offer<T: Owned, E>(
   distance: fn(T, T) -> F64 fails E,
 ) -> Verdict<T> fails InvalidDistance | E {
   claim if fails or result is :turned_away(_, _) { identical(self, old self) }
+  claim if (old self).size() == 0 { succeeds == can_be_first(item, distance) }
   claim if succeeds {
     match result {
       :let_in(id, report) => {

@@ -52,3 +52,63 @@ test "the distance function's own failure keeps a first item out" {
   expect detector.insert(7.0, all_but_7) fails Unreadable {}
   expect detector.insert(8.0, all_but_7).number == 0
 }
+
+type Call = insert | offer | check | check_list
+
+// Returns the newcomer's score.
+fn Call.make(
+  self,
+  edit detector: Detector<F64>,
+  distance: fn(F64, F64) -> F64 fails Unreadable,
+) -> F64? {
+  match self {
+    :insert => {
+      id = detector.insert(7.0, distance)
+      detector.score(id)
+    }
+    :offer => if detector.offer(7.0, 3.0, distance) is :let_in(_, report) {
+      report.score
+    } else {
+      none
+    }
+    :check => detector.check(7.0, distance).score
+    :check_list => detector.check_list([7.0], 1, distance)[0].report.score
+  }
+}
+
+type Past = new | removed_by_id | dropped
+
+fn emptied(past: Past) -> (Detector<F64>, Int) {
+  var detector = Detector<F64>.new(1)
+  readings: List<F64> = if past == :new { [] } else { [1.0, 1.0, 2.0] }
+  for id in readings.map(reading => detector.insert(reading, apart)) {
+    if past == :removed_by_id { _ = detector.remove(id, apart) }
+  }
+
+  _ = detector.keep_newest(0, apart)
+  (detector, readings.size)
+}
+
+// An answer of none stands for the function's own failure.
+test "an empty detector takes a newcomer just if its distance to itself is finite" (drawn: F64?) {
+  answer: F64? = each(drawn, nan, F64.infinity(), -F64.infinity(), -F64.max_value())
+  (start, next_number) = emptied(each(Past.all))
+  call = each(Call.all)
+  var detector = start, calls = List<(F64, F64)>()
+  score = call.make(edit detector, (a, b) => {
+    calls.push((a, b))
+    answer else fail Unreadable {}
+  }) catch e {
+    match e {
+      InvalidDistance(refused) => { expect refused.distance.bits() == answer?.bits() }
+      Unreadable(_) => { expect answer is none }
+    }
+
+    expect detector.size() == 0 and detector.rescored().is_empty()
+    expect detector.insert(8.0, apart).number == next_number
+    none
+  }
+
+  expect calls == [(7.0, 7.0)]
+  expect score == if answer?.is_finite() == true { 1.0 } else { none }
+}
