@@ -16,6 +16,7 @@ None.
 10. A check, an offer that's turned away, or a call that fails leaves no trace: the items, the scores, the rescored list and the next id are as they were.
 11. After I keep the newest N items, the detector has exactly those, or all that it had if they were fewer, under the ids that they had.
 12. I get back every item that it drops, once, oldest first.
+13. An item whose distance to itself is NaN or infinite never gets into an empty detector, and trying leaves no trace.
 
 ## Other rules
 - A detector may be given a smallest distance when it's made, and keeps it for life. 0 is the same as none.

@@ -102,7 +102,11 @@ It's fixed for the detector's life, and 0 is the same as none. One that's negati
 ## The distance function
 Pass the same one to every edit and check of a detector. It has to be symmetric, and items at distance 0 have to be equally far from everything else. It doesn't have to obey the triangle inequality. If it returns a number that's negative, infinite or NaN, the call fails with `InvalidDistance`. It may also fail in its own way, or have effects such as reading a file. A function that isn't symmetric, or whose duplicates differ, isn't detected, and its scores may not match a fresh calculation.
 
-Distances are compared exactly, so round away any noise in yours. Cosine distance, for one, can come out just above or below 0 for equal items, and 0.1 + 0.2 isn't a duplicate of 0.3. A smallest distance keeps such noise from inflating scores, but it still breaks ties, and a distance below 0 is still refused.
+An empty detector has nothing else to measure a newcomer against, so it measures it once against itself. That goes for `insert`, `offer`, `check` and each item of `check_list`. If the answer is infinite or NaN, or the function fails, so does the call. Any finite answer is ignored, even a negative one.
+
+**An item that only fails against others can still get in first,** as a vector of the wrong length might. Every later newcomer then fails, and keeping the newest 100 never drops it. To get it out, `remove` it by its id, or call `keep_newest(0, distance)`. Neither measures it.
+
+Distances are compared exactly, so round away any noise in yours. Cosine distance, for one, can come out just above or below 0 for equal items, and 0.1 + 0.2 isn't a duplicate of 0.3. A smallest distance keeps such noise from inflating scores, but it still breaks ties, and a distance below 0 between two items is still refused.
 
 ## Ties and duplicates
 An item's neighbors are its k nearest items, and all that tie with the last of those. Its duplicates count among them.
@@ -138,6 +142,7 @@ Scores:
 Edits:
 - An edit that fails changes nothing. An insertion or a removal that succeeds adds or removes just its own item, and no id is given out twice.
 - **When `keep_newest` succeeds, it leaves exactly the newest items that it was asked for,** or all if there were fewer, unchanged and under the ids that they had. It returns each of the others once, with its id, oldest first. If there's nothing to drop, it succeeds and changes nothing.
+- † An insertion, an offer or a check of an empty detector succeeds just if the item's distance to itself is finite.
 - An edit works out only the scores that it affects: a new item's, and those of the items whose neighborhood changed, or that have a neighbor whose radius or density changed. That's proved of the step that repairs the scores. That it holds for the whole edit, and that `rescored` names those items, is only tested.
 
 Reports:
@@ -159,7 +164,7 @@ The detector is compared with a plain calculation from scratch, which shares no 
 - A smallest distance, a level or `check_list`'s `min_score` that's negative, infinite or NaN panics, as does a negative limit for `check_list`.
 - `keep_newest` leaves exactly the scores and neighbors that removing its items one by one would, and measures no more. It measures nothing if there's nothing to drop, and a negative count panics.
 - `rescored` names exactly the affected items. That's checked with the five functions whose distances are whole numbers.
-- The distance function gets the older item first, and only the oldest of a group of duplicates. An insertion, a check or an offer calls it once for each group.
+- The distance function gets the older item first, and only the oldest of a group of duplicates. An insertion, a check or an offer calls it once for each group, or just once if the detector is empty.
 - `outliers` gives each item its right neighbors, a group of neighbors is named by its oldest, and `duplicates_of` is right.
 
 Nothing is proved about time or memory. tests/costs.tests puts limits on both, for large piles, ties that come and go, an item that's every other's neighbor, screening, and keeping the newest. slow/release_an_importer.sh, which the gate doesn't run, releases a program that uses the package. Run it after changing a claim.

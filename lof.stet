@@ -130,7 +130,8 @@ pub fn Detector.new(k: NeighborCount, smallest_distance: Distance = 0.0) -> Dete
 
 pub fn Detector.size(self) -> Size { @site_of.size }
 
-// Adds an item. This measures its distance to each other item at most once.
+// Adds an item. This measures its distance to each other item at most once. If there are none, it
+// measures the item against itself, and fails if that's infinite or NaN.
 pub fn Detector.insert<T: Owned, E>(
   edit self,
   take item: T,
@@ -738,8 +739,21 @@ fn Detector.links_to_newcomer<T: Owned, E>(
   item: T,
   distance: fn(T, T) -> F64 fails E,
 ) -> List<Link> fails InvalidDistance | E {
+  claim if @size() == 0 { succeeds == can_be_first(item, distance) }
   claim if succeeds { @sites.graph.is_covered_by(result, []) }
   claim if succeeds { @are_links_to(item, result, distance) }
+
+  // An item that can't be measured would block every later one. Only that is tested here, since
+  // rounding can put an item just below 0 from itself.
+  if @size() == 0 {
+    to_itself = distance(item, item)
+    if not to_itself.is_finite() { fail InvalidDistance { distance: to_itself } }
+    prove every site: Site { not @has_site(site) } by {
+      prove item_at(@groups, site, @oldest_at(site)) is none
+    }
+
+    return []
+  }
 
   @links_to([], other => checked(distance(other.item, item)))
 }

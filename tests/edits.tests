@@ -60,11 +60,17 @@ fn Trial.insert(edit self, point: Point) {
   var calls = List<(Int, Int)>(), check_calls = List<(Int, Int)>()
   report = @detector.check(item, (a, b) => measure.recorded(a, b, edit check_calls) * unit)
   id = @detector.insert(item, (a, b) => measure.recorded(a, b, edit calls) * unit)
-  expect calls.sorted() == @oldest_of_each_group().map(oldest => (oldest, item.number))
+  expect calls.sorted() == @calls_for(item)
   expect check_calls == calls and is_report_of(report, @detector.explain(id))
   @ids.push(id)
   @items.push(item)
   @inserted += 1
+}
+
+// The pairs that are measured for a newcomer.
+fn Trial.calls_for(self, item: Item) -> List<(Int, Int)> {
+  if @items.is_empty() { return [(item.number, item.number)] }
+  @oldest_of_each_group().map(oldest => (oldest, item.number))
 }
 
 // Nothing is allowed for rounding.
@@ -415,7 +421,7 @@ test "an offer is an ordinary insertion, or leaves no trace" (
     level = [0.9, 1.1, 1.5, 3.0, expected.score][rng.below(5)]
     var calls = List<(Int, Int)>()
     verdict = offered.offer(item, level, (a, b) => measure.recorded(a, b, edit calls))
-    expect calls.sorted() == twin.oldest_of_each_group().map(oldest => (oldest, item.number))
+    expect calls.sorted() == twin.calls_for(item)
     if expected.score < level {
       twin.insert(item.point)
       expect verdict == :let_in(twin.ids[twin.ids.size - 1], expected)
@@ -480,7 +486,7 @@ test "a check matches its insertion even if the distance function breaks the rul
   var detector = Detector<Int>.new(each(1, 3, 6), each(0.0, 0.25))
   var ids = List<Id>(), rng = random.new(seed)
   for item in 0..80 {
-    distances = List.filled_by(item, _ => tenths(edit rng))
+    distances = List.filled_by(item, _ => tenths(edit rng)) + [0.0]
     report = detector.check(item, (older, _) => distances[older])
     ids.push(detector.insert(item, (older, _) => distances[older]))
     expect is_report_of(report, detector.explain(ids[ids.size - 1]))

@@ -112,3 +112,16 @@ test "an empty detector takes a newcomer just if its distance to itself is finit
   expect calls == [(7.0, 7.0)]
   expect score == if answer?.is_finite() == true { 1.0 } else { none }
 }
+
+test "an item that only fails against others gets in first, and comes out without being measured" {
+  var detector = Detector<F64>.new(10)
+  first = detector.insert(7.0, (a, b) => if a == b { 0.0 } else { all_but_7(a, b) })
+  expect detector.insert(8.0, all_but_7) fails Unreadable {}
+  if each(true, false) {
+    expect detector.remove(first, all_but_7) == 7.0
+  } else {
+    expect detector.keep_newest(0, all_but_7).map(gone => gone.id) == [first]
+  }
+
+  expect detector.insert(8.0, all_but_7).number == 1
+}
