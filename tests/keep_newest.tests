@@ -145,3 +145,39 @@ test "items that can't be copied are given back" {
   for reading in [7.0, 8.0, 7.0, 9.0] { _ = detector.insert(Sample { reading }, samples_apart) }
   expect detector.keep_newest(1, samples_apart).map(gone => gone.item.reading) == [7.0, 8.0, 7.0]
 }
+
+// A reading that's kept in a file, which has the number of its id.
+data Filed { file: Int, reading: F64 }
+data NoFile { file: Int }
+
+fn files_apart(a: Filed, b: Filed, deleted: Int) -> F64 {
+  if min(a.file, b.file) < deleted { fail NoFile { file: min(a.file, b.file) } }
+  apart(a.reading, b.reading)
+}
+
+fn file_all(edit detector: Detector<Filed>, readings: [F64]) -> List<Id> {
+  List.filled_by(readings.size, file => {
+    detector.insert(Filed { file, reading: readings[file] }, (a, b) => files_apart(a, b, 0))
+  })
+}
+
+test "an item's file may be deleted before it's dropped, though it has a duplicate that stays" {
+  var detector = Detector<Filed>.new(1)
+  ids = file_all(edit detector, [0.0, 1.0, 2.0, 0.0, 9.0])
+  dropped = detector.keep_newest(2, (a, b) => files_apart(a, b, 3))
+  expect dropped.map(gone => gone.id) == ids[..3]
+  expect dropped.map(gone => gone.item.reading) == [0.0, 1.0, 2.0]
+  expect detector.score(ids[3]) == 1.0 and detector.score(ids[4]) == 1.0
+  expect detector.explain(ids[4])?.neighbors.map(near => (near.id, near.distance))
+    == [(ids[3], 9.0)]
+}
+
+test "the items that stay get their scores without the files of those that go" {
+  var detector = Detector<Filed>.new(2)
+  ids = file_all(edit detector, [14.0, 4.0, 1.0, 10.0, 1.0, 6.0, 12.0])
+  dropped = detector.keep_newest(3, (a, b) => files_apart(a, b, 4))
+  expect dropped.map(gone => gone.item.reading) == [14.0, 4.0, 1.0, 10.0]
+  for at, expected in [39.0 / 44.0, 22.0 / 17.0, 39.0 / 44.0] {
+    expect detector.score(ids[4 + at]) is some(score) and is_close(score, expected)
+  }
+}
