@@ -86,7 +86,12 @@ fn Trial.remove(edit self, pick: Int) {
   var calls = List<(Int, Int)>()
   removed = @detector.remove(@ids.remove(at), (a, b) => measure.recorded(a, b, edit calls) * unit)
   expect removed == @items.remove(at)
+  @check_removal_calls(calls)
+}
 
+// However items leave, only the oldest that stays in each group is measured, and the older of a
+// pair goes first.
+fn Trial.check_removal_calls(edit self, calls: [(Int, Int)]) {
   oldest = @oldest_of_each_group()
   for (a, b) in calls { expect a < b and oldest.has(a) and oldest.has(b) }
   if not calls.is_empty() { @refills += 1 }
@@ -96,7 +101,6 @@ fn Trial.remove(edit self, pick: Int) {
 fn Trial.keep_newest(edit self, count: Int) -> Bool {
   measure = @measure
   unit = @unit
-  oldest = @oldest_of_each_group()
   rescored = @detector.rescored()
   var calls = List<(Int, Int)>(), expected = List<Dropped<Item>>()
   dropped = @detector.keep_newest(count, (a, b) => measure.recorded(a, b, edit calls) * unit)
@@ -107,13 +111,7 @@ fn Trial.keep_newest(edit self, count: Int) -> Bool {
   expect dropped == expected and dropped.all(gone => @detector.get(gone.id) is none)
   if dropped.is_empty() { expect calls.is_empty() and @detector.rescored() == rescored }
 
-  // A group that leaves whole isn't measured.
-  gone = dropped
-    .filter(one => @items.all(kept => measure.between(one.item.point, kept.point) > 0.0))
-    .map(one => one.item.number)
-  measurable = oldest.filter(number => not gone.has(number))
-  for (a, b) in calls { expect a < b and measurable.has(a) and measurable.has(b) }
-  if not calls.is_empty() { @refills += 1 }
+  @check_removal_calls(calls)
   not dropped.is_empty()
 }
 
