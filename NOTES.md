@@ -17,6 +17,7 @@ None.
 11. After I keep the newest N items, the detector has exactly those, or all that it had if they were fewer, under the ids that they had.
 12. I get back every item that it drops, once, oldest first.
 13. An item whose distance to itself is NaN or infinite never gets into an empty detector, and trying leaves no trace.
+14. Keeping the newest never measures an item that it drops.
 
 ## Other rules
 - A detector may be given a smallest distance when it's made, and keeps it for life. 0 is the same as none.
@@ -34,13 +35,12 @@ None.
 - An alarm level is for one offer. No item is ever removed because its score rises later.
 - An item's age is that of its insertion, or of the offer that let it in. Each duplicate has its own.
 - Keeping the newest N is one edit, however many items it drops. If it fails, it drops none, and afterwards `rescored` names the items that the whole call affected.
-- It measures before it drops anything. So where only part of a group of duplicates goes, the distance function may get the group's oldest, which is about to be dropped.
 - With N items or fewer, it measures nothing and leaves `rescored` as it was. N is for one call, and may be 0.
 - With fewer than k other items, an item's neighbors are all of them. An item that's alone, or has only duplicates, scores 1.
 - An edit affects a score if it changes who the item's neighbors are, or a neighbor's radius or density. A pile's gap counts too, but only with no smallest distance. So `rescored` may name an item whose score came out the same, as when a neighbor's radius changes but stays below the smallest distance.
 - Equal scores are ranked oldest first. Scores that differ only by rounding aren't equal.
 - An outlier's neighbors are all listed, greatest density ratio first, then nearest, then oldest.
 - A density ratio that's too large for an F64 counts as the largest F64.
-- The distance function gets the older item first, so a newcomer is second, and is only called on the oldest of a group of duplicates.
+- The distance function gets the older item first, so a newcomer is second, and is only called on the oldest of a group of duplicates. During a removal, that's the oldest that stays, whose age also decides which of a pair is first.
 - A k below 1, a negative `limit` or number of items to keep, or a `min_score`, alarm level or smallest distance that's negative, infinite or NaN is the caller's mistake, and panics.
 - A detector keeps a small entry for each of the most items that it has held at once, even after they're removed.

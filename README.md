@@ -82,6 +82,7 @@ Call `keep_newest` after each reading or once an hour, as you like. Keep well ov
 
 - An item's age is that of its insertion, or of the offer that let it in. Each duplicate has its own, so the older ones of a pile may go while the newer ones stay.
 - The count is for that call alone, and the detector may grow past it again. With that many items or fewer, the call returns an empty list and does nothing. A count of 0 empties the detector, and a negative one panics.
+- The distance function is never given an item that's being dropped, so you may already have deleted what it would read. Where only part of a group of duplicates goes, the oldest that stays is measured for the group.
 - The call is one edit, however many items it drops. If the distance function fails, it drops none. Otherwise `rescored` names the items that the whole call affected, so if you want to know what an offer rescored, ask before this call.
 
 ## The smallest distance
@@ -163,8 +164,9 @@ The detector is compared with a plain calculation from scratch, which shares no 
 - An offer that's let in leaves the same `rescored` as an insertion.
 - A smallest distance, a level or `check_list`'s `min_score` that's negative, infinite or NaN panics, as does a negative limit for `check_list`.
 - `keep_newest` leaves exactly the scores and neighbors that removing its items one by one would, and measures no more. It measures nothing if there's nothing to drop, and a negative count panics.
+- `remove` and `keep_newest` only measure items that stay.
 - `rescored` names exactly the affected items. That's checked with the five functions whose distances are whole numbers.
-- The distance function gets the older item first, and only the oldest of a group of duplicates. An insertion, a check or an offer calls it once for each group, or just once if the detector is empty.
+- The distance function gets the older item first, and only the oldest that stays of a group of duplicates. An insertion, a check or an offer calls it once for each group, or just once if the detector is empty.
 - `outliers` gives each item its right neighbors, a group of neighbors is named by its oldest, and `duplicates_of` is right.
 
 Nothing is proved about time or memory. tests/costs.tests puts limits on both, for large piles, ties that come and go, an item that's every other's neighbor, screening, and keeping the newest. slow/release_an_importer.sh, which the gate doesn't run, releases a program that uses the package. Run it after changing a claim.

@@ -18,7 +18,7 @@ import ./src/forecast { Forecast }
 import ./src/formula
 import ./src/fresh
 import ./src/graph { Refill }
-import ./src/group { Group, Member, take_out }
+import ./src/group { Group, take_out }
 import ./src/nearest { Link, Site, distance_to }
 import ./src/queue
 import ./src/ranking { Candidate }
@@ -400,7 +400,7 @@ pub fn Detector.remove<T: Owned, E>(edit self, id: Id, distance: fn(T, T) -> F64
     @sites.set_count(site, @sites.counts[site] - 1)
   } else {
     leaving = Set.of([site])
-    refills = @refills_without(leaving, distance)
+    refills = @refills_without(leaving, first_kept: 0, distance)
     @sites.remove_items(Map.of_pairs([(site, 0)]), leaving, refills)
     prove if (old self).is_measured_by(distance) {
       @sites.graph.measured.is_same_as(old @sites.graph.measured)
@@ -415,7 +415,8 @@ pub fn Detector.remove<T: Owned, E>(edit self, id: Id, distance: fn(T, T) -> F64
 }
 
 // Removes all but the `count` items that were inserted last, and returns those that it removed,
-// oldest first. This is one edit, so if it fails, it removes nothing.
+// oldest first. This is one edit, so if it fails, it removes nothing. It only measures items that
+// stay.
 pub fn Detector.keep_newest<T: Owned, E>(
   edit self,
   count: Size,
@@ -443,7 +444,7 @@ pub fn Detector.keep_newest<T: Owned, E>(
   (left, leaving) = @counts_without(ids)
 
   // All of the measuring comes first, since it may fail.
-  refills = @refills_without(leaving, distance)
+  refills = @refills_without(leaving, first_kept: ids[ids.size - 1].number + 1, distance)
   @sites.remove_items(left, leaving, refills)
   dropped = take_all(edit @groups, edit @site_of, ids)
   queue.tidy(edit @by_age, @site_of)
@@ -669,9 +670,11 @@ pub fn Detector.rescored(self) -> List<Id> {
   @sites.rescored.keys().flat_map(site => @ids_at(site)).sorted()
 }
 
+// These sites are about to be removed, and so is every item whose number is below first_kept.
 fn Detector.refills_without<T: Owned, E>(
   self,
   leaving: Set<Site>,
+  first_kept: Size,
   distance: fn(T, T) -> F64 fails E,
 ) -> List<Refill> fails InvalidDistance | E {
   proved require every site in leaving { @sites.graph.has(site) }
@@ -681,57 +684,88 @@ fn Detector.refills_without<T: Owned, E>(
     every refill in result { @sites.graph.agrees_with(refill) }
   }
 
-  // This isn't a `map`, since the proof can't follow one whose function has effects.
   short = @sites.graph.short_without(leaving)
+  if short.is_empty() { return [] }
+  staying = @stand_ins(leaving, first_kept)
+
+  // This isn't a `map`, since the proof can't follow one whose function has effects.
   var refills = List<Refill>()
   for at, site in short {
     invariant refills.size == at
     invariant every i in 0..at { refills[i].site == short[i] }
 
-    refills.push(@refill(site, leaving, distance))
+    refills.push(@refill(@stand_in(site, first_kept), staying, proof_only(leaving), distance))
   }
 
   refills
 }
 
-// Finds a site's nearest sites again, without those that are about to be removed.
+// The item that's measured for a site during a removal, which is the oldest that stays there.
+data StandIn { site: Site, number: Size }
+
+fn Detector.stand_in(self, site: Site, first_kept: Size) -> StandIn {
+  claim result.site == site and item_at(@groups, site, result.number) is not none
+
+  StandIn { site, number: @group_at(site).oldest_from(first_kept) }
+}
+
+fn Detector.stand_ins(self, leaving: Set<Site>, first_kept: Size) -> List<StandIn> {
+  claim @are_stand_ins(result, leaving)
+
+  var found = List<StandIn>()
+  found.reserve(@groups.size)
+  for site, entry in @groups {
+    if entry is not none and not leaving.has(site) { found.push(@stand_in(site, first_kept)) }
+  }
+
+  found
+}
+
+// There's one for each site that stays.
+spec fn Detector.are_stand_ins(self, found: [StandIn], leaving: Set<Site>) -> Bool {
+  found.all_distinct(one => one.site) and every site: Site {
+    found.any(one => one.site == site) == (@sites.graph.has(site) and not leaving.has(site))
+  }
+}
+
+// Finds a site's nearest sites again, among those that stay.
 fn Detector.refill<T: Owned, E>(
   self,
-  site: Site,
-  leaving: Set<Site>,
+  own: StandIn,
+  staying: [StandIn],
+  leaving: ProofOnly<Set<Site>>,
   distance: fn(T, T) -> F64 fails E,
 ) -> Refill fails InvalidDistance | E {
-  proved require @sites.graph.is_short_without(site, leaving)
+  proved require @sites.graph.is_short_without(own.site, leaving), @are_stand_ins(staying, leaving)
 
   claim if succeeds {
-    result.site == site and @sites.graph.is_refill(result, leaving)
+    result.site == own.site and @sites.graph.is_refill(result, leaving)
   }
 
   claim if succeeds and @is_measured_by(distance) { @sites.graph.agrees_with(result) }
 
-  own = @group_at(site).oldest
+  item = @item_of(own)
+  var links = List<Link>()
+  links.reserve(staying.size)
+  for other in staying {
+    if other.site == own.site { continue }
 
-  // The older item goes first, as it does in insert. A function that rounds differently in the two
-  // directions would otherwise make and break ties.
-  links = @links_to([site] + leaving.keys(), other => {
-    checked(
-      if other.number < own.number {
-        distance(other.item, own.item)
-      } else {
-        distance(own.item, other.item)
-      }
-    )
-  })
+    // The older item goes first, as it does in insert. A function that rounds differently in the
+    // two directions would otherwise make and break ties.
+    found = if other.number < own.number {
+      distance(@item_of(other), item)
+    } else {
+      distance(item, @item_of(other))
+    }
 
-  prove every link in links {
-    if @is_measured_by(distance) { link.distance == @between(site, link.site) }
-  } by {
-    spec other = @oldest_at(link.site)
-    prove @is_pair_measured_by(site, own.number, link.site, other, distance)
-    prove @is_pair_measured_by(link.site, other, site, own.number, distance)
+    links.push(Link { site: other.site, distance: checked(found) })
   }
 
-  Refill.new(site, links, @sites.graph.k)
+  Refill.new(own.site, links, @sites.graph.k)
+}
+
+fn Detector.item_of(self, one: StandIn) -> read T {
+  @group_at(one.site).get(one.number) else panic("a stand-in is at its site")
 }
 
 fn Detector.links_to_newcomer<T: Owned, E>(
@@ -755,57 +789,22 @@ fn Detector.links_to_newcomer<T: Owned, E>(
     return []
   }
 
-  @links_to([], other => checked(distance(other.item, item)))
-}
-
-// The site that a newcomer with these links would join, if it's a duplicate.
-fn duplicate_site(links: [Link]) -> Site? { links.first_where(link => link.distance == 0.0)?.site }
-
-// Measures the distance to one item at each site.
-fn Detector.links_to<T: Owned, E>(
-  self,
-  skipped: [Site],
-  measure: fn(Member<T>) -> Distance fails E,
-) -> List<Link> fails E {
-  claim if succeeds { @sites.graph.is_covered_by(result, skipped) }
-  claim if succeeds {
-    every link in result {
-      link.site < @groups.size
-        and @groups[link.site] is some(group)
-        and measure(group.oldest) returns found
-        and found == link.distance
-    }
-  }
-
-  // Many may be skipped, and even a Set would take longer to ask than a cheap distance function.
-  is_skipped = marks_for(skipped)
   var links = List<Link>()
   links.reserve(@groups.size)
   for site, entry in @groups {
     invariant every other: Site {
-      (distance_to(links, other) is not none)
-        == (other < site and @sites.graph.has(other) and not skipped.has(other))
+      (distance_to(links, other) is not none) == (other < site and @sites.graph.has(other))
     }
 
     group = entry else continue
-    if is_skipped.get(site) != true { links.push(Link { site, distance: measure(group.oldest) }) }
+    links.push(Link { site, distance: checked(distance(group.oldest.item, item)) })
   }
 
   links
 }
 
-// The list is true at just these sites, and ends at the last of them.
-fn marks_for(sites: [Site]) -> List<Bool> {
-  claim every site: Site { (result.get(site) == true) == sites.has(site) }
-
-  var marks = List<Bool>()
-  for site in sites {
-    marks.grow_to(site + 1, false)
-    marks[site] = true
-  }
-
-  marks
-}
+// The site that a newcomer with these links would join, if it's a duplicate.
+fn duplicate_site(links: [Link]) -> Site? { links.first_where(link => link.distance == 0.0)?.site }
 
 fn checked(distance: F64) -> Distance fails InvalidDistance {
   Distance.of(distance) else fail InvalidDistance { distance }

@@ -48,6 +48,16 @@ pub fn Group.oldest_apart_from(self, number: Size) -> Size {
   if number == @oldest.number { @queue[0] } else { @oldest.number }
 }
 
+// The oldest item whose number is at least this. There has to be one.
+pub fn Group.oldest_from(self, number: Size) -> Size {
+  claim @has(result) and result >= number
+
+  if @oldest.number >= number { return @oldest.number }
+  var at = 0
+  while @queue[at] < number or not @younger.has(@queue[at]) { at += 1 }
+  @queue[at]
+}
+
 // Every number that the group has had is below this one.
 pub spec fn Group.is_older_than(self, number: Int) -> Bool {
   @oldest.number < number and every queued in @queue.items() { queued < number }
