@@ -712,13 +712,9 @@ fn Detector.stand_in(self, site: Site, first_kept: Size) -> StandIn {
 fn Detector.stand_ins(self, leaving: Set<Site>, first_kept: Size) -> List<StandIn> {
   claim @are_stand_ins(result, leaving)
 
-  var found = List<StandIn>()
-  found.reserve(@groups.size)
-  for site, entry in @groups {
-    if entry is not none and not leaving.has(site) { found.push(@stand_in(site, first_kept)) }
-  }
-
-  found
+  var sites = @sites.graph.in_use.keys()
+  sites.retain(site => not leaving.has(site))
+  sites.map(site => @stand_in(site, first_kept))
 }
 
 // There's one for each site that stays.
@@ -790,14 +786,10 @@ fn Detector.links_to_newcomer<T: Owned, E>(
   }
 
   var links = List<Link>()
-  links.reserve(@groups.size)
-  for site, entry in @groups {
-    invariant every other: Site {
-      (distance_to(links, other) is not none) == (other < site and @sites.graph.has(other))
-    }
-
-    group = entry else continue
-    links.push(Link { site, distance: checked(distance(group.oldest.item, item)) })
+  links.reserve(@sites.graph.in_use.size)
+  for entry in @sites.graph.in_use.iter() {
+    site = entry.key
+    links.push(Link { site, distance: checked(distance(@group_at(site).oldest.item, item)) })
   }
 
   links

@@ -5,6 +5,7 @@
 
 part proofs/graph
 
+import sorted { SortedMap }
 import ./measured { Measured }
 import ./nearest {
   Distance, Link, Nearest, NeighborCount, Site, distance_to, has_no_repeats, release_room, within,
@@ -17,7 +18,8 @@ pub type Graph {
   pub readonly listed_by: List<List<Link>> = [],
   // The numbers of removed sites, which are used again.
   vacant: List<Site> = [],
-  in_use: ProofOnly<List<Bool>> = proof_only([]),
+  // Most numbers may be vacant, so a walk over the sites goes by this. A SortedSet has no claims.
+  pub readonly in_use: SortedMap<Site, ()> = SortedMap.new(),
   pub readonly measured: ProofOnly<Measured> = proof_only(Measured.new()),
 }
 
@@ -33,7 +35,12 @@ pub fn Refill.new(site: Site, links: [Link], k: NeighborCount) -> Refill {
   Refill { site, nearest: Nearest.among(links, k), chosen_from: proof_only(links) }
 }
 
-pub spec fn Graph.has(self, site: Site) -> Bool { site < @in_use.size and @in_use[site] }
+pub spec fn Graph.has(self, site: Site) -> Bool { site < @nearest.size and is_key(site, @in_use) }
+
+spec fn is_key(site: Site, sites: SortedMap<Site, ()>) -> Bool {
+  opaque
+  sites.entries().any(entry => entry.key == site)
+}
 
 // The distance to a site that's in another's list.
 pub spec fn Graph.listed(self, from: Site, to: Site) -> Distance? {
@@ -41,7 +48,8 @@ pub spec fn Graph.listed(self, from: Site, to: Site) -> Distance? {
 }
 
 pub spec fn Graph.is_valid(self) -> Bool {
-  @in_use.size == @nearest.size
+  @in_use.is_valid()
+    and (every site: Site { is_key(site, @in_use) == @has(site) })
     and @reverses_match()
     and (every site in 0..@nearest.size { @is_complete(site) })
     and @vacant.all_distinct(site => site)
@@ -150,7 +158,7 @@ pub fn Graph.add(edit self, links: [Link]) -> Site {
   spec before = self
   @offer_to_all(site, links)
   @set_nearest(site, Nearest.among(links, @k))
-  @in_use = proof_only(@in_use.with_item_at(site, true))
+  _ = @in_use.put(site, ())
   @measured = proof_only(@measured.with_links_from(site, links).with_links_to(site, links))
   prove every other in 0..@nearest.size { @is_complete(other) } by {
     prove before.is_complete(other)
@@ -282,7 +290,6 @@ fn Graph.vacancy(edit self) -> Site {
   if @vacant.pop() is some(site) { return site }
   @nearest.push(Nearest.new())
   @listed_by.push([])
-  @in_use = proof_only(@in_use + [false])
   @nearest.size - 1
 }
 
@@ -394,7 +401,7 @@ fn Graph.vacate(edit self, site: Site, before: ProofOnly<Graph>, leaving: ProofO
   @forget_everywhere(site)
   @set_nearest(site, Nearest.new())
   @vacant.push(site)
-  @in_use = proof_only(@in_use.with_item_at(site, false))
+  _ = @in_use.remove(site)
   prove every other in 0..@nearest.size {
     leaving.has(other) or @can_do_without(other, leaving)
   } by {

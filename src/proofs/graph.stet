@@ -161,7 +161,9 @@ spec fn Graph.is_vacated(self, site: Site) -> Bool {
 spec fn Graph.is_being_vacated(self, before: Graph, leaving: Set<Site>) -> Bool {
   @reverses_match()
     and @k == before.k
-    and @nearest.size == before.nearest.size == @in_use.size
+    and @nearest.size == before.nearest.size
+    and @in_use.is_valid()
+    and (every site: Site { is_key(site, @in_use) == @has(site) })
     and identical(@measured, before.measured)
     and @vacant.all_distinct(site => site)
     and (every site in @vacant { site < @nearest.size and not @has(site) })
