@@ -18,6 +18,7 @@ None.
 12. I get back every item that it drops, once, oldest first.
 13. An item whose distance to itself is NaN or infinite never gets into an empty detector, and trying leaves no trace.
 14. Keeping the newest never measures an item that it drops.
+15. A detector's speed doesn't depend on how many items it once had.
 
 ## Other rules
 - A detector may be given a smallest distance when it's made, and keeps it for life. 0 is the same as none.
@@ -43,4 +44,3 @@ None.
 - A density ratio that's too large for an F64 counts as the largest F64.
 - The distance function gets the older item first, so a newcomer is second, and is only called on the oldest of a group of duplicates. During a removal, that's the oldest that stays, whose age also decides which of a pair is first.
 - A k below 1, a negative `limit` or number of items to keep, or a `min_score`, alarm level or smallest distance that's negative, infinite or NaN is the caller's mistake, and panics.
-- A detector keeps a small entry for each of the most items that it has held at once, even after they're removed.

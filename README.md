@@ -125,6 +125,8 @@ Screening measures each newcomer as an insertion does, and an offer that's let i
 
 `keep_newest` measures no more than removing its items one by one would, and repairs the scores once. With 20,000 items, dropping one takes about as long as removing it by its id, even from a large pile. Dropping 500 takes a tenth as long as removing them one by one where readings drift, and about as long where they're scattered (bench/keep_newest.stet).
 
+A detector that was once large keeps a small entry for each of the most items that it has held at once, but its calls don't visit those. However it shrank, they take at most about twice as long as in one that was never larger, and usually about as long.
+
 A release of your program proves some of this package's claims again, for your items and distance function. The first one takes a few minutes.
 
 ## What's proved
@@ -169,7 +171,7 @@ The detector is compared with a plain calculation from scratch, which shares no 
 - The distance function gets the older item first, and only the oldest that stays of a group of duplicates. An insertion, a check or an offer calls it once for each group, or just once if the detector is empty.
 - `outliers` gives each item its right neighbors, a group of neighbors is named by its oldest, and `duplicates_of` is right.
 
-Nothing is proved about time or memory. tests/costs.tests puts limits on both, for large piles, ties that come and go, an item that's every other's neighbor, screening, and keeping the newest. slow/release_an_importer.sh, which the gate doesn't run, releases a program that uses the package. Run it after changing a claim.
+Nothing is proved about time or memory. tests/costs.tests puts limits on both, for large piles, ties that come and go, an item that's every other's neighbor, screening, and keeping the newest. tests/once_large.tests and test/once_large.stet compare a detector that has shrunk with one that was never larger. slow/release_an_importer.sh, which the gate doesn't run, releases a program that uses the package. Run it after changing a claim.
 
 ## What's checked at run time
 Indexes into the internal lists, overflow of counts, that a link's reverse, an item or the next oldest id is there when it's looked up, and that a stored score is finite. A check that failed would panic. It isn't proved that none can.

@@ -7,7 +7,7 @@
 part proofs/forecast
 
 import ./definition { Sparseness, defined_ratio, sparseness_at, value_at }
-import ./formula { Score, density_ratio, mean_ratio, sparseness_of }
+import ./formula { Score, density_ratio, mean_ratio, revised_sparseness }
 import ./measured { Measured }
 import ./nearest { Distance, Link, Nearest, Site, distance_to, within }
 import ./neighborhood { Neighbor, Neighborhood, count_at, is_neighborhood, neighborhood_of }
@@ -105,12 +105,15 @@ pub fn of_duplicate(now: Scores, site: Site) -> Forecast {
   draft.forecast(now)
 }
 
-// What the sites would be like with the newcomer there.
+// What the sites would be like with the newcomer there. It only holds what would change, since a
+// list with an entry for each site is as long as the most that there have ever been.
 type Draft {
   // The newcomer's.
   site: Site,
-  counts: List<Size>,
-  radii: List<Distance>,
+  counts: ProofOnly<List<Size>>,
+  radii: ProofOnly<List<Distance>>,
+  // The newcomer's radius, and the others that would change.
+  new_radii: Map<Site, Distance>,
   // Those of the newcomer's site, and of the sites that would list it. No other would change.
   neighborhoods: Map<Site, Neighborhood>,
   // The sites that have a neighbor whose radius would change.
@@ -128,24 +131,43 @@ fn Draft.new(now: Scores, site: Site, nearest: Nearest) -> Draft {
     }
   }
 
-  var counts = extended(now.counts, 0), radii = extended(now.radii, 0.0)
-  counts[site] += 1
-  own = neighborhood_of(site, nearest.links, counts, now.graph.k, now.smallest_distance)
+  // Each list has one more entry, in case the newcomer needs a site that has never been used.
+  spec counts = (now.counts + [0]).with_item_at(site, count_at(now.counts, site) + 1)
+  own = neighborhood_with(now, site, site, nearest, proof_only(counts))
+  spec radii = (now.radii + [0.0]).with_item_at(site, own.radius)
+
+  // About as many sites would list the newcomer as it lists.
+  var new_radii = Map<Site, Distance>(), neighborhoods = Map<Site, Neighborhood>()
+  new_radii.reserve(nearest.links.size + 1)
+  neighborhoods.reserve(nearest.links.size + 1)
 
   // This makes no site stale, since any that has this one as a neighbor is revised anyway.
-  radii[site] = own.radius
-  var neighborhoods = Map<Site, Neighborhood>()
+  new_radii[site] = own.radius
   neighborhoods[site] = own
-  Draft { site, counts, radii, neighborhoods, stale: Set() }
+  Draft {
+    site,
+    counts: proof_only(counts),
+    radii: proof_only(radii),
+    new_radii,
+    neighborhoods,
+    stale: Set(),
+  }
 }
 
-// A copy with one more entry, in case the newcomer needs a site that has never been used.
-fn extended<T: Plain>(values: [T], last: T) -> List<T> {
-  var longer = List<T>()
-  longer.reserve(values.size + 1)
-  longer.extend(values)
-  longer.push(last)
-  longer
+// The neighborhood of a site that had this list, if the newcomer's site had one more item.
+fn neighborhood_with(
+  now: Scores,
+  newcomer: Site,
+  site: Site,
+  nearest: Nearest,
+  counts: ProofOnly<List<Size>>,
+) -> Neighborhood {
+  claim is_neighborhood(result, site, nearest.links, counts, now.graph.k, now.smallest_distance)
+
+  joined = (now.counts.get(newcomer) else 0) + 1
+  neighborhood_of(site, nearest.links, now.graph.k, now.smallest_distance, counts, other => {
+    if other == newcomer { joined } else { now.counts[other] }
+  })
 }
 
 // Works out the neighborhood of a site that would have this list.
@@ -164,10 +186,11 @@ fn Draft.revise(edit self, now: Scores, site: Site, nearest: Nearest) {
     }
   }
 
-  around = neighborhood_of(site, nearest.links, @counts, now.graph.k, now.smallest_distance)
-  if around.radius != @radii[site] {
+  around = neighborhood_with(now, @site, site, nearest, @counts)
+  if around.radius != (@new_radii.get(site) else now.radii[site]) {
     now.add_reverse_neighbors(site, edit @stale)
-    @radii[site] = around.radius
+    @new_radii[site] = around.radius
+    @radii = proof_only(@radii.with_item_at(site, around.radius))
   }
 
   @neighborhoods[site] = around
@@ -181,9 +204,15 @@ fn Draft.sparseness(self, now: Scores, site: Site) -> Sparseness {
   }
 
   if @neighborhoods.get(site) is some(around) {
-    sparseness_of(around, @radii, now.smallest_distance)
+    revised_sparseness(around, now.radii, @new_radii, now.smallest_distance, @radii)
   } else if @stale.has(site) {
-    sparseness_of(now.neighborhoods[site], @radii, now.smallest_distance)
+    revised_sparseness(
+      now.neighborhoods[site],
+      now.radii,
+      @new_radii,
+      now.smallest_distance,
+      @radii,
+    )
   } else {
     now.sparseness[site]
   }

@@ -5,15 +5,16 @@
 
 import ./definition {
   Sparseness, defined_mean, defined_ratio, defined_reach, defined_score, is_sparseness,
-  magnification, ratios, reaches, sum_of_shares, weight, weighted_sum,
+  magnification, ratios, reaches, sum_of_shares, value_at, weight, weighted_sum,
 }
-import ./nearest { Distance }
+import ./nearest { Distance, Site }
 import ./neighborhood { Neighbor, Neighborhood }
 
 // A value outside this range, or outside Distance's, would cause a panic. So the `never panics`
 // claims below say that no result is infinite or undefined.
 pub type Score = F64 where 0.0 <= it <= F64.max_value()
 
+// radii has an entry for each site.
 pub fn sparseness_of(
   around: Neighborhood,
   radii: [Distance],
@@ -24,24 +25,60 @@ pub fn sparseness_of(
   claim never panics
   claim is_sparseness(result, around, radii, smallest_distance)
 
-  amount = mean_reach(around, radii, smallest_distance, is_magnified: false)
+  sparseness_by(around, smallest_distance, proof_only(radii), site => radii[site])
+}
+
+// The same, if these sites had other radii. Proofs are also given all of the radii as they'd be.
+pub fn revised_sparseness(
+  around: Neighborhood,
+  radii: [Distance],
+  revised: Map<Site, Distance>,
+  smallest_distance: Distance,
+  combined: ProofOnly<List<Distance>>,
+) -> Sparseness {
+  require around.neighbors.all(neighbor => neighbor.site < radii.size or revised.has(neighbor.site))
+  proved require every site: Site {
+    identical(value_at(combined, site), revised.get(site) else value_at(radii, site))
+  }
+
+  claim never panics
+  claim is_sparseness(result, around, combined, smallest_distance)
+
+  sparseness_by(around, smallest_distance, combined, site => revised.get(site) else radii[site])
+}
+
+inline fn sparseness_by(
+  around: Neighborhood,
+  smallest_distance: Distance,
+  radii: ProofOnly<List<Distance>>,
+  radius_of: fn(Site) -> Distance,
+) -> Sparseness {
+  proved require every neighbor in around.neighbors {
+    identical(radius_of(neighbor.site), value_at(radii, neighbor.site))
+  }
+
+  claim is_sparseness(result, around, radii, smallest_distance)
+
+  amount = mean_reach(around, smallest_distance, is_magnified: false, radii, radius_of)
   if amount >= F64.smallest_normal() { return Sparseness { amount } }
   Sparseness {
-    amount: mean_reach(around, radii, smallest_distance, is_magnified: true),
+    amount: mean_reach(around, smallest_distance, is_magnified: true, radii, radius_of),
     is_magnified: true,
   }
 }
 
 // The mean reachability distance of the neighbors. Each counts as at least its own radius away,
-// which steadies the estimate inside a cluster, and at least the smallest distance. radii has an
-// entry for each site.
-fn mean_reach(
+// which steadies the estimate inside a cluster, and at least the smallest distance.
+inline fn mean_reach(
   around: Neighborhood,
-  radii: [Distance],
   smallest_distance: Distance,
   is_magnified: Bool,
+  radii: ProofOnly<List<Distance>>,
+  radius_of: fn(Site) -> Distance,
 ) -> Distance {
-  require around.neighbors.all(neighbor => neighbor.site < radii.size)
+  proved require every neighbor in around.neighbors {
+    identical(radius_of(neighbor.site), value_at(radii, neighbor.site))
+  }
 
   claim result == defined_reach(around, radii, smallest_distance, is_magnified)
 
@@ -52,21 +89,19 @@ fn mean_reach(
 
   // If they all count as the smallest distance, as a pile's do, then that's their mean. Adding them
   // up would round differently for each number of them, which would look like a change of density.
-  if around.neighbors.all(neighbor => reach(neighbor, radii) < smallest_distance) {
+  if around.neighbors.all(neighbor => reach(neighbor, radius_of) < smallest_distance) {
     return length(smallest_distance, is_magnified)
   }
 
   mean(
     around.neighbors,
     proof_only(reaches(around.neighbors, radii, smallest_distance, is_magnified)),
-    (_, neighbor) => length(max(reach(neighbor, radii), smallest_distance), is_magnified),
+    (_, neighbor) => length(max(reach(neighbor, radius_of), smallest_distance), is_magnified),
   ) else 0.0
 }
 
-fn reach(neighbor: Neighbor, radii: [Distance]) -> Distance {
-  require neighbor.site < radii.size
-
-  max(neighbor.distance, radii[neighbor.site])
+inline fn reach(neighbor: Neighbor, radius_of: fn(Site) -> Distance) -> Distance {
+  max(neighbor.distance, radius_of(neighbor.site))
 }
 
 // Only the parts of a tiny mean are magnified, so the limit is never reached. It lets the proof

@@ -75,16 +75,18 @@ pub spec fn is_spread_over(spread: Spread, gap: F64, count: Size, k: NeighborCou
   spread.gap == gap and spread.fraction == F64(k) / F64(count)
 }
 
-// counts has the number of items at each site.
+// count_of gives the number of items at a site. Proofs are also given those numbers as a list.
 pub fn neighborhood_of(
   site: Site,
   links: [Link],
-  counts: [Size],
   k: NeighborCount,
   smallest_distance: Distance,
+  counts: ProofOnly<List<Size>>,
+  count_of: fn(Site) -> Size,
 ) -> Neighborhood {
-  proved require is_closest_first(links)
-  require counts[site] >= 1
+  proved require is_closest_first(links), count_at(counts, site) >= 1
+  proved require every link in links { link.site < counts.size }
+  proved require every other in 0..counts.size { count_of(other) == counts[other] }
 
   spec duplicates = counts[site] - 1
 
@@ -123,13 +125,13 @@ pub fn neighborhood_of(
     result.neighbors.all_distinct(neighbor => neighbor.site)
   }
 
-  var found = Neighborhood {}, item_count = counts[site] - 1
+  var found = Neighborhood {}, item_count = count_of(site) - 1
   if item_count > 0 {
     found.neighbors.push(Neighbor { site, distance: 0.0, count: item_count })
   }
 
   if smallest_distance == 0.0 and item_count >= k and links.first() is some(next) {
-    found.pile_spread = Spread { gap: next.distance, fraction: F64(k) / F64(counts[site]) }
+    found.pile_spread = Spread { gap: next.distance, fraction: F64(k) / F64(count_of(site)) }
   }
 
   spec own = found.neighbors.size
@@ -149,7 +151,7 @@ pub fn neighborhood_of(
     if item_count >= k and link.distance > found.radius { break }
     proof closer_links_come_first(links, at, counts)
     proof closer_is_fewer(found.neighbors, link.distance, found.radius)
-    count = counts[link.site]
+    count = count_of(link.site)
     found.neighbors.push(Neighbor { site: link.site, distance: link.distance, count })
     found.radius = link.distance
     item_count += count

@@ -1,7 +1,7 @@
 // Site 0's neighborhood, when sites 1, 2 and so on are at these distances.
 fn around(distances: [F64], counts: [Size], k: NeighborCount) -> Neighborhood {
   links = List.filled_by(distances.size, i => Link { site: i + 1, distance: distances[i] })
-  neighborhood_of(0, links, counts, k, 0.0)
+  neighborhood_of(0, links, k, 0.0, proof_only(counts), site => counts[site])
 }
 
 fn Neighborhood.sites(self) -> List<Site> { @neighbors.map(neighbor => neighbor.site) }

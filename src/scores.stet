@@ -291,7 +291,14 @@ fn Scores.repair_neighborhood(edit self, site: Site, edit stale: Set<Site>) {
 
   claim @is_after_step_1(old self, site, old stale, stale)
 
-  current = neighborhood_of(site, @graph.nearest[site].links, @counts, @graph.k, @smallest_distance)
+  current = neighborhood_of(
+    site,
+    @graph.nearest[site].links,
+    @graph.k,
+    @smallest_distance,
+    proof_only(@counts),
+    other => @counts[other],
+  )
   proof neighborhood.an_equal_one_will_do(
     current,
     @neighborhoods[site],
