@@ -19,7 +19,7 @@ import ./src/formula
 import ./src/fresh
 import ./src/graph { Refill }
 import ./src/group { Group, take_out }
-import ./src/nearest { Link, Site, distance_to }
+import ./src/nearest { Link, Site, distance_to, has_no_repeats }
 import ./src/queue
 import ./src/ranking { Candidate }
 import ./src/scores { Scores }
@@ -651,12 +651,19 @@ fn Detector.neighbors_of(self, id: Id) -> List<Neighbor> {
   site = @site_of[id]
   @sites.neighborhoods[site].neighbors.map(near => {
     Neighbor {
-      id: Id { number: @group_at(near.site).oldest_apart_from(id.number) },
+      id: @oldest_apart_from(id, near.site),
       count: near.count,
       distance: near.distance,
       density_ratio: formula.density_ratio(@sites.sparseness[site], @sites.sparseness[near.site]),
     }
   })
+}
+
+fn Detector.oldest_apart_from(self, id: Id, site: Site) -> Id {
+  claim @site_of.get(result) == site and result != id
+  claim result.number == @oldest_at(site) or id.number == @oldest_at(site)
+
+  Id { number: @group_at(site).oldest_apart_from(id.number) }
 }
 
 // Returns the other items that are at distance 0 from this one, oldest first.
@@ -704,8 +711,6 @@ fn Detector.refills_without<T: Owned, E>(
 data StandIn { site: Site, number: Size }
 
 fn Detector.stand_in(self, site: Site, first_kept: Size) -> StandIn {
-  claim result.site == site and item_at(@groups, site, result.number) is not none
-
   StandIn { site, number: @group_at(site).oldest_from(first_kept) }
 }
 
@@ -719,9 +724,11 @@ fn Detector.stand_ins(self, leaving: Set<Site>, first_kept: Size) -> List<StandI
 
 // There's one for each site that stays.
 spec fn Detector.are_stand_ins(self, found: [StandIn], leaving: Set<Site>) -> Bool {
-  found.all_distinct(one => one.site) and every site: Site {
-    found.any(one => one.site == site) == (@sites.graph.has(site) and not leaving.has(site))
-  }
+  found.all_distinct(one => one.site)
+    and (every one in found { item_at(@groups, one.site, one.number) is not none })
+    and every site: Site {
+      found.any(one => one.site == site) == (@sites.graph.has(site) and not leaving.has(site))
+    }
 }
 
 // Finds a site's nearest sites again, among those that stay.
@@ -740,24 +747,60 @@ fn Detector.refill<T: Owned, E>(
 
   claim if succeeds and @is_measured_by(distance) { @sites.graph.agrees_with(result) }
 
-  item = @item_of(own)
-  var links = List<Link>()
-  links.reserve(staying.size)
-  for other in staying {
-    if other.site == own.site { continue }
+  Refill.new(own.site, @links_from(own, staying, leaving, distance), @sites.graph.k)
+}
 
-    // The older item goes first, as it does in insert. A function that rounds differently in the
-    // two directions would otherwise make and break ties.
-    found = if other.number < own.number {
-      distance(@item_of(other), item)
-    } else {
-      distance(item, @item_of(other))
-    }
+fn Detector.links_from<T: Owned, E>(
+  self,
+  own: StandIn,
+  staying: [StandIn],
+  leaving: ProofOnly<Set<Site>>,
+  distance: fn(T, T) -> F64 fails E,
+) -> List<Link> fails InvalidDistance | E {
+  proved require @are_stand_ins(staying, leaving)
 
-    links.push(Link { site: other.site, distance: checked(found) })
+  claim if succeeds {
+    @sites.graph.is_covered_by(result, [own.site] + leaving.keys())
   }
 
-  Refill.new(own.site, links, @sites.graph.k)
+  claim if succeeds and @is_measured_by(distance) {
+    every link in result { link.distance == @between(own.site, link.site) }
+  }
+
+  var links = List<Link>()
+  links.reserve(staying.size)
+  for at, other in staying {
+    invariant has_no_repeats(links)
+    invariant every site: Site {
+      (distance_to(links, site) is not none)
+        == (site != own.site and staying[..at].any(done => done.site == site))
+    }
+
+    if other.site != own.site {
+      links.push(Link { site: other.site, distance: @measure(own, other, distance) })
+    }
+  }
+
+  links
+}
+
+// The older item goes first, as it does in insert. A function that rounds differently in the two
+// directions would otherwise make and break ties.
+fn Detector.measure<T: Owned, E>(
+  self,
+  a: StandIn,
+  b: StandIn,
+  distance: fn(T, T) -> F64 fails E,
+) -> Distance fails InvalidDistance | E {
+  claim if succeeds and @is_measured_by(distance) and a.site != b.site {
+    result == @between(a.site, b.site)
+  } by {
+    prove @is_pair_measured_by(a.site, a.number, b.site, b.number, distance)
+    prove @is_pair_measured_by(b.site, b.number, a.site, a.number, distance)
+  }
+
+  (older, newer) = if a.number < b.number { (a, b) } else { (b, a) }
+  checked(distance(@item_of(older), @item_of(newer)))
 }
 
 fn Detector.item_of(self, one: StandIn) -> read T {
@@ -787,7 +830,15 @@ fn Detector.links_to_newcomer<T: Owned, E>(
 
   var links = List<Link>()
   links.reserve(@sites.graph.in_use.size)
+  spec entries = @sites.graph.in_use.entries()
   for entry in @sites.graph.in_use.iter() {
+    invariant links.size + _rest.entries().size == entries.size
+    invariant every i in 0.._rest.entries().size {
+      _rest.entries()[i].key == entries[links.size + i].key
+    }
+
+    invariant every i in 0..links.size { links[i].site == entries[i].key }
+
     site = entry.key
     links.push(Link { site, distance: checked(distance(@group_at(site).oldest.item, item)) })
   }

@@ -108,21 +108,24 @@ pub fn of_duplicate(now: Scores, site: Site) -> Forecast {
 // What the sites would be like with the newcomer there. It only holds what would change, since a
 // list with an entry for each site is as long as the most that there have ever been.
 type Draft {
-  // The newcomer's.
+  // The newcomer's, and how many items it would have.
   site: Site,
+  count: Size,
+  // The newcomer's radius, and the others that would change.
+  new_radii: Map<Site, Distance> = Map(),
+  // Those of the newcomer's site, and of the sites that would list it. No other would change.
+  neighborhoods: Map<Site, Neighborhood> = Map(),
+  // The sites that have a neighbor whose radius would change.
+  stale: Set<Site> = Set(),
+  // Every count and radius as it would be, with room for a site that has never been used.
   counts: ProofOnly<List<Size>>,
   radii: ProofOnly<List<Distance>>,
-  // The newcomer's radius, and the others that would change.
-  new_radii: Map<Site, Distance>,
-  // Those of the newcomer's site, and of the sites that would list it. No other would change.
-  neighborhoods: Map<Site, Neighborhood>,
-  // The sites that have a neighbor whose radius would change.
-  stale: Set<Site>,
 }
 
 // Puts the newcomer at a site, which would have this list.
 fn Draft.new(now: Scores, site: Site, nearest: Nearest) -> Draft {
   proved require now.is_valid(), site <= now.counts.size
+  proved require every link in nearest.links { now.graph.has(link.site) }
 
   claim result.is_drawn_from(now, site)
   claim every measured: Measured {
@@ -131,48 +134,47 @@ fn Draft.new(now: Scores, site: Site, nearest: Nearest) -> Draft {
     }
   }
 
-  // Each list has one more entry, in case the newcomer needs a site that has never been used.
-  spec counts = (now.counts + [0]).with_item_at(site, count_at(now.counts, site) + 1)
-  own = neighborhood_with(now, site, site, nearest, proof_only(counts))
-  spec radii = (now.radii + [0.0]).with_item_at(site, own.radius)
+  count: Size = (now.counts.get(site) else 0) + 1
+  var draft = Draft {
+    site,
+    count,
+    counts: proof_only((now.counts + [0]).with_item_at(site, count)),
+    radii: proof_only(now.radii + [0.0]),
+  }
 
   // About as many sites would list the newcomer as it lists.
-  var new_radii = Map<Site, Distance>(), neighborhoods = Map<Site, Neighborhood>()
-  new_radii.reserve(nearest.links.size + 1)
-  neighborhoods.reserve(nearest.links.size + 1)
+  draft.new_radii.reserve(nearest.links.size + 1)
+  draft.neighborhoods.reserve(nearest.links.size + 1)
 
   // This makes no site stale, since any that has this one as a neighbor is revised anyway.
-  new_radii[site] = own.radius
-  neighborhoods[site] = own
-  Draft {
-    site,
-    counts: proof_only(counts),
-    radii: proof_only(radii),
-    new_radii,
-    neighborhoods,
-    stale: Set(),
-  }
+  own = draft.neighborhood_from(now, site, nearest)
+  draft.set_radius(site, own.radius)
+  draft.neighborhoods[site] = own
+  draft
 }
 
-// The neighborhood of a site that had this list, if the newcomer's site had one more item.
-fn neighborhood_with(
-  now: Scores,
-  newcomer: Site,
-  site: Site,
-  nearest: Nearest,
-  counts: ProofOnly<List<Size>>,
-) -> Neighborhood {
-  claim is_neighborhood(result, site, nearest.links, counts, now.graph.k, now.smallest_distance)
+fn Draft.neighborhood_from(self, now: Scores, site: Site, nearest: Nearest) -> Neighborhood {
+  proved require now.is_valid(), @has_counts_over(now), site == @site or now.graph.has(site)
+  proved require every link in nearest.links { link.site == @site or now.graph.has(link.site) }
 
-  joined = (now.counts.get(newcomer) else 0) + 1
-  neighborhood_of(site, nearest.links, now.graph.k, now.smallest_distance, counts, other => {
-    if other == newcomer { joined } else { now.counts[other] }
+  claim is_neighborhood(result, site, nearest.links, @counts, now.graph.k, now.smallest_distance)
+
+  neighborhood_of(site, nearest.links, now.graph.k, now.smallest_distance, @counts, other => {
+    if other == @site { @count } else { now.counts[other] }
   })
+}
+
+fn Draft.set_radius(edit self, site: Site, radius: Distance) {
+  proved require site < @radii.size
+
+  @new_radii[site] = radius
+  @radii = proof_only(@radii.with_item_at(site, radius))
 }
 
 // Works out the neighborhood of a site that would have this list.
 fn Draft.revise(edit self, now: Scores, site: Site, nearest: Nearest) {
   proved require now.is_valid(), now.graph.has(site), @is_drawn_from(now, @site)
+  proved require every link in nearest.links { link.site == @site or now.graph.has(link.site) }
 
   claim @is_drawn_from(now, old @site) and identical(@counts, old @counts)
   claim every other: Site {
@@ -186,17 +188,18 @@ fn Draft.revise(edit self, now: Scores, site: Site, nearest: Nearest) {
     }
   }
 
-  around = neighborhood_with(now, @site, site, nearest, @counts)
+  around = @neighborhood_from(now, site, nearest)
   if around.radius != (@new_radii.get(site) else now.radii[site]) {
     now.add_reverse_neighbors(site, edit @stale)
-    @new_radii[site] = around.radius
-    @radii = proof_only(@radii.with_item_at(site, around.radius))
+    @set_radius(site, around.radius)
   }
 
   @neighborhoods[site] = around
 }
 
 fn Draft.sparseness(self, now: Scores, site: Site) -> Sparseness {
+  proved require @has_radii_over(now)
+
   claim every after: Scores {
     if @agrees_with(now, after) and after.graph.has(site) { result == after.sparseness[site] }
   } by {
@@ -219,15 +222,36 @@ fn Draft.sparseness(self, now: Scores, site: Site) -> Sparseness {
 }
 
 fn Draft.forecast(self, now: Scores) -> Forecast {
+  proved require @has_radii_over(now)
+
   claim every after: Scores {
     if @agrees_with(now, after) { result.came_true(after, @site) }
   }
 
   own = @sparseness(now, @site)
   neighbors = @neighborhoods[@site].neighbors
-  ratios = neighbors.map(near => density_ratio(own, @sparseness(now, near.site)))
+
+  // This isn't a `map`, since a claim that calls this couldn't follow one with a `proved require`.
+  var ratios = List<Score>()
+  ratios.reserve(neighbors.size)
+  spec var theirs = List<Sparseness>()
+  for at, near in neighbors {
+    invariant ratios.size == theirs.size == at
+    invariant every i in 0..at { identical(ratios[i], defined_ratio(own, theirs[i])) }
+    invariant every after: Scores {
+      every i in 0..at {
+        if @agrees_with(now, after) and after.graph.has(neighbors[i].site) {
+          theirs[i] == after.sparseness[neighbors[i].site]
+        }
+      }
+    }
+
+    sparseness = @sparseness(now, near.site)
+    ratios.push(density_ratio(own, sparseness))
+    spec theirs += [sparseness]
+  }
+
   made = Forecast { score: mean_ratio(neighbors, ratios), neighbors, ratios }
-  spec theirs = neighbors.map(near => @sparseness(now, near.site))
   prove every after: Scores {
     if @agrees_with(now, after) { made.came_true(after, @site) }
   } by {

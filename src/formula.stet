@@ -196,5 +196,7 @@ fn times(count: Size, value: Score) -> F64 {
 fn share(total: Score, parts: F64) -> Score {
   require parts >= 1.0
 
+  // Otherwise each caller's proof has to find this, in a search that's close to its limit.
+  prove 0.0 <= total / parts <= F64.max_value()
   total / parts
 }

@@ -84,9 +84,8 @@ pub fn neighborhood_of(
   counts: ProofOnly<List<Size>>,
   count_of: fn(Site) -> Size,
 ) -> Neighborhood {
-  proved require is_closest_first(links), count_at(counts, site) >= 1
-  proved require every link in links { link.site < counts.size }
-  proved require every other in 0..counts.size { count_of(other) == counts[other] }
+  proved require is_closest_first(links), count_of(site) == count_at(counts, site) >= 1
+  proved require every link in links { count_of(link.site) == count_at(counts, link.site) }
 
   spec duplicates = counts[site] - 1
 

@@ -45,12 +45,24 @@ spec fn Draft.is_right_so_far(self, now: Scores, measured: Measured) -> Bool {
   }
 }
 
+spec fn Draft.has_counts_over(self, now: Scores) -> Bool {
+  has_one_more(@counts, now.counts, @site) and @count == count_at(@counts, @site)
+}
+
+// Each radius is as it is now, unless there's a new one.
+spec fn Draft.has_radii_over(self, now: Scores) -> Bool {
+  every site: Site {
+    identical(value_at(@radii, site), @new_radii.get(site) else value_at(now.radii, site))
+  }
+}
+
 // The radii are those of the neighborhoods, and each change to one has made its sites stale.
 spec fn Draft.is_drawn_from(self, now: Scores, newcomer: Site) -> Bool {
   @site == newcomer
     and @neighborhoods.has(@site)
     and @counts.size == @radii.size == now.counts.size + 1
-    and has_one_more(@counts, now.counts, @site)
+    and @has_counts_over(now)
+    and @has_radii_over(now)
     and (every site in 0..@radii.size {
       @radii[site] == (@neighborhoods.get(site)?.radius else value_at(now.radii, site))
     })
