@@ -69,7 +69,9 @@ fn main() {
 }
 ```
 
-**A real and lasting shift is turned away for good.** The detector can't tell it from a fault, and never learns from what it turns away. If the new readings are the new normal, add them with a plain `insert`. Once it has more than k that are like them, offers will start to be let in.
+**A real and lasting shift is turned away for good.** The detector can't tell it from a fault, and never learns from what it turns away. If the new readings are the new normal, add them with a plain `insert`. **Insert more than k readings of a new level before you offer anything else.** Offers like them will then be let in.
+
+**Exactly k readings of one kind can let a wild fault in.** Each of them has only k - 1 others of its kind, so its kth nearest is of another kind, and they all count as spread over that whole gap. A fault beyond them is compared only with them, and looks ordinary. With the settings above, insert ninety 20s and then ten 70s. A 200 now scores 2.6, so a thousand offers of it raise no alarm, and afterwards a 20 scores 360. With nine or eleven 70s, all thousand raise one. That's what the paper's formula gives. It also happens as an old level fades from the newest items, for as long as just k of it are left: beside ten 20s and 990 70s, a -110 is let in.
 
 - A report is exactly what `explain` would give after inserting the item, to the last digit, apart from the id. It includes what the item's arrival would do to the radii and densities of the others.
 - `check` and `check_list` only read the detector, and you keep the items. They, an offer that's turned away and a call that fails all leave the items, the scores, `rescored` and the next id as they were.

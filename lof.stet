@@ -317,7 +317,8 @@ fn Checked.candidate(self) -> Candidate { Candidate { number: @position, score: 
 // Inserts an item only if its score would be below the alarm level. Otherwise it changes nothing,
 // and gives the item back. Either way, it measures only as much as insert does.
 //
-// A real and lasting shift is turned away for good, until the caller adds it with insert.
+// A real and lasting shift is turned away for good, until the caller adds it with insert. Insert
+// more than k items of it before the next offer, since exactly k can let a wild item in.
 pub fn Detector.offer<T: Owned, E>(
   edit self,
   take item: T,

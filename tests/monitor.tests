@@ -1,0 +1,54 @@
+// What README.md warns a monitor of. The scores are the paper's, so these aren't faults to mend.
+
+import lof { Detector }
+import ./fresh { is_close }
+
+const k = 10
+const level = 3.0
+
+fn apart(a: F64, b: F64) -> F64 { (a - b).abs() }
+
+fn taught(readings: [F64]) -> Detector<F64> {
+  var detector = Detector<F64>.new(k, smallest_distance: 0.5)
+  for reading in readings { _ = detector.insert(reading, apart) }
+  detector
+}
+
+fn twenties_then_seventies(seventies: Size) -> Detector<F64> {
+  taught(List.filled(100 - seventies, 20.0) + List.filled(seventies, 70.0))
+}
+
+// Offers each reading and keeps the newest. Returns those that raised an alarm.
+fn watch(edit detector: Detector<F64>, readings: [F64], kept: Size) -> List<F64> {
+  var alarms = List<F64>()
+  for reading in readings {
+    if detector.offer(reading, level, apart) is :turned_away(odd, _) { alarms.push(odd) }
+    _ = detector.keep_newest(kept, apart)
+  }
+
+  alarms
+}
+
+test "a wild reading scores low beside exactly k readings of one kind" {
+  expect is_close(twenties_then_seventies(10).check(200.0, apart).score, 2.6)
+  expect is_close(twenties_then_seventies(11).check(200.0, apart).score, 260.0)
+}
+
+test "a fault that gets in beside exactly k readings takes over the monitor" {
+  var detector = twenties_then_seventies(10)
+  expect watch(edit detector, List.filled(1000, 200.0), kept: each(100, 1000)) == []
+  expect is_close(detector.check(20.0, apart).score, 360.0)
+}
+
+test "with one reading fewer or one more, the same fault always raises an alarm" {
+  var detector = twenties_then_seventies(each(9, 11))
+  expect watch(edit detector, List.filled(1000, 200.0), kept: each(100, 1000)).size == 1000
+}
+
+test "a wild reading also scores low while just k readings of an old level are left" {
+  var detector = taught(List.filled(989, 20.0) + List.filled(11, 70.0))
+  for twenties in reverse 0..989 {
+    expect watch(edit detector, [70.0], kept: 1000) == []
+    expect (detector.check(-110.0, apart).score < level) == (twenties == k)
+  }
+}
