@@ -52,9 +52,9 @@ import local/lof { Detector }
 fn apart(a: F64, b: F64) -> F64 { (a - b).abs() }
 
 fn main() {
-  // Start with readings that are known to be normal, and well over k of them.
+  // Start with readings that are known to be normal, and well over k of each kind.
   var normal = Detector<F64>.new(10, smallest_distance: 0.5)
-  for _ in 0..100 { _ = normal.insert(20.0, apart) }
+  for _ in 0..1000 { _ = normal.insert(20.0, apart) }
 
   for reading in [20.5, 70.0, 70.0, 70.0, 20.0] {
     match normal.offer(reading, 3.0, apart) {
@@ -63,8 +63,9 @@ fn main() {
       :turned_away(odd, report) => Console.print("Alarm: {odd} scores {report.score.to_fixed(1)}")
     }
 
-    // Each reading that's let in pushes out the oldest.
-    for dropped in normal.keep_newest(100, apart) { Console.print("Archived: {dropped.item}") }
+    // Each reading that's let in pushes out the oldest. 1,000 has room for five times k of a
+    // normal kind that's one reading in twenty.
+    for dropped in normal.keep_newest(1000, apart) { Console.print("Archived: {dropped.item}") }
   }
 }
 ```
@@ -80,7 +81,9 @@ fn main() {
 - A negative limit panics, as does a level or `min_score` that's negative, infinite or NaN.
 
 ## Keeping the newest
-Call `keep_newest` after each reading or once an hour, as you like. Keep well over k items, since scores say little with fewer.
+Call `keep_newest` after each reading or once an hour, as you like.
+
+**Keep enough for about five times k of your rarest normal kind.** With k = 10, that's 250 items if one reading in five is of that kind, and 1,000 if one in twenty is. Otherwise chance will sooner or later leave fewer than k of them. The next one then looks odd and is turned away, so the rest age out with none to replace them, and that kind raises a false alarm for good. Where one reading in five is a 30 and the rest are 20, the monitor above gave no alarm in 100,000 readings, but over 16,000 when it kept only 100. To recover, `insert` more than k of that kind, and keep more.
 
 - An item's age is that of its insertion, or of the offer that let it in. Each duplicate has its own, so the older ones of a pile may go while the newer ones stay.
 - The count is for that call alone, and the detector may grow past it again. With that many items or fewer, the call returns an empty list and does nothing. A count of 0 empties the detector, and a negative one panics.
@@ -107,7 +110,7 @@ Pass the same one to every edit and check of a detector. It has to be symmetric,
 
 An empty detector has nothing else to measure a newcomer against, so it measures it once against itself. That goes for `insert`, `offer`, `check` and each item of `check_list`. If the answer is infinite or NaN, or the function fails, so does the call. Any finite answer is ignored, even a negative one.
 
-**An item that only fails against others can still get in first,** as a vector of the wrong length might. Every later newcomer then fails, and keeping the newest 100 never drops it. To get it out, `remove` it by its id, or call `keep_newest(0, distance)`. Neither measures it.
+**An item that only fails against others can still get in first,** as a vector of the wrong length might. Every later newcomer then fails, and keeping the newest 1,000 never drops it. To get it out, `remove` it by its id, or call `keep_newest(0, distance)`. Neither measures it.
 
 Distances are compared exactly, so round away any noise in yours. Cosine distance, for one, can come out just above or below 0 for equal items, and 0.1 + 0.2 isn't a duplicate of 0.3. A smallest distance keeps such noise from inflating scores, but it still breaks ties, and a distance below 0 between two items is still refused.
 
@@ -171,6 +174,7 @@ The detector is compared with a plain calculation from scratch, which shares no 
 - `remove` and `keep_newest` only measure items that stay.
 - `rescored` names exactly the affected items. That's checked with the five functions whose distances are whole numbers.
 - The distance function gets the older item first, and only the oldest that stays of a group of duplicates. An insertion, a check or an offer calls it once for each group, or just once if the detector is empty.
+- A monitor behaves as the warnings above say, beside exactly k readings of one kind and with too few kept.
 - `outliers` gives each item its right neighbors, a group of neighbors is named by its oldest, and `duplicates_of` is right.
 
 Nothing is proved about time or memory. tests/costs.tests puts limits on both, for large piles, ties that come and go, an item that's every other's neighbor, screening, and keeping the newest. tests/once_large.tests and test/once_large.stet compare a detector that has shrunk with one that was never larger. slow/release_an_importer.sh, which the gate doesn't run, releases a program that uses the package. Run it after changing a claim.

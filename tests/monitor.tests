@@ -1,6 +1,7 @@
 // What README.md warns a monitor of. The scores are the paper's, so these aren't faults to mend.
 
 import lof { Detector }
+import random
 import ./fresh { is_close }
 
 const k = 10
@@ -51,4 +52,35 @@ test "a wild reading also scores low while just k readings of an old level are l
     expect watch(edit detector, [70.0], kept: 1000) == []
     expect (detector.check(-110.0, apart).score < level) == (twenties == k)
   }
+}
+
+// Four 20s and a 30, over and over.
+fn two_kinds(count: Size) -> Detector<F64> {
+  taught(List.filled_by(count, at => if at % 5 == 4 { 30.0 } else { 20.0 }))
+}
+
+// Each is a 30 with a chance of one in five, and otherwise a 20.
+fn normal_readings(seed: Int) -> List<F64> {
+  var rng = random.new(seed)
+  List.filled_by(100_000, _ => if rng.float() < 0.2 { 30.0 } else { 20.0 })
+}
+
+test "keeping the newest 1,000, a normal reading that's one in five never raises an alarm" {
+  var detector = two_kinds(1000)
+  expect watch(edit detector, normal_readings(each(1, 2, 3)), kept: 1000) == []
+}
+
+test "keeping the newest 100, that reading comes to be turned away for good" {
+  var detector = two_kinds(100)
+  alarms = watch(edit detector, normal_readings(each(1, 2, 3)), kept: 100)
+  expect alarms.size > 16_000 and alarms.all(reading => reading == 30.0)
+  expect watch(edit detector, List.filled(1000, 30.0), kept: 100).size == 1000
+
+  for _ in 0..k + 1 { _ = detector.insert(30.0, apart) }
+  expect watch(edit detector, [30.0], kept: 1000) == []
+}
+
+test "five times k of that reading is enough" {
+  var detector = two_kinds(250)
+  expect watch(edit detector, normal_readings(each(1, 2, 3)), kept: 250) == []
 }
