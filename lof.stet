@@ -718,9 +718,25 @@ fn Detector.stand_in(self, site: Site, first_kept: Size) -> StandIn {
 fn Detector.stand_ins(self, leaving: Set<Site>, first_kept: Size) -> List<StandIn> {
   claim @are_stand_ins(result, leaving)
 
-  var sites = @sites.graph.in_use.keys()
-  sites.retain(site => not leaving.has(site))
-  sites.map(site => @stand_in(site, first_kept))
+  var found = List<StandIn>()
+  found.reserve(@sites.graph.in_use.size)
+  spec entries = @sites.graph.in_use.entries()
+  spec var done = 0
+  for entry in @sites.graph.in_use.iter() {
+    invariant 0 <= done and done + _rest.entries().size == entries.size
+    invariant every i in 0.._rest.entries().size { _rest.entries()[i].key == entries[done + i].key }
+    invariant found.all_distinct(one => one.site)
+    invariant every one in found { item_at(@groups, one.site, one.number) is not none }
+    invariant every site: Site {
+      found.any(one => one.site == site)
+        == (entries[..done].any(seen => seen.key == site) and not leaving.has(site))
+    }
+
+    spec done += 1
+    if not leaving.has(entry.key) { found.push(@stand_in(entry.key, first_kept)) }
+  }
+
+  found
 }
 
 // There's one for each site that stays.
@@ -768,6 +784,7 @@ fn Detector.links_from<T: Owned, E>(
     every link in result { link.distance == @between(own.site, link.site) }
   }
 
+  item = @item_of(own)
   var links = List<Link>()
   links.reserve(staying.size)
   for at, other in staying {
@@ -778,7 +795,7 @@ fn Detector.links_from<T: Owned, E>(
     }
 
     if other.site != own.site {
-      links.push(Link { site: other.site, distance: @measure(own, other, distance) })
+      links.push(Link { site: other.site, distance: @measure(own, item, other, distance) })
     }
   }
 
@@ -789,19 +806,22 @@ fn Detector.links_from<T: Owned, E>(
 // directions would otherwise make and break ties.
 fn Detector.measure<T: Owned, E>(
   self,
-  a: StandIn,
-  b: StandIn,
+  own: StandIn,
+  item: T,
+  other: StandIn,
   distance: fn(T, T) -> F64 fails E,
 ) -> Distance fails InvalidDistance | E {
-  claim if succeeds and @is_measured_by(distance) and a.site != b.site {
-    result == @between(a.site, b.site)
+  proved require identical(item_at(@groups, own.site, own.number), item)
+
+  claim if succeeds and @is_measured_by(distance) and own.site != other.site {
+    result == @between(own.site, other.site)
   } by {
-    prove @is_pair_measured_by(a.site, a.number, b.site, b.number, distance)
-    prove @is_pair_measured_by(b.site, b.number, a.site, a.number, distance)
+    prove @is_pair_measured_by(own.site, own.number, other.site, other.number, distance)
+    prove @is_pair_measured_by(other.site, other.number, own.site, own.number, distance)
   }
 
-  (older, newer) = if a.number < b.number { (a, b) } else { (b, a) }
-  checked(distance(@item_of(older), @item_of(newer)))
+  theirs = @item_of(other)
+  checked(if other.number < own.number { distance(theirs, item) } else { distance(item, theirs) })
 }
 
 fn Detector.item_of(self, one: StandIn) -> read T {
