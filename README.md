@@ -150,7 +150,7 @@ Scores:
 Edits:
 - An edit that fails changes nothing. An insertion or a removal that succeeds adds or removes just its own item, and no id is given out twice.
 - **When `keep_newest` succeeds, it leaves exactly the newest items that it was asked for,** or all if there were fewer, unchanged and under the ids that they had. It returns each of the others once, with its id, oldest first. If there's nothing to drop, it succeeds and changes nothing.
-- † An insertion, an offer or a check of an empty detector succeeds just if the item's distance to itself is finite.
+- † An insertion, an offer or a check of an empty detector fails just if the function gives no finite distance from the item to itself. For `check_list`, that's only tested.
 - An edit works out only the scores that it affects: a new item's, and those of the items whose neighborhood changed, or that have a neighbor whose radius or density changed. That's proved of the step that repairs the scores. That it holds for the whole edit, and that `rescored` names those items, is only tested.
 
 Reports:
