@@ -725,8 +725,6 @@ fn Detector.stand_ins(self, leaving: Set<Site>, first_kept: Size) -> List<StandI
   for entry in @sites.graph.in_use.iter() {
     invariant 0 <= done and done + _rest.entries().size == entries.size
     invariant every i in 0.._rest.entries().size { _rest.entries()[i].key == entries[done + i].key }
-    invariant found.all_distinct(one => one.site)
-    invariant every one in found { item_at(@groups, one.site, one.number) is not none }
     invariant every site: Site {
       found.any(one => one.site == site)
         == (entries[..done].any(seen => seen.key == site) and not leaving.has(site))
@@ -853,6 +851,7 @@ fn Detector.links_to_newcomer<T: Owned, E>(
   links.reserve(@sites.graph.in_use.size)
   spec entries = @sites.graph.in_use.entries()
   for entry in @sites.graph.in_use.iter() {
+    // There's a link for each entry that's done, in the same order.
     invariant links.size + _rest.entries().size == entries.size
     invariant every i in 0.._rest.entries().size {
       _rest.entries()[i].key == entries[links.size + i].key
