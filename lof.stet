@@ -792,6 +792,11 @@ fn Detector.links_from<T: Owned, E>(
         == (site != own.site and staying[..at].any(done => done.site == site))
     }
 
+    // No earlier stand-in is at this site. An importer's release doesn't always find that itself.
+    prove not staying[..at].any(done => done.site == other.site)
+    prove distance_to(links, other.site) is none
+    prove every link in links { link.site != other.site }
+
     if other.site != own.site {
       links.push(Link { site: other.site, distance: @measure(own, item, other, distance) })
     }

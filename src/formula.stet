@@ -38,13 +38,16 @@ pub fn revised_sparseness(
 ) -> Sparseness {
   require around.neighbors.all(neighbor => neighbor.site < radii.size or revised.has(neighbor.site))
   proved require every site: Site {
-    identical(value_at(combined, site), revised.get(site) else value_at(radii, site))
+    identical(value_at(combined, site), revised.get(site) else radii.get(site) else 0.0)
   }
 
   claim never panics
   claim is_sparseness(result, around, combined, smallest_distance)
 
-  sparseness_by(around, smallest_distance, combined, site => revised.get(site) else radii[site])
+  // The `require` rules out the 0, but an importer's release refuses an index that may panic.
+  sparseness_by(around, smallest_distance, combined, site => {
+    revised.get(site) else radii.get(site) else 0.0
+  })
 }
 
 inline fn sparseness_by(

@@ -22,6 +22,9 @@ pub type Graph {
   pub readonly in_use: SortedMap<Site, ()> = SortedMap.new(),
   pub readonly measured: ProofOnly<Measured> = proof_only(Measured.new()),
 }
+  // This can't be part of is_valid. It calls ordinary code, which an importer's release doesn't
+  // allow in a `proved require`.
+  claim @in_use.is_valid()
 
 // A new list for a site whose old one is about to run short.
 pub data Refill { site: Site, nearest: Nearest, chosen_from: ProofOnly<List<Link>> }
@@ -48,8 +51,7 @@ pub spec fn Graph.listed(self, from: Site, to: Site) -> Distance? {
 }
 
 pub spec fn Graph.is_valid(self) -> Bool {
-  @in_use.is_valid()
-    and (every site: Site { is_key(site, @in_use) == @has(site) })
+  (every site: Site { is_key(site, @in_use) == @has(site) })
     and @reverses_match()
     and (every site in 0..@nearest.size { @is_complete(site) })
     and @vacant.all_distinct(site => site)

@@ -7,9 +7,12 @@ pub spec type Measured { pairs: SpecMap<(Site, Site), Distance> }
 
 pub spec fn Measured.new() -> Measured { Measured { pairs: SpecMap<(Site, Site), Distance>() } }
 
+// With a plain 0.0, an importer's release would take `between` for code that may panic.
+const unmeasured: Distance = 0.0
+
 pub spec fn Measured.between(self, from: Site, to: Site) -> Distance {
   opaque
-  @pairs.get((from, to)) else 0.0
+  @pairs.get((from, to)) else unmeasured
 }
 
 pub spec fn Measured.is_same_as(self, other: Measured) -> Bool {

@@ -52,7 +52,7 @@ spec fn Draft.has_counts_over(self, now: Scores) -> Bool {
 // Each radius is as it is now, unless there's a new one.
 spec fn Draft.has_radii_over(self, now: Scores) -> Bool {
   every site: Site {
-    identical(value_at(@radii, site), @new_radii.get(site) else value_at(now.radii, site))
+    identical(value_at(@radii, site), @new_radii.get(site) else now.radii.get(site) else 0.0)
   }
 }
 
@@ -131,8 +131,16 @@ proof fn a_list_that_admits_it(
   )
 
   claim is_complete(list, link.site, counts, measured_with(now, links), now)
+  claim every near in list.links {
+    near.site == now.graph.next_site() or now.graph.has(near.site)
+  }
 
   prove now.graph.is_complete(link.site) and not now.graph.has(now.graph.next_site())
+  prove every near in list.links {
+    near.site == now.graph.next_site() or now.graph.listed(link.site, near.site) is not none
+  } by {
+    prove distance_to(list.links, near.site) is not none
+  }
 }
 
 proof fn a_new_site_changes_no_other(draft: Draft, now: Scores, links: [Link]) {

@@ -162,7 +162,6 @@ spec fn Graph.is_being_vacated(self, before: Graph, leaving: Set<Site>) -> Bool 
   @reverses_match()
     and @k == before.k
     and @nearest.size == before.nearest.size
-    and @in_use.is_valid()
     and (every site: Site { is_key(site, @in_use) == @has(site) })
     and identical(@measured, before.measured)
     and @vacant.all_distinct(site => site)
