@@ -136,6 +136,8 @@ proof fn a_list_that_admits_it(
   }
 
   prove now.graph.is_complete(link.site) and not now.graph.has(now.graph.next_site())
+
+  // An importer's release doesn't always find this itself.
   prove every near in list.links {
     near.site == now.graph.next_site() or now.graph.listed(link.site, near.site) is not none
   } by {
