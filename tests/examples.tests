@@ -1,4 +1,7 @@
 import lof { Detector, Id, InvalidDistance, Neighbor, Outlier }
+import sim
+import tasks
+import ./fresh { is_close }
 
 fn apart(a: F64, b: F64) -> F64 { (a - b).abs() }
 
@@ -194,4 +197,51 @@ test "measuring an item's list again doesn't rescore it if its neighbors are the
   // The last of these removals leaves 0 without enough links.
   for at in reverse 0..4 { _ = detector.remove(far[at], apart) }
   expect detector.rescored() == [far[4]]
+}
+
+test "a distance of -0 makes duplicates" {
+  var detector = Detector<F64>.new(1)
+  ids = [5.0, 5.0, 9.0].map(reading => {
+    detector.insert(reading, (a, b) => if a == b { -0.0 } else { apart(a, b) })
+  })
+
+  expect detector.duplicates_of(ids[0]) == [ids[1]] and scores(detector, ids) == [1.0, 1.0, 2.0]
+}
+
+test "an invalid distance says what it was" {
+  var detector = Detector<F64>.new(1)
+  _ = detector.insert(0.0, apart)
+  text = "{detector.insert(1.0, (_, _) => -1.5).number}" catch InvalidDistance(e) { "{e}" }
+  expect text == "a distance has to be finite and at least 0, but one was -1.5"
+}
+
+test "the largest Size serves as no limit" {
+  var detector = Detector<F64>.new(2)
+  ids = insert_all(edit detector, [0.0, 1.0, 3.0, 10.0])
+  all = detector.outliers(Size.largest())
+  expect all.map(outlier => outlier.id) == [ids[3], ids[1], ids[0], ids[2]]
+  for at, score in [44.0 / 15.0, 6.0 / 5.0, 11.0 / 12.0, 11.0 / 12.0] {
+    expect is_close(all[at].score, score)
+  }
+}
+
+test "a ranking panics if its limit or its lowest score is out of range" {
+  var detector = Detector<F64>.new(2)
+  _ = insert_all(edit detector, [0.0, 1.0, 3.0, 10.0])
+  (limit, min_score) =
+    each((-1, 0.0), (Size.largest() + 1, 0.0), (1, -1.0), (1, F64.infinity()), (1, 0.0 / 0.0))
+  sim.allow_panics(1)
+  expect tasks.isolated(() => detector.outliers(limit, min_score).size) fails tasks.StopReport {
+    reason: :panic,
+    ..,
+  }
+}
+
+test "a k below 1 panics" {
+  k = each(0, -1)
+  sim.allow_panics(1)
+  expect tasks.isolated(() => Detector<F64>.new(k).size()) fails tasks.StopReport {
+    reason: :panic,
+    ..,
+  }
 }

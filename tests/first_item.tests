@@ -1,6 +1,6 @@
 // An empty detector has nothing else to measure a newcomer against, so it uses the newcomer itself.
 
-import lof { Detector, InvalidDistance }
+import lof { Checked, Detector, InvalidDistance, Report }
 import ./fresh { is_close }
 
 const nan = 0.0 / 0.0
@@ -124,4 +124,12 @@ test "an item that only fails against others gets in first, and comes out withou
   }
 
   expect detector.insert(8.0, all_but_7).number == 1
+}
+
+test "an empty detector measures each item of a list against itself" {
+  var calls = List<(F64, F64)>()
+  top = Detector<F64>.new(2).check_list([4.0, 9.0, 4.0], 2, (a, b) => recorded(a, b, edit calls))
+  expect calls == [(4.0, 4.0), (9.0, 9.0), (4.0, 4.0)]
+  alone = Report { score: 1.0, neighbors: [] }
+  expect top == [Checked { position: 0, report: alone }, Checked { position: 1, report: alone }]
 }

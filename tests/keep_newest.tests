@@ -181,3 +181,34 @@ test "the items that stay get their scores without the files of those that go" {
     expect detector.score(ids[4 + at]) is some(score) and is_close(score, expected)
   }
 }
+
+fn no_route(_a: F64, _b: F64) -> F64 { fail NoRoute {} }
+
+test "a removal fails alike by id and by age, and can be made once the function works" {
+  var detector = Detector<F64>.new(1)
+  ids = insert_all(edit detector, [7.0, 0.0, 1.0, 3.0, 15.0, 16.0])
+
+  // This uses up the spare in 15's list, so removing 7 has to measure.
+  _ = detector.remove(ids[5], apart)
+  expect detector.remove(ids[0], no_route) fails NoRoute {}
+  expect detector.keep_newest(4, no_route) fails NoRoute {}
+  expect ids.filter_map(id => detector.score(id)) == [2.0, 1.0, 1.0, 2.0, 2.0]
+  expect detector.rescored() == [ids[4]]
+
+  expect detector.keep_newest(4, apart) == [Dropped { id: ids[0], item: 7.0 }]
+  expect ids.filter_map(id => detector.score(id)) == [1.0, 1.0, 2.0, 6.0]
+  expect detector.rescored() == [ids[4]]
+  expect detector.remove(ids[0], no_route) is none and detector.rescored() == [ids[4]]
+}
+
+test "a duplicate that stays is measured by its own age, and not that of one that goes" {
+  var detector = Detector<F64>.new(1), calls = List<(F64, F64)>()
+  ids = insert_all(edit detector, [0.0, 1.0, 2.0, 9.0, 0.0])
+  _ = detector.keep_newest(2, (a, b) => {
+    calls.push((a, b))
+    apart(a, b)
+  })
+
+  expect not calls.is_empty() and calls.all(pair => pair == (9.0, 0.0))
+  expect ids.filter_map(id => detector.score(id)) == [1.0, 1.0]
+}

@@ -135,3 +135,10 @@ test "a smallest distance that's negative, infinite or NaN panics" {
     ..,
   }
 }
+
+test "README.md's readings have one outlier, which scores 11.7" {
+  var detector = Detector<F64>.new(2, smallest_distance: 0.1)
+  ids = insert_all(edit detector, [1.0, 1.1, 1.2, 1.3, 100.0, 120.0, 140.0, 160.0, 3.0])
+  top = detector.outliers(5, min_score: 1.5)
+  expect top.map(outlier => (outlier.id, outlier.score.to_fixed(1))) == [(ids[8], "11.7")]
+}
