@@ -8,10 +8,15 @@
 // Give every edit and check of a detector the same distance function. It has to be symmetric, and
 // items at distance 0, which are called duplicates, have to be equally far from everything else. It
 // doesn't have to obey the triangle inequality.
+//
+// is_lawful, Detector.is_measured_by and Detector.has_report are public only for proofs. They're
+// spec functions, so a program can't call them.
 
 pub module
 
-part proofs/dropping, proofs/measuring, proofs/screening
+// The spec functions that the claims below name, and the lemmas that prove them.
+part src/proofs/detector/items, src/proofs/detector/measuring, src/proofs/detector/removing
+part src/proofs/detector/reports, src/proofs/detector/screening
 
 import ./src/definition
 import ./src/forecast { Forecast }
@@ -97,19 +102,6 @@ pub type Detector<T: Owned> {
   claim every site, entry in @groups { (entry?.size() else 0) == @sites.counts[site] }
   claim is_indexed(@groups, @site_of)
 
-// site_of has just the items that are in the groups.
-spec fn is_indexed<T: Owned>(groups: [Group<T>?], site_of: Map<Id, Site>) -> Bool {
-  every site: Site {
-    every number: Size {
-      (item_at(groups, site, number) is not none) == (site_of.get(Id { number }) == site)
-    }
-  }
-}
-
-spec fn item_at<T: Owned>(groups: [Group<T>?], site: Site, number: Size) -> read T? {
-  if site < groups.size { groups[site]?.get(number) } else { none }
-}
-
 // Each item will be compared with its k nearest items, and any that tie with the last of those.
 //
 // smallest_distance is the smallest difference that matters, such as a sensor's resolution. In an
@@ -155,21 +147,6 @@ pub fn Detector.insert<T: Owned, E>(
   id
 }
 
-// The item's distance to itself is a finite number, which may be negative.
-spec fn can_be_first<T: Owned, E>(item: T, distance: fn(T, T) -> F64 fails E) -> Bool {
-  distance(item, item) returns found and found.is_finite()
-}
-
-// The item is there under the next id, and no other item has changed.
-spec fn Detector.has_gained(self, before: Detector<T>, id: Id, item: T) -> Bool {
-  id.number == before.inserted
-    and @inserted == before.inserted + 1
-    and @site_of.has(id)
-    and @size() == before.size() + 1
-    and identical(@get(id), item)
-    and @has_same_others(before, id)
-}
-
 // Adds an item that has been measured.
 fn Detector.add(edit self, take item: T, links: [Link]) -> Id {
   proved require @sites.graph.is_covered_by(links, [])
@@ -194,13 +171,6 @@ fn Detector.add(edit self, take item: T, links: [Link]) -> Id {
   @site_of[id] = site
   @by_age.push_back(id)
   id
-}
-
-// The report is what explain gives for this item, to the last digit.
-pub spec fn Detector.has_report(self, id: Id, report: Report) -> Bool {
-  if @explain(id) returns explained {
-    explained?.score == report.score and explained?.neighbors == report.neighbors
-  }
 }
 
 // Returns the score and neighbors that an item would have if it were inserted now, to the last
@@ -262,35 +232,6 @@ pub fn Detector.check_list<T: Owned, E>(
 
   keep_oddest(edit oddest, limit)
   oddest
-}
-
-// The entry has the report that `check` gives for the item at its position.
-spec fn Detector.is_entry_for<T: Owned, E>(
-  self,
-  entry: Checked,
-  items: [T],
-  distance: fn(T, T) -> F64 fails E,
-) -> Bool {
-  entry.position < items.size
-    and @check(items[entry.position], distance) returns report
-    and identical(report, entry.report)
-}
-
-spec fn is_ranked(entries: [Checked]) -> Bool {
-  every j in 0..entries.size {
-    every i in 0..j {
-      ranking.belongs_above(entries[i].candidate(), entries[j].candidate())
-    }
-  }
-}
-
-// It's among the entries, or enough of them rank above it.
-spec fn is_accounted_for(one: Candidate, entries: [Checked], limit: Size) -> Bool {
-  entries.any(entry => entry.candidate() == one) or count_above(one, entries) >= limit
-}
-
-spec fn count_above(one: Candidate, entries: [Checked]) -> Int {
-  entries.count(entry => ranking.belongs_above(entry.candidate(), one))
 }
 
 fn keep_oddest(edit entries: List<Checked>, limit: Size) {
@@ -454,24 +395,6 @@ pub fn Detector.keep_newest<T: Owned, E>(
   dropped
 }
 
-// These items have gone, and nothing else has changed. Each is older than the next, and than every
-// item that's still here.
-spec fn Detector.has_dropped(self, before: Detector<T>, dropped: [Dropped<T>]) -> Bool {
-  @inserted == before.inserted
-    and @sites.has_same_settings(before.sites)
-    and @size() + dropped.size == before.size()
-    and (every gone in dropped { identical(before.get(gone.id), gone.item) })
-    and (every j in 0..dropped.size {
-      every i in 0..j { dropped[i].id.number < dropped[j].id.number }
-    })
-    and (every gone in dropped {
-      every id, _ in @site_of { gone.id.number < id.number }
-    })
-    and every id: Id {
-      dropped.any(gone => gone.id == id) or identical(@get(id), before.get(id))
-    }
-}
-
 // How many items each of these items' sites would have left, and which of them would have none.
 fn Detector.counts_without(self, ids: [Id]) -> (Map<Site, Size>, Set<Site>) {
   claim every site, _ in result.0 { @sites.graph.has(site) }
@@ -514,12 +437,6 @@ fn take_all<T: Owned>(
   }
 
   dropped
-}
-
-// k and the smallest distance are as they were, and so is every item but this one.
-spec fn Detector.has_same_others(self, before: Detector<T>, id: Id) -> Bool {
-  @sites.has_same_settings(before.sites)
-    and every other: Id { other == id or identical(@get(other), before.get(other)) }
 }
 
 // Returns none if the item has been removed, as do the other methods that take an id.
@@ -592,10 +509,6 @@ fn Detector.candidates(self, min_score: Score) -> List<Candidate> {
   candidates
 }
 
-spec fn is_above(shown: Outlier, id: Id, score: Score) -> Bool {
-  shown.score > score or (shown.score == score and shown.id.number < id.number)
-}
-
 // Returns what outliers would say about one item.
 pub fn Detector.explain(self, id: Id) -> Outlier? {
   claim (result is not none) == @site_of.has(id)
@@ -612,22 +525,6 @@ fn in_order(take neighbors: List<Neighbor>) -> List<Neighbor> {
 
   neighbors.sort_by(neighbor => (-neighbor.density_ratio, neighbor.distance, neighbor.id))
   neighbors
-}
-
-// No distance is NaN, which has no place in the order.
-spec fn are_measured(neighbors: [Neighbor]) -> Bool {
-  every neighbor in neighbors { not neighbor.distance.is_nan() }
-}
-
-spec fn is_arranged(shown: [Neighbor], neighbors: [Neighbor]) -> Bool {
-  is_permutation(shown, neighbors)
-    and every i in 1..shown.size { is_in_order(shown[i - 1], shown[i]) }
-}
-
-// The greatest density ratio goes first, then the nearest, and then the oldest.
-spec fn is_in_order(a: Neighbor, b: Neighbor) -> Bool {
-  if a.density_ratio != b.density_ratio { return a.density_ratio > b.density_ratio }
-  if a.distance != b.distance { a.distance < b.distance } else { a.id.number <= b.id.number }
 }
 
 // The neighbors that an item's score was worked out from, with the ratios that it's the mean of.
@@ -735,15 +632,6 @@ fn Detector.stand_ins(self, leaving: Set<Site>, first_kept: Size) -> List<StandI
   }
 
   found
-}
-
-// There's one for each site that stays.
-spec fn Detector.are_stand_ins(self, found: [StandIn], leaving: Set<Site>) -> Bool {
-  found.all_distinct(one => one.site)
-    and (every one in found { item_at(@groups, one.site, one.number) is not none })
-    and every site: Site {
-      found.any(one => one.site == site) == (@sites.graph.has(site) and not leaving.has(site))
-    }
 }
 
 // Finds a site's nearest sites again, among those that stay.

@@ -8,19 +8,17 @@ spec fn answer<T: Owned, E>(distance: fn(T, T) -> F64 fails E, a: T, b: T) -> Di
   none
 }
 
+// The item's distance to itself is a finite number, which may be negative.
+spec fn can_be_first<T: Owned, E>(item: T, distance: fn(T, T) -> F64 fails E) -> Bool {
+  distance(item, item) returns found and found.is_finite()
+}
+
 spec fn Detector.between(self, from: Site, to: Site) -> F64 {
   @sites.graph.measured.between(from, to)
 }
 
-spec fn Detector.has_site(self, site: Site) -> Bool {
-  site < @groups.size and @groups[site] is not none
-}
-
-spec fn Detector.oldest_at(self, site: Site) -> Size {
-  if site < @groups.size { @groups[site]?.oldest.number else 0 } else { 0 }
-}
-
-// README.md's rules for a distance function.
+// README.md's rules for a distance function. This is only public so that claims in other modules,
+// such as proved.stet, can name it.
 pub spec fn is_lawful<T: Owned, E>(distance: fn(T, T) -> F64 fails E) -> Bool {
   (every a: T {
     every b: T { answer(distance, a, b) == answer(distance, b, a) }
@@ -35,7 +33,8 @@ pub spec fn is_lawful<T: Owned, E>(distance: fn(T, T) -> F64 fails E) -> Bool {
 }
 
 // Items share a site just if they're at distance 0. For any other two, the distance that's recorded
-// between their sites is the one that the function gives.
+// between their sites is the one that the function gives. Like is_lawful, this is only public for
+// claims.
 pub spec fn Detector.is_measured_by<T: Owned, E>(self, distance: fn(T, T) -> F64 fails E) -> Bool {
   every from: Site {
     every to: Site {

@@ -3,6 +3,14 @@
 
 part of lof
 
+// The report is what explain gives for this item, to the last digit. This is only public so that
+// claims in other modules, such as proved.stet, can name it.
+pub spec fn Detector.has_report(self, id: Id, report: Report) -> Bool {
+  if @explain(id) returns explained {
+    explained?.score == report.score and explained?.neighbors == report.neighbors
+  }
+}
+
 spec fn Detector.site_for(self, links: [Link]) -> Site {
   duplicate_site(links) else @sites.graph.next_site()
 }
@@ -79,30 +87,33 @@ proof fn a_report_comes_true<T: Owned>(
   }
 }
 
-proof fn there_is_one_arrangement(a: [Neighbor], b: [Neighbor], xs: [Neighbor], ys: [Neighbor]) {
-  require is_arranged(a, xs), is_arranged(b, ys), xs == ys, xs.all_distinct(near => near.id)
-
-  claim a == b
-
-  same_members_are_equal(a, b)
+// The entry has the report that `check` gives for the item at its position.
+spec fn Detector.is_entry_for<T: Owned, E>(
+  self,
+  entry: Checked,
+  items: [T],
+  distance: fn(T, T) -> F64 fails E,
+) -> Bool {
+  entry.position < items.size
+    and @check(items[entry.position], distance) returns report
+    and identical(report, entry.report)
 }
 
-spec fn is_strictly_in_order(shown: [Neighbor]) -> Bool {
-  every j in 0..shown.size {
-    every i in 0..j { not is_in_order(shown[j], shown[i]) }
+spec fn is_ranked(entries: [Checked]) -> Bool {
+  every j in 0..entries.size {
+    every i in 0..j {
+      ranking.belongs_above(entries[i].candidate(), entries[j].candidate())
+    }
   }
 }
 
-proof fn same_members_are_equal(a: [Neighbor], b: [Neighbor]) {
-  require is_strictly_in_order(a), is_strictly_in_order(b)
-  require every x in a { b.has(x) }, every y in b { a.has(y) }
+// It's among the entries, or enough of them rank above it.
+spec fn is_accounted_for(one: Candidate, entries: [Checked], limit: Size) -> Bool {
+  entries.any(entry => entry.candidate() == one) or count_above(one, entries) >= limit
+}
 
-  claim a == b
-
-  if a.size > 0 and b.size > 0 {
-    prove b.has(a[a.size - 1]) and a.has(b[b.size - 1])
-    same_members_are_equal(a[..a.size - 1], b[..b.size - 1])
-  }
+spec fn count_above(one: Candidate, entries: [Checked]) -> Int {
+  entries.count(entry => ranking.belongs_above(entry.candidate(), one))
 }
 
 proof fn the_first_account_for_as_much(entries: [Checked], ranked: [Checked], limit: Size) {

@@ -1,6 +1,33 @@
-// What has become of the groups and their index once some items have been taken out.
+// What a removal measures, and what it leaves of the groups and their index.
 
 part of lof
+
+// These items have gone, and nothing else has changed. Each is older than the next, and than every
+// item that's still here.
+spec fn Detector.has_dropped(self, before: Detector<T>, dropped: [Dropped<T>]) -> Bool {
+  @inserted == before.inserted
+    and @sites.has_same_settings(before.sites)
+    and @size() + dropped.size == before.size()
+    and (every gone in dropped { identical(before.get(gone.id), gone.item) })
+    and (every j in 0..dropped.size {
+      every i in 0..j { dropped[i].id.number < dropped[j].id.number }
+    })
+    and (every gone in dropped {
+      every id, _ in @site_of { gone.id.number < id.number }
+    })
+    and every id: Id {
+      dropped.any(gone => gone.id == id) or identical(@get(id), before.get(id))
+    }
+}
+
+// There's one for each site that stays.
+spec fn Detector.are_stand_ins(self, found: [StandIn], leaving: Set<Site>) -> Bool {
+  found.all_distinct(one => one.site)
+    and (every one in found { item_at(@groups, one.site, one.number) is not none })
+    and every site: Site {
+      found.any(one => one.site == site) == (@sites.graph.has(site) and not leaving.has(site))
+    }
+}
 
 spec fn number_at(site: Site, ids: [Id], site_of: Map<Id, Site>) -> Int {
   ids.count(id => site_of.get(id) == site)
