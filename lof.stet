@@ -31,6 +31,7 @@ import ./src/group { Group, take_out }
 import ./src/nearest { Link, Site, distance_to, has_no_repeats }
 import ./src/queue
 import ./src/ranking { Candidate }
+import ./src/removal { Removal }
 import ./src/scores { Scores }
 
 // How many items make a neighborhood. It's at least 1.
@@ -165,23 +166,10 @@ pub fn Detector.remove<T: Owned, E>(edit self, id: Id, distance: fn(T, T) -> F64
 
   claim if (old self).is_measured_by(distance) { @is_measured_by(distance) }
 
-  site = try @site_of.get(id)
-  if @sites.counts[site] > 1 {
-    @sites.set_count(site, @sites.counts[site] - 1)
-  } else {
-    leaving = Set.of([site])
-    refills = @refills_without(leaving, first_kept: 0, distance)
-    @sites.remove_items(Map.of_pairs([(site, 0)]), leaving, refills)
-    prove if (old self).is_measured_by(distance) {
-      @sites.graph.measured.is_same_as(old @sites.graph.measured)
-    }
-  }
-
-  item = take_out(edit @groups[site], id.number)
-  _ = @site_of.swap_remove(id)
-  queue.tidy(edit @by_age, @site_of)
-  proof if (old self).is_measured_by(distance) { removing(old self, self, distance) }
-  item
+  if not @site_of.has(id) { return none }
+  var dropped = @remove_all([id], distance)
+  gone = dropped.pop() else panic("one item was removed")
+  take gone.item
 }
 
 // Removes all but the `count` items that were inserted last, and returns those that it removed,
@@ -201,25 +189,9 @@ pub fn Detector.keep_newest<T: Owned, E>(
   claim if (old self).is_measured_by(distance) { @is_measured_by(distance) }
 
   if @size() <= count { return [] }
-
-  // In a pile, setting up a batch of one would take as long as the removal itself.
-  if @size() == count + 1 {
-    id = @by_age[0]
-    item = @remove(id, distance) else panic("the item is in the detector")
-    proof the_rest_are_newer(old self, self, id)
-    return [Dropped { id, item }]
-  }
-
   ids = queue.oldest(@by_age, @site_of, @size() - count)
-  (left, leaving) = @counts_without(ids)
-
-  // All of the measuring comes first, since it may fail.
-  refills = @refills_without(leaving, first_kept: ids[ids.size - 1].number + 1, distance)
-  @sites.remove_items(left, leaving, refills)
-  dropped = take_all(edit @groups, edit @site_of, ids)
-  queue.tidy(edit @by_age, @site_of)
+  dropped = @remove_all(ids, distance)
   proof the_oldest_have_gone(old self, self, ids, dropped)
-  proof if (old self).is_measured_by(distance) { removing(old self, self, distance) }
   dropped
 }
 

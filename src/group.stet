@@ -48,13 +48,13 @@ pub fn Group.oldest_apart_from(self, number: Size) -> Size {
   if number == @oldest.number { @queue[0] } else { @oldest.number }
 }
 
-// The oldest item whose number is at least this. There has to be one.
-pub fn Group.oldest_from(self, number: Size) -> Size {
-  claim @has(result) and result >= number
+// The oldest item whose number doesn't run from first to last. There has to be one.
+pub fn Group.oldest_outside(self, first: Size, last: Size) -> Size {
+  claim @has(result) and (result < first or result > last)
 
-  if @oldest.number >= number { return @oldest.number }
+  if @oldest.number < first or @oldest.number > last { return @oldest.number }
   var at = 0
-  while @queue[at] < number or not @younger.has(@queue[at]) { at += 1 }
+  while @queue[at] <= last or not @younger.has(@queue[at]) { at += 1 }
   @queue[at]
 }
 

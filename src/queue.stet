@@ -39,11 +39,13 @@ pub fn oldest<K: Key + Ordered + Copy, V>(queue: Deque<K>, map: Map<K, V>, count
   }
 
   var keys = List<K>(), at = 0
+  keys.reserve(count)
   while keys.size < count {
     invariant every key in keys { map.has(key) and queue.items()[..at].has(key) }
     invariant every i in 0..at { keys.has(queue.items()[i]) or not map.has(queue.items()[i]) }
 
-    if map.has(queue[at]) { keys.push(queue[at]) }
+    // The first is always in the map, and is often the only one that's wanted.
+    if at == 0 or map.has(queue[at]) { keys.push(queue[at]) }
     at += 1
   }
 

@@ -15,6 +15,7 @@ import ./formula { Score, score_of, sparseness_of }
 import ./graph { Graph, Refill }
 import ./nearest { Distance, Link, NeighborCount, Site }
 import ./neighborhood { Neighborhood, count_at, is_neighborhood, neighborhood_of }
+import ./removal { Removal }
 
 // Each list has an entry for each site. A site that has been removed has a count of 0.
 pub type Scores {
@@ -153,30 +154,25 @@ pub fn Scores.set_count(edit self, site: Site, count: Size) {
   @repair(site, listers)
 }
 
-// Takes items from any number of sites, and repairs once. `left` has the new count of each of those
-// sites, and `leaving` has those whose count is 0.
-pub fn Scores.remove_items(
-  edit self,
-  left: Map<Site, Size>,
-  leaving: Set<Site>,
-  take refills: List<Refill>,
-) {
-  proved require @is_valid(), @graph.can_remove(leaving, refills)
-  proved require every site, _ in left { @graph.has(site) }
-  proved require every site: Site { leaving.has(site) == (left.get(site) == 0) }
+// Takes items from any number of sites, and repairs once.
+pub fn Scores.remove_items(edit self, removal: Removal, take refills: List<Refill>) {
+  proved require @is_valid(), @graph.can_remove(removal.leaving, refills)
+  proved require every site, _ in removal.left { @graph.has(site) }
 
   claim @is_valid() and @has_same_settings(old self) and @counts.size == old @counts.size
-  claim every site in 0..@counts.size { @counts[site] == (left.get(site) else (old @counts)[site]) }
+  claim every site in 0..@counts.size {
+    @counts[site] == (removal.left.get(site) else (old @counts)[site])
+  }
 
   claim if every refill in refills { (old @graph).agrees_with(refill) } {
     @graph.measured.is_same_as(old @graph.measured)
   }
 
-  var touched = @graph.with_listers(left.keys())
-  touched.retain(site => not leaving.has(site))
-  @graph.remove(leaving, refills)
+  var touched = @graph.with_listers(removal.left.keys())
+  touched.retain(site => not removal.leaving.has(site))
+  @graph.remove(removal.leaving, refills)
   spec removed = self
-  for site, count in left {
+  for site, count in removal.left {
     invariant identical(self, Scores {
       ..removed,
       counts: @counts,
@@ -190,13 +186,13 @@ pub fn Scores.remove_items(
         == if _rest.has(other) {
           (old @counts)[other]
         } else {
-          left.get(other) else (old @counts)[other]
+          removal.left.get(other) else (old @counts)[other]
         }
     }
 
     invariant every other in 0..@counts.size {
       @radii[other] == @neighborhoods[other].radius
-        and (leaving.has(other) or @has_same_values(old self, other))
+        and (removal.leaving.has(other) or @has_same_values(old self, other))
     }
 
     @counts[site] = count
@@ -210,8 +206,8 @@ pub fn Scores.remove_items(
   prove every site: Site {
     if @graph.has(site) and not touched.has(site) { @is_untouched(old self, site) }
   } by {
-    prove not left.has(site) and not (old @graph).lists_any(site, left.keys())
-    prove not (old @graph).lists_any(site, leaving.keys())
+    prove not removal.left.has(site) and not (old @graph).lists_any(site, removal.left.keys())
+    prove not (old @graph).lists_any(site, removal.leaving.keys())
     prove identical(@graph.nearest[site], (old @graph).nearest[site])
   }
 
@@ -257,8 +253,11 @@ fn Scores.repair(edit self, edited: Site?, listers: [Site]) {
     proof step_1_adds_the_affected(old self, last, self, edited, site, last_stale, stale)
   }
 
-  unsure = stale.keys()
-  for at, site in unsure {
+  // Step 2 visits the sites that step 1 made stale. Those that it adds go after them in the set.
+  spec unsure = stale.keys()
+  unsure_count = stale.size
+  for at in 0..unsure_count {
+    invariant starts_with(stale, unsure)
     invariant @is_in_step_2(stale) and @has_same_inputs(old self)
     invariant every other in unsure { stale.has(other) }
     invariant every other: Site {
@@ -273,6 +272,7 @@ fn Scores.repair(edit self, edited: Site?, listers: [Site]) {
 
     spec last = self
     spec last_stale = stale
+    site = stale.key_at(at)
     @repair_sparseness(site, edit stale)
     proof step_2_adds_the_affected(old self, last, self, edited, site, last_stale, stale)
   }
@@ -323,7 +323,7 @@ fn Scores.repair_sparseness(edit self, site: Site, edit stale: Set<Site>) {
   proved require @is_in_step_2(stale), stale.has(site)
 
   claim @is_in_step_2(stale) and @has_same_inputs(old self)
-  claim stale.has_all(old stale)
+  claim stale.has_all(old stale) and starts_with(stale, (old stale).keys())
   claim every other: Site {
     @has_right_sparseness(other) == (other == site or (old self).has_right_sparseness(other))
   }
@@ -358,7 +358,11 @@ pub fn Scores.add_reverse_neighbors(self, site: Site, edit stale: Set<Site>) {
     stale.has(other) == ((old stale).has(other) or @sees(other, site))
   }
 
+  claim starts_with(stale, (old stale).keys())
+
   for link in @graph.listed_by[site] {
+    invariant starts_with(stale, (old stale).keys())
+
     if link.distance <= @radii[link.site] { stale.add(link.site) }
   }
 }

@@ -43,23 +43,22 @@ fn Detector.links_to_newcomer<T: Owned, E>(
   links
 }
 
-// These sites are about to be removed, and so is every item whose number is below first_kept.
-fn Detector.refills_without<T: Owned, E>(
+// Measures a new list for each site that the removal would leave with too few links.
+fn Detector.refills_for<T: Owned, E>(
   self,
-  leaving: Set<Site>,
-  first_kept: Size,
+  removal: Removal,
   distance: fn(T, T) -> F64 fails E,
 ) -> List<Refill> fails InvalidDistance | E {
-  proved require every site in leaving { @sites.graph.has(site) }
+  proved require every site in removal.leaving { @sites.graph.has(site) }
 
-  claim if succeeds { @sites.graph.can_remove(leaving, result) }
+  claim if succeeds { @sites.graph.can_remove(removal.leaving, result) }
   claim if succeeds and @is_measured_by(distance) {
     every refill in result { @sites.graph.agrees_with(refill) }
   }
 
-  short = @sites.graph.short_without(leaving)
+  short = @sites.graph.short_without(removal.leaving)
   if short.is_empty() { return [] }
-  staying = @stand_ins(leaving, first_kept)
+  staying = @stand_ins(removal)
 
   // This isn't a `map`, since the proof can't follow one whose function has effects.
   var refills = List<Refill>()
@@ -67,7 +66,7 @@ fn Detector.refills_without<T: Owned, E>(
     invariant refills.size == at
     invariant every i in 0..at { refills[i].site == short[i] }
 
-    refills.push(@refill(@stand_in(site, first_kept), staying, proof_only(leaving), distance))
+    refills.push(@refill(@stand_in(site, removal), staying, proof_only(removal.leaving), distance))
   }
 
   refills
@@ -76,12 +75,12 @@ fn Detector.refills_without<T: Owned, E>(
 // The item that's measured for a site during a removal, which is the oldest that stays there.
 data StandIn { site: Site, number: Size }
 
-fn Detector.stand_in(self, site: Site, first_kept: Size) -> StandIn {
-  StandIn { site, number: @group_at(site).oldest_from(first_kept) }
+fn Detector.stand_in(self, site: Site, removal: Removal) -> StandIn {
+  StandIn { site, number: @group_at(site).oldest_outside(removal.first, removal.last) }
 }
 
-fn Detector.stand_ins(self, leaving: Set<Site>, first_kept: Size) -> List<StandIn> {
-  claim @are_stand_ins(result, leaving)
+fn Detector.stand_ins(self, removal: Removal) -> List<StandIn> {
+  claim @are_stand_ins(result, removal.leaving)
 
   var found = List<StandIn>()
   found.reserve(@sites.graph.in_use.size)
@@ -92,11 +91,11 @@ fn Detector.stand_ins(self, leaving: Set<Site>, first_kept: Size) -> List<StandI
     invariant every i in 0.._rest.entries().size { _rest.entries()[i].key == entries[done + i].key }
     invariant every site: Site {
       found.any(one => one.site == site)
-        == (entries[..done].any(seen => seen.key == site) and not leaving.has(site))
+        == (entries[..done].any(seen => seen.key == site) and not removal.leaving.has(site))
     }
 
     spec done += 1
-    if not leaving.has(entry.key) { found.push(@stand_in(entry.key, first_kept)) }
+    if not removal.leaving.has(entry.key) { found.push(@stand_in(entry.key, removal)) }
   }
 
   found

@@ -40,6 +40,11 @@ spec fn Scores.is_in_step_2(self, stale: Set<Site>) -> Bool {
   }
 }
 
+// These are the set's first sites, in its own order.
+spec fn starts_with(sites: Set<Site>, first: [Site]) -> Bool {
+  first.size <= sites.size and every i, site in first { sites.keys()[i] == site }
+}
+
 pub proof fn neighbors_are_seen(now: Scores, site: Site) {
   require now.is_well_formed(), now.graph.has(site), now.has_right_neighborhood(site)
 

@@ -81,21 +81,25 @@ spec fn are_taken<T: Owned>(
   }
 }
 
+// Just these items have gone, and `dropped` has them.
+spec fn Detector.has_removed(self, before: Detector<T>, ids: [Id], dropped: [Dropped<T>]) -> Bool {
+  @inserted == before.inserted
+    and @sites.has_same_settings(before.sites)
+    and has_lost(@groups, before.groups, ids, before.site_of)
+    and is_without(@site_of, before.site_of, ids)
+    and are_taken(dropped, ids, before.groups, before.site_of)
+}
+
 proof fn the_oldest_have_gone<T: Owned>(
   before: Detector<T>,
   now: Detector<T>,
   ids: [Id],
   dropped: [Dropped<T>],
 ) {
-  require now.inserted == before.inserted, now.sites.has_same_settings(before.sites)
-  require queue.is_rising(ids)
+  require now.has_removed(before, ids, dropped), queue.is_rising(ids)
   require every other, _ in before.site_of {
     ids.has(other) or every id in ids { id < other }
   }
-
-  require has_lost(now.groups, before.groups, ids, before.site_of)
-  require is_without(now.site_of, before.site_of, ids)
-  require are_taken(dropped, ids, before.groups, before.site_of)
 
   claim now.has_dropped(before, dropped)
 
@@ -106,12 +110,4 @@ proof fn the_oldest_have_gone<T: Owned>(
   prove every id: Id {
     if not ids.has(id) { identical(now.get(id), before.get(id)) }
   }
-}
-
-proof fn the_rest_are_newer<T: Owned>(before: Detector<T>, now: Detector<T>, gone: Id) {
-  require before.by_age.first() == gone,
-    not now.site_of.has(gone),
-    now.has_same_others(before, gone)
-
-  claim every id, _ in now.site_of { gone.number < id.number } by { prove before.site_of.has(id) }
 }
