@@ -77,17 +77,19 @@ pub spec fn Scores.has_right_score(self, site: Site) -> Bool {
       == defined_score(@sparseness[site], @neighborhoods[site].neighbors, @sparseness)
 }
 
-// An edit affects the site that it edits, a site whose neighborhood has changed, and a site that
+// An edit affects the sites that it edits, a site whose neighborhood has changed, and a site that
 // has a neighbor whose radius or sparseness has changed.
-spec fn Scores.is_affected(self, site: Site, before: Scores, edited: Site?) -> Bool {
-  edited == site or @neighborhoods.get(site) != before.neighborhoods.get(site) or any other: Site {
-    @sees(site, other)
-      and (value_at(@radii, other) != value_at(before.radii, other)
-        or sparseness_at(@sparseness, other) != sparseness_at(before.sparseness, other))
-  }
+spec fn Scores.is_affected(self, site: Site, before: Scores, edited: [Site]) -> Bool {
+  edited.has(site)
+    or @neighborhoods.get(site) != before.neighborhoods.get(site)
+    or any other: Site {
+      @sees(site, other)
+        and (value_at(@radii, other) != value_at(before.radii, other)
+          or sparseness_at(@sparseness, other) != sparseness_at(before.sparseness, other))
+    }
 }
 
-spec fn Scores.all_are_affected(self, sites: Set<Site>, before: Scores, edited: Site?) -> Bool {
+spec fn Scores.all_are_affected(self, sites: Set<Site>, before: Scores, edited: [Site]) -> Bool {
   every site in sites { @is_affected(site, before, edited) }
 }
 
@@ -134,8 +136,8 @@ pub fn Scores.add_site(edit self, links: [Link]) -> Site {
   @scores.grow_to(site + 1, 1.0)
   @counts[site] = 1
   listers = @graph.listers(site)
-  proof the_rest_carries_over(old self, self, site, listers)
-  @repair(site, listers)
+  proof the_rest_carries_over(old self, self, [site], listers)
+  @repair([site], listers)
   site
 }
 
@@ -150,8 +152,8 @@ pub fn Scores.set_count(edit self, site: Site, count: Size) {
   listers = @graph.listers(site)
 
   // Only this site and its listers can have a wrong neighborhood now.
-  proof the_rest_carries_over(old self, self, site, listers)
-  @repair(site, listers)
+  proof the_rest_carries_over(old self, self, [site], listers)
+  @repair([site], listers)
 }
 
 // Takes items from any number of sites, and repairs once.
@@ -168,8 +170,10 @@ pub fn Scores.remove_items(edit self, removal: Removal, take refills: List<Refil
     @graph.measured.is_same_as(old @graph.measured)
   }
 
-  var touched = @graph.with_listers(removal.left.keys())
-  touched.retain(site => not removal.leaving.has(site))
+  var edited = removal.left.keys()
+  var listers = @graph.with_listers(edited)
+  edited.retain(site => not removal.leaving.has(site))
+  listers.retain(site => not removal.left.has(site))
   @graph.remove(removal.leaving, refills)
   spec removed = self
   for site, count in removal.left {
@@ -204,22 +208,25 @@ pub fn Scores.remove_items(edit self, removal: Removal, take refills: List<Refil
 
   prove @is_well_formed()
   prove every site: Site {
-    if @graph.has(site) and not touched.has(site) { @is_untouched(old self, site) }
+    if @graph.has(site) and not edited.has(site) and not listers.has(site) {
+      @is_untouched(old self, site)
+    }
   } by {
     prove not removal.left.has(site) and not (old @graph).lists_any(site, removal.left.keys())
     prove not (old @graph).lists_any(site, removal.leaving.keys())
     prove identical(@graph.nearest[site], (old @graph).nearest[site])
   }
 
-  proof the_rest_carries_over(old self, self, none, touched)
-  @repair(none, touched)
+  proof the_rest_carries_over(old self, self, edited, listers)
+  @repair(edited, listers)
 }
 
-// edited is a site that gained or lost an item, and is rescored in any case. listers are the other
-// sites whose neighborhoods may be wrong.
-fn Scores.repair(edit self, edited: Site?, listers: [Site]) {
+// The edited sites gained or lost items and are still here, so they're rescored in any case. The
+// listers are the other sites whose lists the edit reached, so their neighborhoods may be wrong.
+fn Scores.repair(edit self, edited: [Site], listers: [Site]) {
   proved require @can_be_repaired(edited, listers)
-  proved require listers.all_distinct(site => site), every site in listers { edited != site }
+  proved require edited.all_distinct(site => site), listers.all_distinct(site => site)
+  proved require every site in listers { not edited.has(site) }
 
   claim @is_valid() and @has_same_inputs(old self)
 
@@ -229,29 +236,9 @@ fn Scores.repair(edit self, edited: Site?, listers: [Site]) {
     @rescored.has(site) or identical(@scores[site], (old @scores)[site])
   }
 
-  var stale = Set<Site>()
-  if edited is some(site) {
-    stale.add(site)
-    spec first_stale = stale
-    @repair_neighborhood(site, edit stale)
-    proof step_1_adds_the_affected(old self, old self, self, edited, site, first_stale, stale)
-  }
-
-  for at, site in listers {
-    invariant @is_in_step_1(stale) and @has_same_inputs(old self)
-    invariant every other: Site {
-      if @graph.has(other) { @has_right_neighborhood(other) or listers[at..].has(other) }
-    }
-
-    // Each site is repaired once, so a change that made a site stale is never undone.
-    invariant @all_are_affected(stale, old self, edited)
-    invariant every i in at..listers.size { @has_same_neighborhood(old self, listers[i]) }
-
-    spec last = self
-    spec last_stale = stale
-    @repair_neighborhood(site, edit stale)
-    proof step_1_adds_the_affected(old self, last, self, edited, site, last_stale, stale)
-  }
+  var stale = Set.of(edited)
+  @repair_neighborhoods(edited, edit stale, proof_only(old self), proof_only(edited))
+  @repair_neighborhoods(listers, edit stale, proof_only(old self), proof_only(edited))
 
   // Step 2 visits the sites that step 1 made stale. Those that it adds go after them in the set.
   spec unsure = stale.keys()
@@ -264,7 +251,7 @@ fn Scores.repair(edit self, edited: Site?, listers: [Site]) {
       if @graph.has(other) { @has_right_sparseness(other) or unsure[at..].has(other) }
     }
 
-    // The same goes for this step.
+    // Each site is repaired once here too, so a change that made a site stale is never undone.
     invariant @all_are_affected(stale, old self, edited)
     invariant every i in at..unsure.size {
       identical(@sparseness[unsure[i]], (old @sparseness)[unsure[i]])
@@ -279,6 +266,34 @@ fn Scores.repair(edit self, edited: Site?, listers: [Site]) {
 
   @rescore(stale)
   @rescored = stale
+}
+
+// Step 1, for these sites. Proofs are also given the scores as they were before the repair, and the
+// edited sites.
+inline fn Scores.repair_neighborhoods(
+  edit self,
+  sites: [Site],
+  edit stale: Set<Site>,
+  before: ProofOnly<Scores>,
+  edited: ProofOnly<List<Site>>,
+) {
+  proved require @is_in_step_1(stale), @all_are_affected(stale, before, edited)
+  proved require sites.all_distinct(site => site)
+  proved require every site in sites { @graph.has(site) and @has_same_neighborhood(before, site) }
+
+  claim @is_in_step_1(stale) and @all_are_affected(stale, before, edited)
+  claim @has_mended(old self, sites)
+
+  for at, site in sites {
+    // Each site is repaired once, so a change that made a site stale is never undone.
+    invariant @is_in_step_1(stale) and @all_are_affected(stale, before, edited)
+    invariant @has_mended(old self, sites[..at])
+
+    spec last = self
+    spec last_stale = stale
+    @repair_neighborhood(site, edit stale)
+    proof step_1_adds_the_affected(before, last, self, edited, site, last_stale, stale)
+  }
 }
 
 fn Scores.repair_neighborhood(edit self, site: Site, edit stale: Set<Site>) {

@@ -8,12 +8,12 @@ spec fn Scores.has_same_inputs(self, before: Scores) -> Bool {
     and @has_same_settings(before)
 }
 
-spec fn Scores.can_be_repaired(self, edited: Site?, listers: [Site]) -> Bool {
+spec fn Scores.can_be_repaired(self, edited: [Site], listers: [Site]) -> Bool {
   @is_well_formed()
-    and (if edited is some(site) { @graph.has(site) } else { true })
+    and (every site in edited { @graph.has(site) })
     and (every site in listers { @graph.has(site) })
     and every site: Site {
-      if @graph.has(site) and edited != site {
+      if @graph.has(site) and not edited.has(site) {
         if @has_right_neighborhood(site) {
           @has_right_sparseness(site) and @has_right_score(site)
         } else {
@@ -54,20 +54,20 @@ pub proof fn neighbors_are_seen(now: Scores, site: Site) {
 }
 
 // Some sites have come, gone or changed their counts, and nothing has been repaired yet.
-spec fn Scores.is_edited_from(self, before: Scores, edited: Site?, touched: [Site]) -> Bool {
+spec fn Scores.is_edited_from(self, before: Scores, edited: [Site], listers: [Site]) -> Bool {
   before.is_valid()
     and @is_well_formed()
     and @has_same_settings(before)
-    and (if edited is some(site) { @graph.has(site) })
-    and (every site in touched { @graph.has(site) })
+    and (every site in edited { @graph.has(site) })
+    and (every site in listers { @graph.has(site) })
     and (every site: Site {
-      if @graph.has(site) { edited == site or before.graph.has(site) }
+      if @graph.has(site) { edited.has(site) or before.graph.has(site) }
     })
     and (every site: Site {
       if @graph.has(site) and before.graph.has(site) { @has_same_values(before, site) }
     })
     and every site: Site {
-      if @graph.has(site) and edited != site and not touched.has(site) {
+      if @graph.has(site) and not edited.has(site) and not listers.has(site) {
         @is_untouched(before, site)
       }
     }
@@ -91,13 +91,13 @@ spec fn Scores.is_untouched(self, before: Scores, site: Site) -> Bool {
     }
 }
 
-proof fn the_rest_carries_over(before: Scores, now: Scores, edited: Site?, touched: [Site]) {
-  require now.is_edited_from(before, edited, touched)
+proof fn the_rest_carries_over(before: Scores, now: Scores, edited: [Site], listers: [Site]) {
+  require now.is_edited_from(before, edited, listers)
 
-  claim now.can_be_repaired(edited, touched)
+  claim now.can_be_repaired(edited, listers)
 
   prove every other: Site {
-    if now.graph.has(other) and edited != other and not touched.has(other) {
+    if now.graph.has(other) and not edited.has(other) and not listers.has(other) {
       now.has_right_neighborhood(other)
     }
   } by {
@@ -105,7 +105,7 @@ proof fn the_rest_carries_over(before: Scores, now: Scores, edited: Site?, touch
   }
 
   prove every other: Site {
-    if now.graph.has(other) and edited != other and now.has_right_neighborhood(other) {
+    if now.graph.has(other) and not edited.has(other) and now.has_right_neighborhood(other) {
       now.has_right_sparseness(other) and now.has_right_score(other)
     }
   } by {
@@ -161,6 +161,17 @@ proof fn values_carry_over(before: Scores, now: Scores, site: Site) {
 spec fn Scores.has_same_neighborhood(self, before: Scores, site: Site) -> Bool {
   identical(@neighborhoods.get(site), before.neighborhoods.get(site))
     and identical(value_at(@radii, site), value_at(before.radii, site))
+}
+
+// These sites have their right neighborhoods, and nothing else has changed.
+spec fn Scores.has_mended(self, before: Scores, sites: [Site]) -> Bool {
+  @has_same_inputs(before)
+    and identical(@sparseness, before.sparseness)
+    and identical(@scores, before.scores)
+    and every site: Site {
+      @has_right_neighborhood(site) == (sites.has(site) or before.has_right_neighborhood(site))
+        and (sites.has(site) or @has_same_neighborhood(before, site))
+    }
 }
 
 // All that repair_neighborhood does.
@@ -269,7 +280,7 @@ proof fn step_1_adds_the_affected(
   before: Scores,
   last: Scores,
   now: Scores,
-  edited: Site?,
+  edited: [Site],
   site: Site,
   last_stale: Set<Site>,
   stale: Set<Site>,
@@ -285,7 +296,7 @@ proof fn step_2_adds_the_affected(
   before: Scores,
   last: Scores,
   now: Scores,
-  edited: Site?,
+  edited: [Site],
   site: Site,
   last_stale: Set<Site>,
   stale: Set<Site>,
