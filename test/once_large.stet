@@ -1,5 +1,8 @@
 // Times a detector that has been cut down from 20,000 items to 100, against one that only ever had
 // those 100. It fails if their scores differ, or if the first takes more than twice as long.
+//
+// This is a program, because it needs an optimized build and a real clock, which a test in tests/
+// doesn't have. It's in test/ because that's where `stet test --scripts` looks for programs to run.
 
 import lof { Detector, Id }
 import random

@@ -4,8 +4,7 @@
 import lof { Detector }
 import random
 import tasks { Limits }
-
-fn apart(a: F64, b: F64) -> F64 { (a - b).abs() }
+import ./helpers { apart }
 
 test "a window slides over a stuck reading without moving all of its duplicates" {
   left = tasks.isolated(limits: Limits { cpu: :total(1s) }, () => {

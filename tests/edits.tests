@@ -3,7 +3,8 @@
 
 import lof { Detector, Dropped, Id, Neighbor, Outlier, Report }
 import random
-import ./fresh { Fresh, is_close }
+import ./fresh { Fresh }
+import ./helpers { is_close }
 
 data Point { x: Int, y: Int }
 
@@ -141,7 +142,7 @@ fn Trial.check(edit self) {
   expect @detector.size() == @ids.size
   for at, id in @ids {
     expect @detector.get(id) == @items[at]
-    expect @detector.score(id) is some(score) and is_close(score, expected.scores[at])
+    expect is_close(@detector.score(id), expected.scores[at])
   }
 
   ranked = @detector.outliers(@ids.size + 1)
@@ -456,7 +457,7 @@ test "a distance that rounds differently in each direction gives the same scores
 
   pairs = ids.filter_map(id => (id, direct.insert(try edited.get(id), lopsided)))
   for (id, twin) in pairs {
-    expect (edited.score(id), direct.score(twin)) is (some(a), some(b)) and is_close(a, b)
+    expect direct.score(twin) is some(expected) and is_close(edited.score(id), expected)
   }
 }
 
@@ -524,8 +525,6 @@ test "a refill measures each pair in the same direction as insert did" {
 
     ages = List.filled_by(items.size, age => age)
     expected = fresh.calculate(ages, k, 0.0, (a, b) => lopsided(items[min(a, b)], items[max(a, b)]))
-    for age, id in ids {
-      expect detector.score(id) is some(score) and is_close(score, expected.scores[age])
-    }
+    for age, id in ids { expect is_close(detector.score(id), expected.scores[age]) }
   }
 }

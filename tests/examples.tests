@@ -1,30 +1,11 @@
-import lof { Detector, Id, InvalidDistance, Neighbor, Outlier }
+import lof { Detector, InvalidDistance, Neighbor, Outlier }
 import sim
 import tasks
-import ./fresh { is_close }
-
-fn apart(a: F64, b: F64) -> F64 { (a - b).abs() }
-
-fn insert_all(edit detector: Detector<F64>, readings: [F64]) -> List<Id> {
-  readings.map(reading => detector.insert(reading, apart))
-}
-
-fn scores(detector: Detector<F64>, ids: [Id]) -> List<F64> {
-  ids.filter_map(id => detector.score(id))
-}
-
-fn scores_of(readings: [F64], k: Int) -> List<F64> {
-  var detector = Detector<F64>.new(k)
-  ids = insert_all(edit detector, readings)
-  scores(detector, ids)
-}
-
-fn are_close(found: [F64], expected: [F64]) -> Bool {
-  found.size == expected.size and every i, x in found { (x - expected[i]).abs() <= 1e-4 }
-}
+import ./helpers { NoRoute, apart, insert_all, is_close, scores, scores_of }
 
 test "the example in scikit-learn's manual has the same scores" {
-  expect are_close(scores_of([-1.1, 0.2, 101.1, 0.3], 2), [0.9821, 1.0370, 73.3697, 0.9821])
+  expect scores_of([-1.1, 0.2, 101.1, 0.3], 2).map(score => score.to_fixed(4))
+    == ["0.9821", "1.0370", "73.3697", "0.9821"]
 }
 
 test "both items that tie at the edge count, in whatever order they came" {
@@ -45,7 +26,9 @@ test "a pile scores 1, and an item beside it scores more the farther it is" {
 test "scores don't depend on the unit, however small or large it is" {
   readings = [0.0, 0.0, 0.0, 1.0, 2.0, 4.0, 4.0, 9.0, 17.0]
   unit = each(1e-307, 1e-9, 1e307)
-  expect are_close(scores_of(readings.map(x => x * unit), 2), scores_of(readings, 2))
+  found = scores_of(readings.map(x => x * unit), 2)
+  expect found.size == readings.size
+  for at, score in scores_of(readings, 2) { expect is_close(found[at], score) }
 }
 
 test "distances at both ends of F64 give finite scores" {
@@ -103,8 +86,6 @@ test "a distance that's negative, infinite or NaN is refused" {
   expect detector.remove(ids[3], (_, _) => bad) fails InvalidDistance { .. }
   expect scores(detector, ids) == [1.0, 1.0, 2.0, 2.0, 2.0] and detector.size() == 5
 }
-
-data NoRoute {}
 
 test "the distance function's own failure reaches the caller" {
   var detector = Detector<F64>.new(1)

@@ -1,18 +1,9 @@
 // An empty detector has nothing else to measure a newcomer against, so it uses the newcomer itself.
 
 import lof { Checked, Detector, InvalidDistance, Report }
-import ./fresh { is_close }
+import ./helpers { NoRoute, apart, is_close, recorded }
 
 const nan = 0.0 / 0.0
-
-fn apart(a: F64, b: F64) -> F64 { (a - b).abs() }
-
-fn recorded(a: F64, b: F64, edit calls: List<(F64, F64)>) -> F64 {
-  calls.push((a, b))
-  apart(a, b)
-}
-
-data Unreadable {}
 
 test "a bad first reading is refused, and doesn't block the good ones" {
   var detector = Detector<F64>.new(10)
@@ -39,17 +30,17 @@ test "noise in an item's distance to itself is ignored" {
     detector.insert(reading, (a, b) => if a == b { -0.000001 } else { apart(a, b) })
   })
 
-  expect detector.score(ids[3]) is some(score) and is_close(score, 44.0 / 15.0)
+  expect is_close(detector.score(ids[3]), 44.0 / 15.0)
 }
 
 fn all_but_7(a: F64, b: F64) -> F64 {
-  if a == 7.0 or b == 7.0 { fail Unreadable {} }
+  if a == 7.0 or b == 7.0 { fail NoRoute {} }
   apart(a, b)
 }
 
 test "the distance function's own failure keeps a first item out" {
   var detector = Detector<F64>.new(2)
-  expect detector.insert(7.0, all_but_7) fails Unreadable {}
+  expect detector.insert(7.0, all_but_7) fails NoRoute {}
   expect detector.insert(8.0, all_but_7).number == 0
 }
 
@@ -59,7 +50,7 @@ type Call = insert | offer | check | check_list
 fn Call.make(
   self,
   edit detector: Detector<F64>,
-  distance: fn(F64, F64) -> F64 fails Unreadable,
+  distance: fn(F64, F64) -> F64 fails NoRoute,
 ) -> F64? {
   match self {
     :insert => {
@@ -97,11 +88,11 @@ test "an empty detector takes a newcomer just if its distance to itself is finit
   var detector = start, calls = List<(F64, F64)>()
   score = call.make(edit detector, (a, b) => {
     calls.push((a, b))
-    answer else fail Unreadable {}
+    answer else fail NoRoute {}
   }) catch e {
     match e {
       InvalidDistance(refused) => { expect refused.distance.bits() == answer?.bits() }
-      Unreadable(_) => { expect answer is none }
+      NoRoute(_) => { expect answer is none }
     }
 
     expect detector.size() == 0 and detector.rescored().is_empty()
@@ -116,7 +107,7 @@ test "an empty detector takes a newcomer just if its distance to itself is finit
 test "an item that only fails against others gets in first, and comes out without being measured" {
   var detector = Detector<F64>.new(10)
   first = detector.insert(7.0, (a, b) => if a == b { 0.0 } else { all_but_7(a, b) })
-  expect detector.insert(8.0, all_but_7) fails Unreadable {}
+  expect detector.insert(8.0, all_but_7) fails NoRoute {}
   if each(true, false) {
     expect detector.remove(first, all_but_7) == 7.0
   } else {

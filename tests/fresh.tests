@@ -51,5 +51,3 @@ fn average(values: [F64]) -> F64 {
   for value in values { total += value }
   total / F64(values.size)
 }
-
-pub fn is_close(found: F64, expected: F64) -> Bool { (found - expected).abs() <= 1e-12 * expected }

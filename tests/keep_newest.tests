@@ -3,26 +3,14 @@
 import lof { Detector, Dropped, Id, InvalidDistance }
 import sim
 import tasks
-import ./fresh { is_close }
-
-fn apart(a: F64, b: F64) -> F64 { (a - b).abs() }
-
-fn insert_all(edit detector: Detector<F64>, readings: [F64]) -> List<Id> {
-  readings.map(reading => detector.insert(reading, apart))
-}
-
-fn scores_about(detector: Detector<F64>, id: Id, expected: F64) -> Bool {
-  detector.score(id) is some(score) and is_close(score, expected)
-}
-
-data NoRoute {}
+import ./helpers { NoRoute, Sample, apart, insert_all, is_close, recorded, samples_apart, scores }
 
 test "an old item no longer makes a new one look ordinary" {
   var detector = Detector<F64>.new(2)
   ids = insert_all(edit detector, [11.0, 0.0, 1.0, 3.0, 10.0])
-  expect scores_about(detector, ids[4], 2.0)
+  expect is_close(detector.score(ids[4]), 2.0)
   expect detector.keep_newest(4, apart) == [Dropped { id: ids[0], item: 11.0 }]
-  expect scores_about(detector, ids[4], 44.0 / 15.0)
+  expect is_close(detector.score(ids[4]), 44.0 / 15.0)
   expect detector.get(ids[0]) is none and detector.score(ids[0]) is none
 }
 
@@ -31,7 +19,8 @@ test "several items are dropped oldest first" {
   ids = insert_all(edit detector, [90.0, 80.0, 0.0, 10.0, 11.0, 30.0, 12.0])
   expect detector.keep_newest(5, apart)
     == [Dropped { id: ids[0], item: 90.0 }, Dropped { id: ids[1], item: 80.0 }]
-  expect scores_about(detector, ids[6], 7.0 / 8.0) and scores_about(detector, ids[2], 49.0 / 8.0)
+  expect is_close(detector.score(ids[6]), 7.0 / 8.0)
+    and is_close(detector.score(ids[2]), 49.0 / 8.0)
 }
 
 test "each duplicate has its own age" {
@@ -39,11 +28,11 @@ test "each duplicate has its own age" {
   ids = insert_all(edit detector, [5.0, 9.0, 5.0, 5.0, 5.0, 15.0])
   expect detector.keep_newest(4, apart)
     == [Dropped { id: ids[0], item: 5.0 }, Dropped { id: ids[1], item: 9.0 }]
-  expect scores_about(detector, ids[5], 1.5)
+  expect is_close(detector.score(ids[5]), 1.5)
   expect detector.explain(ids[5])?.neighbors.map(near => (near.id, near.count)) == [(ids[2], 3)]
 
   expect detector.keep_newest(3, apart) == [Dropped { id: ids[2], item: 5.0 }]
-  expect scores_about(detector, ids[5], 1.0)
+  expect is_close(detector.score(ids[5]), 1.0)
 }
 
 test "items that were removed by id don't count" {
@@ -136,10 +125,6 @@ test "a call drops nothing, whichever of its distances fails" {
   }
 }
 
-unique type Sample { reading: F64 }
-
-fn samples_apart(a: Sample, b: Sample) -> F64 { apart(a.reading, b.reading) }
-
 test "items that can't be copied are given back" {
   var detector = Detector<Sample>.new(1)
   for reading in [7.0, 8.0, 7.0, 9.0] { _ = detector.insert(Sample { reading }, samples_apart) }
@@ -178,7 +163,7 @@ test "the items that stay get their scores without the files of those that go" {
   dropped = detector.keep_newest(3, (a, b) => files_apart(a, b, 4))
   expect dropped.map(gone => gone.item.reading) == [14.0, 4.0, 1.0, 10.0]
   for at, expected in [39.0 / 44.0, 22.0 / 17.0, 39.0 / 44.0] {
-    expect detector.score(ids[4 + at]) is some(score) and is_close(score, expected)
+    expect is_close(detector.score(ids[4 + at]), expected)
   }
 }
 
@@ -192,11 +177,11 @@ test "a removal fails alike by id and by age, and can be made once the function 
   _ = detector.remove(ids[5], apart)
   expect detector.remove(ids[0], no_route) fails NoRoute {}
   expect detector.keep_newest(4, no_route) fails NoRoute {}
-  expect ids.filter_map(id => detector.score(id)) == [2.0, 1.0, 1.0, 2.0, 2.0]
+  expect scores(detector, ids) == [2.0, 1.0, 1.0, 2.0, 2.0]
   expect detector.rescored() == [ids[4]]
 
   expect detector.keep_newest(4, apart) == [Dropped { id: ids[0], item: 7.0 }]
-  expect ids.filter_map(id => detector.score(id)) == [1.0, 1.0, 2.0, 6.0]
+  expect scores(detector, ids) == [1.0, 1.0, 2.0, 6.0]
   expect detector.rescored() == [ids[4]]
   expect detector.remove(ids[0], no_route) is none and detector.rescored() == [ids[4]]
 }
@@ -204,11 +189,7 @@ test "a removal fails alike by id and by age, and can be made once the function 
 test "a duplicate that stays is measured by its own age, and not that of one that goes" {
   var detector = Detector<F64>.new(1), calls = List<(F64, F64)>()
   ids = insert_all(edit detector, [0.0, 1.0, 2.0, 9.0, 0.0])
-  _ = detector.keep_newest(2, (a, b) => {
-    calls.push((a, b))
-    apart(a, b)
-  })
-
+  _ = detector.keep_newest(2, (a, b) => recorded(a, b, edit calls))
   expect not calls.is_empty() and calls.all(pair => pair == (9.0, 0.0))
-  expect ids.filter_map(id => detector.score(id)) == [1.0, 1.0]
+  expect scores(detector, ids) == [1.0, 1.0]
 }

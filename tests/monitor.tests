@@ -2,21 +2,14 @@
 
 import lof { Detector }
 import random
-import ./fresh { is_close }
+import ./helpers { apart, holding, is_close }
 
 const k = 10
 const level = 3.0
-
-fn apart(a: F64, b: F64) -> F64 { (a - b).abs() }
-
-fn taught(readings: [F64]) -> Detector<F64> {
-  var detector = Detector<F64>.new(k, smallest_distance: 0.5)
-  for reading in readings { _ = detector.insert(reading, apart) }
-  detector
-}
+const smallest_distance = 0.5
 
 fn twenties_then_seventies(seventies: Size) -> Detector<F64> {
-  taught(List.filled(100 - seventies, 20.0) + List.filled(seventies, 70.0))
+  holding(List.filled(100 - seventies, 20.0) + List.filled(seventies, 70.0), k, smallest_distance).0
 }
 
 // Offers each reading and keeps the newest. Returns those that raised an alarm.
@@ -47,7 +40,7 @@ test "with one reading fewer or one more, the same fault always raises an alarm"
 }
 
 test "a wild reading also scores low while just k readings of an old level are left" {
-  var detector = taught(List.filled(989, 20.0) + List.filled(11, 70.0))
+  var detector = holding(List.filled(989, 20.0) + List.filled(11, 70.0), k, smallest_distance).0
   for twenties in reverse 0..989 {
     expect watch(edit detector, [70.0], kept: 1000) == []
     expect (detector.check(-110.0, apart).score < level) == (twenties == k)
@@ -56,7 +49,8 @@ test "a wild reading also scores low while just k readings of an old level are l
 
 // Four 20s and a 30, over and over.
 fn two_kinds(count: Size) -> Detector<F64> {
-  taught(List.filled_by(count, at => if at % 5 == 4 { 30.0 } else { 20.0 }))
+  readings = List.filled_by(count, at => if at % 5 == 4 { 30.0 } else { 20.0 })
+  holding(readings, k, smallest_distance).0
 }
 
 // Each is a 30 with a chance of one in five, and otherwise a 20.

@@ -5,11 +5,10 @@ import lof { Detector, Id }
 import random
 import sim
 import tasks { Limits }
+import ./helpers { apart }
 
 const most = 2000
 const kept = 12
-
-fn apart(a: F64, b: F64) -> F64 { (a - b).abs() }
 
 type Shape = scattered | rising | half_a_pile
 

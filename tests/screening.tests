@@ -4,20 +4,7 @@ import lof { Checked, Detector, Id, InvalidDistance, Neighbor, Report }
 import random
 import sim
 import tasks
-import ./fresh { is_close }
-
-fn apart(a: F64, b: F64) -> F64 { (a - b).abs() }
-
-fn recorded(a: F64, b: F64, edit calls: List<(F64, F64)>) -> F64 {
-  calls.push((a, b))
-  apart(a, b)
-}
-
-fn holding(readings: [F64], k: Int, smallest_distance: F64 = 0.0) -> (Detector<F64>, List<Id>) {
-  var detector = Detector<F64>.new(k, smallest_distance)
-  ids = readings.map(reading => detector.insert(reading, apart))
-  (detector, ids)
-}
+import ./helpers { NoRoute, Sample, apart, holding, is_close, recorded, samples_apart }
 
 fn report_of(detector: Detector<F64>, id: Id) -> Report {
   outlier = detector.explain(id) else panic("the item is in the detector")
@@ -92,8 +79,6 @@ test "a check narrows a pile's gap, and measures each distinct item once" {
 test "a check of an empty detector gives 1, with no neighbors" {
   expect Detector<F64>.new(2).check(7.0, apart) == Report { score: 1.0, neighbors: [] }
 }
-
-data NoRoute {}
 
 // Between 3 and 10, this gives `bad`, or fails if that's none.
 fn broken(a: F64, b: F64, bad: F64?) -> F64 {
@@ -196,10 +181,6 @@ test "a lasting shift is turned away until it has been inserted plainly" {
   expect detector.offer(70.5, 3.0, apart) is :let_in(_, _)
 }
 
-unique type Sample { reading: F64 }
-
-fn samples_apart(a: Sample, b: Sample) -> F64 { apart(a.reading, b.reading) }
-
 test "an item that can't be copied can be checked, turned away and offered again" {
   var detector = Detector<Sample>.new(1)
   sample = Sample { reading: 7.0 }
@@ -213,16 +194,16 @@ test "an item that can't be copied can be checked, turned away and offered again
   expect detector.check_list([Sample { reading: 8.0 }], 1, samples_apart).size == 1
 }
 
-fn scores(entries: [Checked]) -> List<(Int, F64)> {
+fn placings(entries: [Checked]) -> List<(Int, F64)> {
   entries.map(entry => (entry.position, entry.report.score))
 }
 
 test "a list gives its oddest first, and a burst in it doesn't hide itself" {
   detector = steady()
   readings = [21.5] + List.filled(12, 70.0) + [20.5, 120.0]
-  expect scores(detector.check_list(readings, 100, apart, min_score: 3.0))
+  expect placings(detector.check_list(readings, 100, apart, min_score: 3.0))
     == [(14, 200.0)] + List.filled_by(12, i => (i + 1, 100.0)) + [(0, 3.0)]
-  expect scores(detector.check_list(readings, 3, apart)) == [(14, 200.0), (1, 100.0), (2, 100.0)]
+  expect placings(detector.check_list(readings, 3, apart)) == [(14, 200.0), (1, 100.0), (2, 100.0)]
   expect detector.check_list(readings, 0, apart).is_empty()
   expect detector.check_list([], 100, apart).is_empty()
 }

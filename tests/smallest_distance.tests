@@ -3,23 +3,7 @@
 import lof { Detector, Id, Neighbor }
 import sim
 import tasks
-import ./fresh { is_close }
-
-fn apart(a: F64, b: F64) -> F64 { (a - b).abs() }
-
-fn insert_all(edit detector: Detector<F64>, readings: [F64]) -> List<Id> {
-  readings.map(reading => detector.insert(reading, apart))
-}
-
-fn scores(detector: Detector<F64>, ids: [Id]) -> List<F64> {
-  ids.filter_map(id => detector.score(id))
-}
-
-fn scores_of(readings: [F64], k: Int, smallest_distance: F64) -> List<F64> {
-  var detector = Detector<F64>.new(k, smallest_distance)
-  ids = insert_all(edit detector, readings)
-  scores(detector, ids)
-}
+import ./helpers { apart, insert_all, is_close, scores, scores_of }
 
 test "a wild reading beside a small pile scores by its distance" {
   readings = List.filled(11, 20.0) + [1e9]
