@@ -2,32 +2,13 @@
 
 import lof { Detector, Id }
 import random
-
-const size = 20_000
-const k = 20
+import ./shapes { Shape, k, size }
+import ./timer { time_each }
 
 type Point = [F64; 2]
 
-type Shape = scattered | lattice | drifting | mostly_a_pile | only_a_pile
-
-fn Shape.point(self, at: Int, edit rng: random.Rng) -> Point {
-  match self {
-    :scattered => [rng.float(), rng.float()]
-    :lattice => [F64(rng.below(150)), F64(rng.below(150))]
-    :drifting => [F64(at) / 2000.0 + 0.1 * rng.float(), 0.0]
-    :mostly_a_pile => [if rng.below(100) == 0 { rng.float() } else { 0.0 }, 0.0]
-    :only_a_pile => [0.0, 0.0]
-  }
-}
-
 // This is cheap, so that it doesn't hide the detector's own time.
 fn apart(a: Point, b: Point) -> F64 { (a[0] - b[0]).abs() + (a[1] - b[1]).abs() }
-
-fn time_each(items: Int, action: fn() fails lof.InvalidDistance) -> Text {
-  start = Clock.monotonic()
-  action()
-  "{(F64((Clock.monotonic() - start).micros()) / F64(items)).to_fixed(2)} us"
-}
 
 fn main() {
   for shape in Shape.all {
