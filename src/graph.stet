@@ -19,12 +19,30 @@ pub type Graph {
   // The numbers of removed sites, which are used again.
   vacant: List<Site> = [],
   // Most numbers may be vacant, so a walk over the sites goes by this. A SortedSet has no claims.
-  pub readonly in_use: SortedMap<Site, ()> = SortedMap.new(),
+  in_use: SortedMap<Site, ()> = SortedMap.new(),
   pub readonly measured: ProofOnly<Measured> = proof_only(Measured.new()),
 }
   // This can't be part of is_valid. It calls ordinary code, which an importer's release doesn't
   // allow in a `proved require`.
   claim @in_use.is_valid()
+
+// The sites that a walk over a graph hasn't reached yet.
+pub type Sites { entries: sorted.Iter<Site, ()> }
+  claim @entries.is_valid() and not @entries.is_reversed()
+
+pub spec fn Sites.remaining(self) -> [Site] { @entries.entries().map(entry => entry.key) }
+
+pub Sites is Iterator {
+  inline fn next(edit self) -> Site? {
+    claim if result is some(site) {
+      (old self).remaining() == [site] + @remaining()
+    } else {
+      (old self).remaining().is_empty() and @remaining().is_empty()
+    }
+
+    @entries.next()?.key
+  }
+}
 
 // A new list for a site whose old one is about to run short.
 pub data Refill { site: Site, nearest: Nearest, chosen_from: ProofOnly<List<Link>> }
@@ -132,6 +150,18 @@ pub fn Graph.new(k: NeighborCount) -> Graph {
 
   Graph { k }
 }
+
+// Walks the sites that are in use, lowest first. Making a list of them would slow every insertion.
+pub fn Graph.sites(self) -> Sites {
+  proved require @is_valid()
+
+  claim result.remaining().all_distinct(site => site)
+  claim every site: Site { result.remaining().has(site) == @has(site) }
+
+  Sites { entries: @in_use.iter() }
+}
+
+pub fn Graph.site_count(self) -> Size { @in_use.size }
 
 // The number that `add` would give a site.
 pub fn Graph.next_site(self) -> Site { @vacant.last() else @nearest.size }

@@ -3,6 +3,7 @@
 
 part of lof
 
+// Measures a newcomer against the oldest item at each site.
 fn Detector.links_to_newcomer<T: Owned, E>(
   self,
   item: T,
@@ -12,11 +13,8 @@ fn Detector.links_to_newcomer<T: Owned, E>(
   claim if succeeds { @sites.graph.is_covered_by(result, []) }
   claim if succeeds { @are_links_to(item, result, distance) }
 
-  // An item that can't be measured would block every later one. Only that is tested here, since
-  // rounding can put an item just below 0 from itself.
   if @size() == 0 {
-    to_itself = distance(item, item)
-    if not to_itself.is_finite() { fail InvalidDistance { distance: to_itself } }
+    vet_first_item(item, distance)
     prove every site: Site { not @has_site(site) } by {
       prove item_at(@groups, site, @oldest_at(site)) is none
     }
@@ -25,22 +23,22 @@ fn Detector.links_to_newcomer<T: Owned, E>(
   }
 
   var links = List<Link>()
-  links.reserve(@sites.graph.in_use.size)
-  spec entries = @sites.graph.in_use.entries()
-  for entry in @sites.graph.in_use.iter() {
-    // There's a link for each entry that's done, in the same order.
-    invariant links.size + _rest.entries().size == entries.size
-    invariant every i in 0.._rest.entries().size {
-      _rest.entries()[i].key == entries[links.size + i].key
-    }
-
-    invariant every i in 0..links.size { links[i].site == entries[i].key }
-
-    site = entry.key
+  links.reserve(@sites.graph.site_count())
+  for site in @sites.graph.sites() {
     links.push(Link { site, distance: checked(distance(@group_at(site).oldest.item, item)) })
   }
 
   links
+}
+
+// A first item that can't be measured would block every later one, so it's measured against itself.
+// A negative answer is allowed, since rounding can put an item just below 0 from itself.
+fn vet_first_item<T: Owned, E>(item: T, distance: fn(T, T) -> F64 fails E)
+    fails InvalidDistance | E {
+  claim succeeds == can_be_first(item, distance)
+
+  to_itself = distance(item, item)
+  if not to_itself.is_finite() { fail InvalidDistance { distance: to_itself } }
 }
 
 // Measures a new list for each site that the removal would leave with too few links.
@@ -83,19 +81,18 @@ fn Detector.stand_ins(self, removal: Removal) -> List<StandIn> {
   claim @are_stand_ins(result, removal.leaving)
 
   var found = List<StandIn>()
-  found.reserve(@sites.graph.in_use.size)
-  spec entries = @sites.graph.in_use.entries()
-  spec var done = 0
-  for entry in @sites.graph.in_use.iter() {
-    invariant 0 <= done and done + _rest.entries().size == entries.size
-    invariant every i in 0.._rest.entries().size { _rest.entries()[i].key == entries[done + i].key }
-    invariant every site: Site {
-      found.any(one => one.site == site)
-        == (entries[..done].any(seen => seen.key == site) and not removal.leaving.has(site))
+  found.reserve(@sites.graph.site_count())
+  for site in @sites.graph.sites() {
+    // There's a stand-in for each site that's done and stays.
+    invariant _rest.remaining().all_distinct(other => other)
+    invariant every other: Site {
+      found.any(one => one.site == other)
+        == (@sites.graph.has(other)
+          and not _rest.remaining().has(other)
+          and not removal.leaving.has(other))
     }
 
-    spec done += 1
-    if not removal.leaving.has(entry.key) { found.push(@stand_in(entry.key, removal)) }
+    if not removal.leaving.has(site) { found.push(@stand_in(site, removal)) }
   }
 
   found
