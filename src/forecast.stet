@@ -7,10 +7,11 @@
 part proofs/forecast
 
 import ./definition { Sparseness, defined_ratio, sparseness_at, value_at }
-import ./formula { Score, density_ratio, mean_ratio, revised_sparseness }
+import ./formula { Score, density_ratio, mean_ratio, sparseness_from_revised_radii }
 import ./measured { Measured }
 import ./nearest { Distance, Link, Nearest, Site, distance_to, within }
 import ./neighborhood { Neighbor, Neighborhood, count_at, is_neighborhood, neighborhood_of }
+import ./radii { RevisedRadii }
 import ./scores { Scores }
 
 // There's a density ratio for each neighbor.
@@ -75,7 +76,7 @@ pub fn of_new_site(now: Scores, links: [Link]) -> Forecast {
     if link.distance <= now.graph.nearest[link.site].horizon {
       var nearest = copy now.graph.nearest[link.site]
       _ = nearest.admit(Link { site, distance: link.distance }, now.graph.k)
-      proof a_list_that_admits_it(now, links, link, nearest, draft.counts)
+      proof a_list_that_admits_it(now, links, link, nearest, draft.counts_for_proofs)
       draft.revise(now, link.site, nearest)
     }
   }
@@ -97,7 +98,7 @@ pub fn of_duplicate(now: Scores, site: Site) -> Forecast {
     // The same holds as for a new site.
     invariant draft.is_right_so_far(now, now.graph.measured) and draft.is_drawn_from(now, site)
 
-    proof a_list_is_still_complete(now, site, lister.site, draft.counts)
+    proof a_list_is_still_complete(now, site, lister.site, draft.counts_for_proofs)
     draft.revise(now, lister.site, now.graph.nearest[lister.site])
   }
 
@@ -111,15 +112,13 @@ type Draft {
   // The newcomer's, and how many items it would have.
   site: Site,
   count: Size,
-  // The newcomer's radius, and the others that would change.
-  new_radii: Map<Site, Distance> = Map(),
+  radii: RevisedRadii,
   // Those of the newcomer's site, and of the sites that would list it. No other would change.
   neighborhoods: Map<Site, Neighborhood> = Map(),
   // The sites that have a neighbor whose radius would change.
   stale: Set<Site> = Set(),
-  // Every count and radius as it would be, with room for a site that has never been used.
-  counts: ProofOnly<List<Size>>,
-  radii: ProofOnly<List<Distance>>,
+  // Every count as it would be, with room for a site that has never been used.
+  counts_for_proofs: ProofOnly<List<Size>>,
 }
 
 // Puts the newcomer at a site, which would have this list.
@@ -129,26 +128,27 @@ fn Draft.new(now: Scores, site: Site, nearest: Nearest) -> Draft {
 
   claim result.is_drawn_from(now, site)
   claim every measured: Measured {
-    if is_complete(nearest, site, result.counts, measured, now) {
+    if is_complete(nearest, site, result.counts_for_proofs, measured, now) {
       result.is_right_so_far(now, measured)
     }
   }
 
   count: Size = (now.counts.get(site) else 0) + 1
+
+  // About as many sites would list the newcomer as it lists.
+  expected = nearest.links.size + 1
   var draft = Draft {
     site,
     count,
-    counts: proof_only((now.counts + [0]).with_item_at(site, count)),
-    radii: proof_only(now.radii + [0.0]),
+    radii: RevisedRadii.new(now.radii, expected),
+    counts_for_proofs: proof_only((now.counts + [0]).with_item_at(site, count)),
   }
 
-  // About as many sites would list the newcomer as it lists.
-  draft.new_radii.reserve(nearest.links.size + 1)
-  draft.neighborhoods.reserve(nearest.links.size + 1)
+  draft.neighborhoods.reserve(expected)
 
   // This makes no site stale, since any that has this one as a neighbor is revised anyway.
   own = draft.neighborhood_from(now, site, nearest)
-  draft.set_radius(site, own.radius)
+  draft.radii.set(site, own.radius)
   draft.neighborhoods[site] = own
   draft
 }
@@ -157,18 +157,20 @@ fn Draft.neighborhood_from(self, now: Scores, site: Site, nearest: Nearest) -> N
   proved require now.is_valid(), @has_counts_over(now), site == @site or now.graph.has(site)
   proved require every link in nearest.links { link.site == @site or now.graph.has(link.site) }
 
-  claim is_neighborhood(result, site, nearest.links, @counts, now.graph.k, now.smallest_distance)
+  claim is_neighborhood(
+    result, site, nearest.links, @counts_for_proofs, now.graph.k, now.smallest_distance,
+  )
 
-  neighborhood_of(site, nearest.links, now.graph.k, now.smallest_distance, @counts, other => {
-    if other == @site { @count } else { now.counts[other] }
-  })
-}
-
-fn Draft.set_radius(edit self, site: Site, radius: Distance) {
-  proved require site < @radii.size
-
-  @new_radii[site] = radius
-  @radii = proof_only(@radii.with_item_at(site, radius))
+  neighborhood_of(
+    site,
+    nearest.links,
+    now.graph.k,
+    now.smallest_distance,
+    @counts_for_proofs,
+    other => {
+      if other == @site { @count } else { now.counts[other] }
+    },
+  )
 }
 
 // Works out the neighborhood of a site that would have this list.
@@ -176,54 +178,43 @@ fn Draft.revise(edit self, now: Scores, site: Site, nearest: Nearest) {
   proved require now.is_valid(), now.graph.has(site), @is_drawn_from(now, @site)
   proved require every link in nearest.links { link.site == @site or now.graph.has(link.site) }
 
-  claim @is_drawn_from(now, old @site) and identical(@counts, old @counts)
+  claim @is_drawn_from(now, old @site) and identical(@counts_for_proofs, old @counts_for_proofs)
   claim every other: Site {
     @neighborhoods.has(other) == (other == site or (old @neighborhoods).has(other))
   }
 
   claim every measured: Measured {
     if (old self).is_right_so_far(now, measured)
-        and is_complete(nearest, site, @counts, measured, now) {
+        and is_complete(nearest, site, @counts_for_proofs, measured, now) {
       @is_right_so_far(now, measured)
     }
   }
 
   around = @neighborhood_from(now, site, nearest)
-  if around.radius != (@new_radii.get(site) else now.radii[site]) {
+  if around.radius != @radii.at(site) {
     now.add_reverse_neighbors(site, edit @stale)
-    @set_radius(site, around.radius)
+    @radii.set(site, around.radius)
   }
 
   @neighborhoods[site] = around
 }
 
 fn Draft.sparseness(self, now: Scores, site: Site) -> Sparseness {
-  proved require @has_radii_over(now)
-
   claim every after: Scores {
     if @agrees_with(now, after) and after.graph.has(site) { result == after.sparseness[site] }
   } by {
     sparseness_is_foreseen(self, now, after, site)
   }
 
-  if @neighborhoods.get(site) is some(around) {
-    revised_sparseness(around, now.radii, @new_radii, now.smallest_distance, @radii)
-  } else if @stale.has(site) {
-    revised_sparseness(
-      now.neighborhoods[site],
-      now.radii,
-      @new_radii,
-      now.smallest_distance,
-      @radii,
-    )
-  } else {
-    now.sparseness[site]
+  around = @neighborhoods.get(site) else {
+    if not @stale.has(site) { return now.sparseness[site] }
+    now.neighborhoods[site]
   }
+
+  sparseness_from_revised_radii(around, @radii, now.smallest_distance)
 }
 
 fn Draft.forecast(self, now: Scores) -> Forecast {
-  proved require @has_radii_over(now)
-
   claim every after: Scores {
     if @agrees_with(now, after) { result.came_true(after, @site) }
   }

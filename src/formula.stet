@@ -9,13 +9,14 @@ import ./definition {
 }
 import ./nearest { Distance, Site }
 import ./neighborhood { Neighbor, Neighborhood }
+import ./radii { RevisedRadii }
 
 // A value outside this range, or outside Distance's, would cause a panic. So the `never panics`
 // claims below say that no result is infinite or undefined.
 pub type Score = F64 where 0.0 <= it <= F64.max_value()
 
 // radii has an entry for each site.
-pub fn sparseness_of(
+pub fn sparseness_from_radii(
   around: Neighborhood,
   radii: [Distance],
   smallest_distance: Distance,
@@ -25,32 +26,25 @@ pub fn sparseness_of(
   claim never panics
   claim is_sparseness(result, around, radii, smallest_distance)
 
-  sparseness_by(around, smallest_distance, proof_only(radii), site => radii[site])
+  sparseness_from_lookup(around, smallest_distance, proof_only(radii), site => radii[site])
 }
 
-// The same, if these sites had other radii. Proofs are also given all of the radii as they'd be.
-pub fn revised_sparseness(
+// The same, for the radii that a newcomer would leave.
+pub fn sparseness_from_revised_radii(
   around: Neighborhood,
-  radii: [Distance],
-  revised: Map<Site, Distance>,
+  radii: RevisedRadii,
   smallest_distance: Distance,
-  combined: ProofOnly<List<Distance>>,
 ) -> Sparseness {
-  require around.neighbors.all(neighbor => neighbor.site < radii.size or revised.has(neighbor.site))
-  proved require every site: Site {
-    identical(value_at(combined, site), revised.get(site) else radii.get(site) else 0.0)
-  }
+  require around.neighbors.all(neighbor => radii.has(neighbor.site))
 
   claim never panics
-  claim is_sparseness(result, around, combined, smallest_distance)
+  claim is_sparseness(result, around, radii.for_proofs, smallest_distance)
 
-  // The `require` rules out the 0, but an importer's release refuses an index that may panic.
-  sparseness_by(around, smallest_distance, combined, site => {
-    revised.get(site) else radii.get(site) else 0.0
-  })
+  sparseness_from_lookup(around, smallest_distance, radii.for_proofs, site => radii.at(site))
 }
 
-inline fn sparseness_by(
+// What those two share. radius_of looks up a radius, and proofs are also given them all as a list.
+inline fn sparseness_from_lookup(
   around: Neighborhood,
   smallest_distance: Distance,
   radii: ProofOnly<List<Distance>>,

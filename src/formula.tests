@@ -10,12 +10,12 @@ fn plain(amount: Distance) -> Sparseness { Sparseness { amount } }
 
 test "a neighbor is at least its own radius away" {
   around = Neighborhood { neighbors: two_sites(1.0, 2.0), radius: 2.0 }
-  expect sparseness_of(around, [6.0, 0.5], 0.0) == plain((6.0 + 3.0 * 2.0) / 4.0)
+  expect sparseness_from_radii(around, [6.0, 0.5], 0.0) == plain((6.0 + 3.0 * 2.0) / 4.0)
 }
 
 test "a neighbor is at least the smallest distance away" {
   around = Neighborhood { neighbors: two_sites(1.0, 2.0), radius: 2.0 }
-  expect sparseness_of(around, [6.0, 0.5], 4.0) == plain((6.0 + 3.0 * 4.0) / 4.0)
+  expect sparseness_from_radii(around, [6.0, 0.5], 4.0) == plain((6.0 + 3.0 * 4.0) / 4.0)
 }
 
 test "a score is the mean of the neighbors' density ratios" {
@@ -26,7 +26,7 @@ test "a score is the mean of the neighbors' density ratios" {
 
 test "the mean of huge distances is right, though their sum overflows" {
   around = Neighborhood { neighbors: two_sites(4e307, 1.6e308), radius: 1.6e308 }
-  expect (sparseness_of(around, [0.0, 0.0], 0.0).amount / 1.3e308 - 1.0).abs() < 1e-15
+  expect (sparseness_from_radii(around, [0.0, 0.0], 0.0).amount / 1.3e308 - 1.0).abs() < 1e-15
 }
 
 test "a score that's too large for an F64 is the largest one" {

@@ -11,7 +11,7 @@
 part proofs/scores
 
 import ./definition { Sparseness, defined_score, is_sparseness, sparseness_at, value_at }
-import ./formula { Score, score_of, sparseness_of }
+import ./formula { Score, score_of, sparseness_from_radii }
 import ./graph { Graph, Refill }
 import ./nearest { Distance, Link, NeighborCount, Site }
 import ./neighborhood { Neighborhood, count_at, is_neighborhood, neighborhood_of }
@@ -345,7 +345,7 @@ fn Scores.repair_sparseness(edit self, site: Site, edit stale: Set<Site>) {
 
   claim @is_after_step_2(old self, site, old stale, stale)
 
-  current = sparseness_of(@neighborhoods[site], @radii, @smallest_distance)
+  current = sparseness_from_radii(@neighborhoods[site], @radii, @smallest_distance)
   if current == @sparseness[site] { return }
   @sparseness[site] = current
   @add_reverse_neighbors(site, edit stale)

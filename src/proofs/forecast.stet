@@ -40,37 +40,31 @@ spec fn is_foreseen(
 spec fn Draft.is_right_so_far(self, now: Scores, measured: Measured) -> Bool {
   every site: Site {
     if @neighborhoods.get(site) is some(around) {
-      is_foreseen(around, site, @counts, measured, now)
+      is_foreseen(around, site, @counts_for_proofs, measured, now)
     }
   }
 }
 
 spec fn Draft.has_counts_over(self, now: Scores) -> Bool {
-  has_one_more(@counts, now.counts, @site) and @count == count_at(@counts, @site)
-}
-
-// Each radius is as it is now, unless there's a new one.
-spec fn Draft.has_radii_over(self, now: Scores) -> Bool {
-  every site: Site {
-    identical(value_at(@radii, site), @new_radii.get(site) else now.radii.get(site) else 0.0)
-  }
+  has_one_more(@counts_for_proofs, now.counts, @site)
+    and @count == count_at(@counts_for_proofs, @site)
 }
 
 // The radii are those of the neighborhoods, and each change to one has made its sites stale.
 spec fn Draft.is_drawn_from(self, now: Scores, newcomer: Site) -> Bool {
   @site == newcomer
     and @neighborhoods.has(@site)
-    and @counts.size == @radii.size == now.counts.size + 1
+    and @counts_for_proofs.size == now.counts.size + 1
     and @has_counts_over(now)
-    and @has_radii_over(now)
-    and (every site in 0..@radii.size {
-      @radii[site] == (@neighborhoods.get(site)?.radius else value_at(now.radii, site))
+    and identical(@radii.current, now.radii)
+    and (every site in 0..@radii.for_proofs.size {
+      @radii.for_proofs[site] == (@neighborhoods.get(site)?.radius else value_at(now.radii, site))
     })
     and every site: Site {
       every other: Site {
         if site != @site
             and now.sees(other, site)
-            and value_at(@radii, site) != value_at(now.radii, site) {
+            and value_at(@radii.for_proofs, site) != value_at(now.radii, site) {
           @stale.has(other)
         }
       }
@@ -82,7 +76,7 @@ spec fn Draft.is_finished(self, now: Scores, measured: Measured) -> Bool {
   @is_drawn_from(now, @site) and @is_right_so_far(now, measured) and every site: Site {
     if now.graph.has(site) and not @neighborhoods.has(site) {
       now.graph.listed(site, @site) is none
-        and is_complete(now.graph.nearest[site], site, @counts, measured, now)
+        and is_complete(now.graph.nearest[site], site, @counts_for_proofs, measured, now)
     }
   }
 }
@@ -109,7 +103,7 @@ proof fn a_duplicate_changes_no_other(draft: Draft, now: Scores) {
 
   prove every site: Site {
     if now.graph.has(site) {
-      is_complete(now.graph.nearest[site], site, draft.counts, now.graph.measured, now)
+      is_complete(now.graph.nearest[site], site, draft.counts_for_proofs, now.graph.measured, now)
     }
   }
 }
@@ -160,7 +154,13 @@ proof fn a_new_site_changes_no_other(draft: Draft, now: Scores, links: [Link]) {
   prove every site: Site {
     if now.graph.has(site) and not draft.neighborhoods.has(site) {
       now.graph.listed(site, draft.site) is none
-        and is_complete(now.graph.nearest[site], site, draft.counts, measured_with(now, links), now)
+        and is_complete(
+          now.graph.nearest[site],
+          site,
+          draft.counts_for_proofs,
+          measured_with(now, links),
+          now,
+        )
     }
   } by {
     prove now.graph.is_complete(site)
@@ -207,24 +207,24 @@ proof fn neighborhood_is_foreseen(draft: Draft, now: Scores, after: Scores, site
   require draft.agrees_with(now, after), after.graph.has(site)
 
   claim draft.neighborhood(now, site) == after.neighborhoods[site]
-  claim value_at(draft.radii, site) == value_at(after.radii, site)
+  claim value_at(draft.radii.for_proofs, site) == value_at(after.radii, site)
 
   spec around = draft.neighborhood(now, site)
   spec k = now.graph.k
   spec smallest = now.smallest_distance
   if draft.neighborhoods.has(site) {
-    prove is_foreseen(around, site, draft.counts, after.graph.measured, now)
+    prove is_foreseen(around, site, draft.counts_for_proofs, after.graph.measured, now)
     prove every list: Nearest {
-      if is_complete(list, site, draft.counts, after.graph.measured, now)
-          and is_neighborhood(around, site, list.links, draft.counts, k, smallest) {
+      if is_complete(list, site, draft.counts_for_proofs, after.graph.measured, now)
+          and is_neighborhood(around, site, list.links, draft.counts_for_proofs, k, smallest) {
         around == after.neighborhoods[site]
       }
     } by {
-      any_complete_list_will_do(around, site, list, draft.counts, now, after)
+      any_complete_list_will_do(around, site, list, draft.counts_for_proofs, now, after)
     }
   } else {
     spec list = now.graph.nearest[site]
-    any_complete_list_will_do(around, site, list, draft.counts, now, after)
+    any_complete_list_will_do(around, site, list, draft.counts_for_proofs, now, after)
   }
 }
 
@@ -234,7 +234,7 @@ proof fn sparseness_is_foreseen(draft: Draft, now: Scores, after: Scores, site: 
   spec around = draft.neighborhood(now, site)
   spec smallest = now.smallest_distance
 
-  claim definition.is_sparseness(after.sparseness[site], around, draft.radii, smallest)
+  claim definition.is_sparseness(after.sparseness[site], around, draft.radii.for_proofs, smallest)
   claim if not draft.neighborhoods.has(site) and not draft.stale.has(site) {
     now.graph.has(site) and now.sparseness[site] == after.sparseness[site]
   }
@@ -243,21 +243,21 @@ proof fn sparseness_is_foreseen(draft: Draft, now: Scores, after: Scores, site: 
   neighborhood_is_foreseen(draft, now, after, site)
   scores.neighbors_are_seen(after, site)
   prove every near in found.neighbors {
-    value_at(after.radii, near.site) == value_at(draft.radii, near.site)
+    value_at(after.radii, near.site) == value_at(draft.radii.for_proofs, near.site)
   } by {
     neighborhood_is_foreseen(draft, now, after, near.site)
   }
 
-  definition.equal_reaches(found, around, after.radii, draft.radii, smallest, false)
-  definition.equal_reaches(found, around, after.radii, draft.radii, smallest, true)
+  definition.equal_reaches(found, around, after.radii, draft.radii.for_proofs, smallest, false)
+  definition.equal_reaches(found, around, after.radii, draft.radii.for_proofs, smallest, true)
   if not draft.neighborhoods.has(site) and not draft.stale.has(site) {
     scores.neighbors_are_seen(now, site)
     prove every near in around.neighbors {
-      value_at(now.radii, near.site) == value_at(draft.radii, near.site)
+      value_at(now.radii, near.site) == value_at(draft.radii.for_proofs, near.site)
     }
 
-    definition.equal_reaches(around, around, now.radii, draft.radii, smallest, false)
-    definition.equal_reaches(around, around, now.radii, draft.radii, smallest, true)
+    definition.equal_reaches(around, around, now.radii, draft.radii.for_proofs, smallest, false)
+    definition.equal_reaches(around, around, now.radii, draft.radii.for_proofs, smallest, true)
   }
 }
 
