@@ -134,9 +134,10 @@ pub fn Detector.insert<T: Owned, E>(
 ) -> Id fails InvalidDistance | E {
   claim if fails { identical(self, old self) }
   claim if (old self).size() == 0 { succeeds == can_be_first(item, distance) }
-  claim if succeeds { @has_gained(old self, result, item) }
+  claim if succeeds { @has_new_item(old self, result, item) }
   claim if succeeds {
-    (old self).links_to_newcomer(item, distance) returns links and @has_added(old self, links)
+    (old self).links_to_newcomer(item, distance) returns links
+      and @has_scored_newcomer(old self, links)
   }
 
   claim if is_lawful(distance) and (old self).is_measured_by(distance) { @is_measured_by(distance) }
@@ -336,7 +337,7 @@ pub fn Detector.offer<T: Owned, E>(
   claim if succeeds {
     match result {
       :let_in(id, report) => {
-        report.score < level and @has_gained(old self, id, item) and @has_report(id, report)
+        report.score < level and @has_new_item(old self, id, item) and @has_report(id, report)
       }
       :turned_away(returned, report) => report.score >= level and identical(returned, item)
     }

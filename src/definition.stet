@@ -1,7 +1,7 @@
 // What a sparseness and a score are, for claims to use. Floats round here as they do in code.
 
 import ./nearest { Distance, Site }
-import ./neighborhood { Neighbor, Neighborhood }
+import ./neighborhood { NeighborSite, Neighborhood }
 
 // An F64 loses precision below smallest_normal, and then rounds to 0. So a mean of distances that's
 // that small is worked out again with each of them magnified.
@@ -45,7 +45,7 @@ pub spec fn defined_reach(
 }
 
 pub spec fn reaches(
-  neighbors: [Neighbor],
+  neighbors: [NeighborSite],
   radii: [Distance],
   smallest_distance: Distance,
   is_magnified: Bool,
@@ -61,11 +61,15 @@ pub spec fn defined_length(distance: F64, is_magnified: Bool) -> F64 {
 }
 
 // The mean of the neighbors' density ratios.
-pub spec fn defined_score(own: Sparseness, neighbors: [Neighbor], sparseness: [Sparseness]) -> F64 {
+pub spec fn defined_score(
+  own: Sparseness,
+  neighbors: [NeighborSite],
+  sparseness: [Sparseness],
+) -> F64 {
   defined_mean(neighbors, ratios(own, neighbors, sparseness)) else 1.0
 }
 
-pub spec fn ratios(own: Sparseness, neighbors: [Neighbor], sparseness: [Sparseness]) -> [F64] {
+pub spec fn ratios(own: Sparseness, neighbors: [NeighborSite], sparseness: [Sparseness]) -> [F64] {
   neighbors.map(neighbor => defined_ratio(own, sparseness_at(sparseness, neighbor.site)))
 }
 
@@ -81,7 +85,7 @@ pub spec fn defined_ratio(own: Sparseness, neighbor: Sparseness) -> F64 {
 }
 
 // Each neighbor's value counts once for each of its items.
-pub spec fn defined_mean(neighbors: [Neighbor], values: [F64]) -> F64? {
+pub spec fn defined_mean(neighbors: [NeighborSite], values: [F64]) -> F64? {
   items = weight(neighbors, neighbors.size)
   sum = weighted_sum(neighbors, values, neighbors.size)
   if items < 1.0 { return none }
@@ -90,17 +94,17 @@ pub spec fn defined_mean(neighbors: [Neighbor], values: [F64]) -> F64? {
 }
 
 // This and the next two add up the first n neighbors.
-pub spec fn weight(neighbors: [Neighbor], n: Int) -> F64 {
+pub spec fn weight(neighbors: [NeighborSite], n: Int) -> F64 {
   if not 0 < n <= neighbors.size { return 0.0 }
   weight(neighbors, n - 1) + F64(neighbors[n - 1].count)
 }
 
-pub spec fn weighted_sum(neighbors: [Neighbor], values: [F64], n: Int) -> F64 {
+pub spec fn weighted_sum(neighbors: [NeighborSite], values: [F64], n: Int) -> F64 {
   if not 0 < n <= min(neighbors.size, values.size) { return 0.0 }
   weighted_sum(neighbors, values, n - 1) + F64(neighbors[n - 1].count) * values[n - 1]
 }
 
-pub spec fn sum_of_shares(neighbors: [Neighbor], values: [F64], items: F64, n: Int) -> F64 {
+pub spec fn sum_of_shares(neighbors: [NeighborSite], values: [F64], items: F64, n: Int) -> F64 {
   if not 0 < n <= min(neighbors.size, values.size) { return 0.0 }
   sum_of_shares(neighbors, values, items, n - 1)
     + F64(neighbors[n - 1].count) * (values[n - 1] / items)
@@ -113,7 +117,7 @@ pub spec fn sparseness_at(values: [Sparseness], site: Site) -> Sparseness {
 }
 
 // The two lists have the same value for each of these neighbors.
-pub spec fn agree_on<T>(neighbors: [Neighbor], a: [T], b: [T]) -> Bool {
+pub spec fn agree_on<T>(neighbors: [NeighborSite], a: [T], b: [T]) -> Bool {
   every neighbor in neighbors { identical(a.get(neighbor.site), b.get(neighbor.site)) }
 }
 
@@ -137,7 +141,7 @@ pub proof fn only_neighbors_radii_matter(
 
 pub proof fn only_neighbors_sparseness_matters(
   own: Sparseness,
-  neighbors: [Neighbor],
+  neighbors: [NeighborSite],
   a: [Sparseness],
   b: [Sparseness],
 ) {
@@ -166,7 +170,7 @@ pub proof fn only_a_greater_smallest_distance_matters(
 
 pub proof fn a_lone_equal_neighbor_scores_1(
   own: Sparseness,
-  neighbors: [Neighbor],
+  neighbors: [NeighborSite],
   sparseness: [Sparseness],
 ) {
   require neighbors.size == 1, sparseness_at(sparseness, neighbors[0].site) == own
@@ -181,7 +185,7 @@ pub proof fn a_lone_equal_neighbor_scores_1(
 
 // The next three say that equal inputs give equal results, which isn't obvious to the prover, since
 // 0 and -0 are equal without being the same.
-pub proof fn equal_means(a: [Neighbor], b: [Neighbor], xs: [F64], ys: [F64]) {
+pub proof fn equal_means(a: [NeighborSite], b: [NeighborSite], xs: [F64], ys: [F64]) {
   require a == b, xs == ys, every x in xs { 0.0 <= x <= F64.max_value() }
 
   claim defined_mean(a, xs) == defined_mean(b, ys)
@@ -189,7 +193,14 @@ pub proof fn equal_means(a: [Neighbor], b: [Neighbor], xs: [F64], ys: [F64]) {
   equal_sums(a, b, xs, ys, max(weight(a, a.size), 1.0), a.size)
 }
 
-proof fn equal_sums(a: [Neighbor], b: [Neighbor], xs: [F64], ys: [F64], items: F64, n: Int) {
+proof fn equal_sums(
+  a: [NeighborSite],
+  b: [NeighborSite],
+  xs: [F64],
+  ys: [F64],
+  items: F64,
+  n: Int,
+) {
   require a == b, xs == ys, every x in xs { 0.0 <= x <= F64.max_value() }
 
   claim identical(weight(a, n), weight(b, n)) and weight(a, n) >= 0.0

@@ -10,12 +10,12 @@ import ./definition { Sparseness, defined_ratio, sparseness_at, value_at }
 import ./formula { Score, density_ratio, mean_ratio, sparseness_from_revised_radii }
 import ./measured { Measured }
 import ./nearest { Distance, Link, Nearest, Site, distance_to, within }
-import ./neighborhood { Neighbor, Neighborhood, count_at, is_neighborhood, neighborhood_of }
+import ./neighborhood { NeighborSite, Neighborhood, count_at, is_neighborhood, neighborhood_of }
 import ./radii { RevisedRadii }
 import ./scores { Scores }
 
 // There's a density ratio for each neighbor.
-pub data Forecast { score: Score, neighbors: List<Neighbor>, ratios: List<Score> }
+pub data Forecast { score: Score, neighbors: List<NeighborSite>, ratios: List<Score> }
 
 // The items at this site have exactly what was forecast.
 pub spec fn Forecast.came_true(self, after: Scores, site: Site) -> Bool {

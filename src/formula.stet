@@ -8,7 +8,7 @@ import ./definition {
   magnification, ratios, reaches, sum_of_shares, value_at, weight, weighted_sum,
 }
 import ./nearest { Distance, Site }
-import ./neighborhood { Neighbor, Neighborhood }
+import ./neighborhood { NeighborSite, Neighborhood }
 import ./radii { RevisedRadii }
 
 // A value outside this range, or outside Distance's, would cause a panic. So the `never panics`
@@ -97,7 +97,7 @@ inline fn mean_reach(
   ) else 0.0
 }
 
-inline fn reach(neighbor: Neighbor, radius_of: fn(Site) -> Distance) -> Distance {
+inline fn reach(neighbor: NeighborSite, radius_of: fn(Site) -> Distance) -> Distance {
   max(neighbor.distance, radius_of(neighbor.site))
 }
 
@@ -108,7 +108,7 @@ fn length(distance: Distance, is_magnified: Bool) -> Distance {
 }
 
 // An item that has no neighbors has nothing to differ from, so it scores 1.
-pub fn score_of(own: Sparseness, neighbors: [Neighbor], sparseness: [Sparseness]) -> Score {
+pub fn score_of(own: Sparseness, neighbors: [NeighborSite], sparseness: [Sparseness]) -> Score {
   require neighbors.all(neighbor => neighbor.site < sparseness.size)
 
   claim never panics
@@ -122,7 +122,7 @@ pub fn score_of(own: Sparseness, neighbors: [Neighbor], sparseness: [Sparseness]
 }
 
 // The same score, for a caller that already has each neighbor's density ratio.
-pub fn mean_ratio(neighbors: [Neighbor], density_ratios: [Score]) -> Score {
+pub fn mean_ratio(neighbors: [NeighborSite], density_ratios: [Score]) -> Score {
   require density_ratios.size == neighbors.size
 
   claim never panics
@@ -150,9 +150,9 @@ pub fn density_ratio(own: Sparseness, neighbor: Sparseness) -> Score {
 // The mean of a value over all of the neighbors' items, or none if there are none. Proofs
 // are also given the values as a list.
 inline fn mean(
-  neighbors: [Neighbor],
+  neighbors: [NeighborSite],
   values: ProofOnly<List<F64>>,
-  value: fn(Size, Neighbor) -> Score,
+  value: fn(Size, NeighborSite) -> Score,
 ) -> Score? {
   proved require values.size == neighbors.size
   proved require every at, neighbor in neighbors { identical(value(at, neighbor), values[at]) }

@@ -1,8 +1,8 @@
 // Site 0 has one item, and site 1 has three.
-fn two_sites(first: Distance, second: Distance) -> List<Neighbor> {
+fn two_sites(first: Distance, second: Distance) -> List<NeighborSite> {
   [
-    Neighbor { site: 0, distance: first, count: 1 },
-    Neighbor { site: 1, distance: second, count: 3 },
+    NeighborSite { site: 0, distance: first, count: 1 },
+    NeighborSite { site: 1, distance: second, count: 3 },
   ]
 }
 

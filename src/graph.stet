@@ -479,10 +479,10 @@ fn enlist(edit listed_by: List<List<Link>>, site: Site, links: [Link]) {
   proved require every to in 0..listed_by.size { distance_to(listed_by[to], site) is none }
   proved require every link in links { link.site < listed_by.size }
 
-  claim has_gained(listed_by, old listed_by, site, links)
+  claim has_added_reverses(listed_by, old listed_by, site, links)
 
   for at, link in links {
-    invariant has_gained(listed_by, old listed_by, site, links[..at])
+    invariant has_added_reverses(listed_by, old listed_by, site, links[..at])
 
     listed_by[link.site].push(Link { site, distance: link.distance })
   }
@@ -493,7 +493,7 @@ fn unlist(edit listed_by: List<List<Link>>, site: Site, dropped: [Link]) {
   proved require every reverses in listed_by { has_no_repeats(reverses) }
   proved require has_no_repeats(dropped)
 
-  claim has_lost(listed_by, old listed_by, site, dropped)
+  claim has_removed_reverses(listed_by, old listed_by, site, dropped)
 
   for done, link in dropped {
     proof nearest.one_more(dropped, done)

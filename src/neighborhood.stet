@@ -4,13 +4,13 @@ part proofs/neighborhood
 
 import ./nearest { Distance, Link, Nearest, NeighborCount, Site, distance_to, is_closest_first }
 
-// The items at one site. An item's own duplicates are a Neighbor too, at its own site.
-pub data Neighbor { site: Site, distance: Distance, count: Size }
+// The neighbors that are at one site. An item's own duplicates count too, at its own site.
+pub data NeighborSite { site: Site, distance: Distance, count: Size }
 
 // What the items at a site see around them.
 pub data Neighborhood {
   // Closest first.
-  neighbors: List<Neighbor> = [],
+  neighbors: List<NeighborSite> = [],
   // The distance to the kth nearest item, which the literature calls the k-distance.
   radius: Distance = 0.0,
   pile_spread: Spread? = none,
@@ -55,19 +55,21 @@ pub spec fn is_neighborhood(
     }
 }
 
-pub spec fn is_entry(neighbor: Neighbor, site: Site, distance: F64, count: Int) -> Bool {
+pub spec fn is_entry(neighbor: NeighborSite, site: Site, distance: F64, count: Int) -> Bool {
   neighbor.site == site and neighbor.distance == distance and neighbor.count == count
 }
 
-pub spec fn is_entry_for(neighbor: Neighbor, link: Link, counts: [Size]) -> Bool {
+pub spec fn is_entry_for(neighbor: NeighborSite, link: Link, counts: [Size]) -> Bool {
   is_entry(neighbor, link.site, link.distance, count_at(counts, link.site))
 }
 
 pub spec fn count_at(counts: [Size], site: Site) -> Size { counts.get(site) else 0 }
 
-pub spec fn item_total(neighbors: [Neighbor]) -> Int { neighbors.sum(neighbor => neighbor.count) }
+pub spec fn item_total(neighbors: [NeighborSite]) -> Int {
+  neighbors.sum(neighbor => neighbor.count)
+}
 
-pub spec fn items_closer(neighbors: [Neighbor], radius: F64) -> Int {
+pub spec fn items_closer(neighbors: [NeighborSite], radius: F64) -> Int {
   neighbors.sum(neighbor => if neighbor.distance < radius { neighbor.count } else { 0 })
 }
 
@@ -94,7 +96,7 @@ pub fn neighborhood_of(
   // A site is a neighbor if it's within the radius, so no tie is left out, and not otherwise.
   claim every link in links {
     if link.distance <= result.radius {
-      result.neighbors.has(Neighbor {
+      result.neighbors.has(NeighborSite {
         site: link.site,
         distance: link.distance,
         count: count_at(counts, link.site),
@@ -104,7 +106,7 @@ pub fn neighborhood_of(
 
   claim every neighbor in result.neighbors { neighbor.distance <= result.radius }
   claim if duplicates > 0 {
-    result.neighbors.has(Neighbor { site, distance: 0.0, count: duplicates })
+    result.neighbors.has(NeighborSite { site, distance: 0.0, count: duplicates })
   }
 
   // The radius takes in k items if there are that many, and no smaller one would.
@@ -126,7 +128,7 @@ pub fn neighborhood_of(
 
   var found = Neighborhood {}, item_count = count_of(site) - 1
   if item_count > 0 {
-    found.neighbors.push(Neighbor { site, distance: 0.0, count: item_count })
+    found.neighbors.push(NeighborSite { site, distance: 0.0, count: item_count })
   }
 
   if smallest_distance == 0.0 and item_count >= k and links.first() is some(next) {
@@ -151,7 +153,7 @@ pub fn neighborhood_of(
     proof closer_links_come_first(links, at, counts)
     proof closer_is_fewer(found.neighbors, link.distance, found.radius)
     count = count_of(link.site)
-    found.neighbors.push(Neighbor { site: link.site, distance: link.distance, count })
+    found.neighbors.push(NeighborSite { site: link.site, distance: link.distance, count })
     found.radius = link.distance
     item_count += count
   }

@@ -14,8 +14,8 @@ test "sites that tie with the kth are all neighbors" {
 test "duplicates count toward k, at the site itself and at others" {
   found = around([1.0, 2.0, 3.0], [2, 2, 1, 1], 3)
   expect found.neighbors == [
-    Neighbor { site: 0, distance: 0.0, count: 1 },
-    Neighbor { site: 1, distance: 1.0, count: 2 },
+    NeighborSite { site: 0, distance: 0.0, count: 1 },
+    NeighborSite { site: 1, distance: 1.0, count: 2 },
   ]
 }
 

@@ -3,10 +3,10 @@
 import sorted
 import ./formula { Score }
 
-// A lower number is an older item.
+// The number settles equal scores. It's an item's id in outliers, and its position in check_list.
 pub data Candidate { number: Size, score: Score }
 
-// A higher score goes first, and the older item goes first where two are equal.
+// A higher score goes first, and the lower number goes first where two are equal.
 pub spec fn belongs_above(a: Candidate, b: Candidate) -> Bool {
   if a.score == b.score { a.number < b.number } else { a.score > b.score }
 }

@@ -15,8 +15,8 @@ fn Detector.ids_at(self, site: Site) -> List<Id> {
 fn Detector.add(edit self, take item: T, links: [Link]) -> Id {
   proved require @sites.graph.is_covered_by(links, [])
 
-  claim @has_gained(old self, result, item) and @has_added(old self, links)
-  claim @has_joined(old self, @site_of[result], result.number, links)
+  claim @has_new_item(old self, result, item) and @has_scored_newcomer(old self, links)
+  claim @has_recorded_links(old self, @site_of[result], result.number, links)
 
   id = Id { number: @inserted }
   var site = 0

@@ -25,7 +25,7 @@ fn Detector.links_to_newcomer<T: Owned, E>(
   var links = List<Link>()
   links.reserve(@sites.graph.site_count())
   for site in @sites.graph.sites() {
-    links.push(Link { site, distance: checked(distance(@group_at(site).oldest.item, item)) })
+    links.push(Link { site, distance: valid_distance(distance(@group_at(site).oldest.item, item)) })
   }
 
   links
@@ -150,7 +150,10 @@ fn Detector.links_from<T: Owned, E>(
     prove every link in links { link.site != other.site }
 
     if other.site != own.site {
-      links.push(Link { site: other.site, distance: @measure(own, item, other, distance) })
+      links.push(Link {
+        site: other.site,
+        distance: @measure_stand_ins(own, item, other, distance),
+      })
     }
   }
 
@@ -159,7 +162,7 @@ fn Detector.links_from<T: Owned, E>(
 
 // The older item goes first, as it does in insert. A function that rounds differently in the two
 // directions would otherwise make and break ties.
-fn Detector.measure<T: Owned, E>(
+fn Detector.measure_stand_ins<T: Owned, E>(
   self,
   own: StandIn,
   item: T,
@@ -176,13 +179,15 @@ fn Detector.measure<T: Owned, E>(
   }
 
   theirs = @item_of(other)
-  checked(if other.number < own.number { distance(theirs, item) } else { distance(item, theirs) })
+  valid_distance(
+    if other.number < own.number { distance(theirs, item) } else { distance(item, theirs) }
+  )
 }
 
 fn Detector.item_of(self, one: StandIn) -> read T {
   @group_at(one.site).get(one.number) else panic("a stand-in is at its site")
 }
 
-fn checked(distance: F64) -> Distance fails InvalidDistance {
+fn valid_distance(distance: F64) -> Distance fails InvalidDistance {
   Distance.of(distance) else fail InvalidDistance { distance }
 }

@@ -76,7 +76,12 @@ proof fn sweeping(reverses: [Link], lists: [Nearest]) {
   nearest.each_is_found(after)
 }
 
-spec fn has_gained(now: [List<Link>], before: [List<Link>], site: Site, links: [Link]) -> Bool {
+spec fn has_added_reverses(
+  now: [List<Link>],
+  before: [List<Link>],
+  site: Site,
+  links: [Link],
+) -> Bool {
   now.size == before.size
     and (every to in 0..now.size { has_no_repeats(now[to]) })
     and every to in 0..now.size {
@@ -89,7 +94,12 @@ spec fn has_gained(now: [List<Link>], before: [List<Link>], site: Site, links: [
     }
 }
 
-spec fn has_lost(now: [List<Link>], before: [List<Link>], site: Site, links: [Link]) -> Bool {
+spec fn has_removed_reverses(
+  now: [List<Link>],
+  before: [List<Link>],
+  site: Site,
+  links: [Link],
+) -> Bool {
   now.size == before.size
     and (every to in 0..now.size { has_no_repeats(now[to]) })
     and every to in 0..now.size {

@@ -12,7 +12,7 @@ proof fn closer_links_come_first(links: [Link], at: Size, counts: [Size]) {
   filter_none(links[at..], link => link.distance < links[at].distance)
 }
 
-proof fn closer_is_fewer(neighbors: [Neighbor], radius: F64, other: F64) {
+proof fn closer_is_fewer(neighbors: [NeighborSite], radius: F64, other: F64) {
   claim items_closer(neighbors, radius) <= item_total(neighbors)
   claim if radius == other {
     items_closer(neighbors, radius) == items_closer(neighbors, other)
@@ -68,7 +68,7 @@ pub proof fn spares_do_not_matter(
   }
 }
 
-proof fn at_least_one_each(neighbors: [Neighbor], from: Int, to: Int, radius: F64) {
+proof fn at_least_one_each(neighbors: [NeighborSite], from: Int, to: Int, radius: F64) {
   require 0 <= from <= to <= neighbors.size
   require every i in from..to { neighbors[i].count >= 1 and neighbors[i].distance < radius }
 
@@ -79,7 +79,7 @@ proof fn at_least_one_each(neighbors: [Neighbor], from: Int, to: Int, radius: F6
   }
 }
 
-pub proof fn total_is_at_least_size(neighbors: [Neighbor]) {
+pub proof fn total_is_at_least_size(neighbors: [NeighborSite]) {
   require every neighbor in neighbors { neighbor.count >= 1 }
 
   claim item_total(neighbors) >= neighbors.size
@@ -123,7 +123,7 @@ proof fn none_is_longer(
   if a.neighbors.size < b.neighbors.size { a_start_is_closer(a.neighbors, b.neighbors, b.radius) }
 }
 
-proof fn a_start_is_closer(start: [Neighbor], all: [Neighbor], radius: F64) {
+proof fn a_start_is_closer(start: [NeighborSite], all: [NeighborSite], radius: F64) {
   require start.size <= all.size
   require every i in 0..start.size { start[i].count == all[i].count and all[i].distance < radius }
 

@@ -24,7 +24,7 @@ spec fn Detector.oldest_at(self, site: Site) -> Size {
 }
 
 // The item is there under the next id, and no other item has changed.
-spec fn Detector.has_gained(self, before: Detector<T>, id: Id, item: T) -> Bool {
+spec fn Detector.has_new_item(self, before: Detector<T>, id: Id, item: T) -> Bool {
   id.number == before.inserted
     and @inserted == before.inserted + 1
     and @site_of.has(id)

@@ -84,8 +84,9 @@ proof fn removing<T: Owned, E>(
   claim now.is_measured_by(distance)
 }
 
-// The item with this number has been added at this site, and had these links to the others.
-spec fn Detector.has_joined(
+// The item with this number has been added at this site, and the recorded distances agree with its
+// links to the others.
+spec fn Detector.has_recorded_links(
   self,
   before: Detector<T>,
   site: Site,
@@ -152,7 +153,7 @@ proof fn inserting<T: Owned, E>(
   links: [Link],
   distance: fn(T, T) -> F64 fails E,
 ) {
-  require now.has_joined(before, site, number, links),
+  require now.has_recorded_links(before, site, number, links),
     before.is_measured_by(distance),
     is_lawful(distance)
   require item_at(now.groups, site, number) is some(item)
@@ -188,7 +189,7 @@ proof fn newcomer_is_measured<T: Owned, E>(
   i: Size,
   distance: fn(T, T) -> F64 fails E,
 ) {
-  require now.has_joined(before, site, number, links),
+  require now.has_recorded_links(before, site, number, links),
     before.is_measured_by(distance),
     is_lawful(distance)
   require item_at(now.groups, site, number) is some(newcomer)

@@ -15,8 +15,9 @@ spec fn Detector.site_for(self, links: [Link]) -> Site {
   duplicate_site(links) else @sites.graph.next_site()
 }
 
-// What `add` does with an item that has these links, as far as the item's report depends on it.
-spec fn Detector.has_added(self, before: Detector<T>, links: [Link]) -> Bool {
+// The scores have taken in an item that has these links. This is as much of what `add` does as the
+// item's report depends on.
+spec fn Detector.has_scored_newcomer(self, before: Detector<T>, links: [Link]) -> Bool {
   site = before.site_for(links)
   measured = if duplicate_site(links) is none {
     forecast.measured_with(before.sites, links)
@@ -34,7 +35,7 @@ spec fn Detector.has_added(self, before: Detector<T>, links: [Link]) -> Bool {
 // Adding an item that has these links would give it this report.
 spec fn Detector.foresees(self, links: [Link], report: Report) -> Bool {
   every after: Detector<T> {
-    if after.has_added(self, links) { after.has_report(Id { number: @inserted }, report) }
+    if after.has_scored_newcomer(self, links) { after.has_report(Id { number: @inserted }, report) }
   }
 }
 
@@ -60,14 +61,16 @@ proof fn a_report_comes_true<T: Owned>(
   require before.are_named(named, foreseen), is_arranged(report.neighbors, named)
   require report.score == foreseen.score
   require every after: Detector<T> {
-    if after.has_added(before, links) { foreseen.came_true(after.sites, before.site_for(links)) }
+    if after.has_scored_newcomer(before, links) {
+      foreseen.came_true(after.sites, before.site_for(links))
+    }
   }
 
   claim before.foresees(links, report)
 
   spec id = Id { number: before.inserted }
   prove every after: Detector<T> {
-    if after.has_added(before, links) { after.has_report(id, report) }
+    if after.has_scored_newcomer(before, links) { after.has_report(id, report) }
   } by {
     if after.explain(id) returns explained {
       spec outlier = explained else never
