@@ -22,5 +22,9 @@ None.
 - An edit affects a score if it changes who the item's neighbors are, or a neighbor's radius or density. A pile's gap counts too, but only with no smallest distance. So `rescored` may name an item whose score came out the same, as when a neighbor's radius changes but stays below the smallest distance.
 - Scores that differ only by rounding aren't equal in a ranking.
 - A density ratio that's too large for an F64 counts as the largest F64.
-- An offer that fails drops its item, as an insertion does.
+- A report's distances are the measured ones, even below the smallest distance.
+- `check_list` measures every item, even with a limit of 0, and fails as a whole. Duplicates in the list each get an entry.
+- An offer that's let in is an ordinary insertion, and its item stays even if its score rises later. An offer that fails drops its item, as an insertion does.
+- An item's age is that of its insertion, or of the offer that let it in. Each duplicate has its own.
+- Keeping the newest N is one edit, so afterwards `rescored` names the items that the whole call affected. With N items or fewer, it measures nothing and leaves `rescored` as it was. N is for one call, and the detector may grow past it again.
 - During a removal, the age of the oldest duplicate that stays decides which of a pair the distance function gets first.

@@ -62,9 +62,9 @@ test "keeping as many as there are does nothing, and keeping 0 empties the detec
   expect id.number == 3 and detector.score(id) == 1.0
 }
 
-test "a negative number to keep panics" {
+test "a number to keep panics if it's negative, or above the largest Size" {
   readings = each([], [0.0, 1.0, 3.0])
-  count = each(-1, Int.min_value())
+  count = each(-1, Int.min_value(), Size.largest() + 1, Int.max_value())
   sim.allow_panics(1)
   expect tasks.isolated(() => {
     var detector = Detector<F64>.new(2)
