@@ -376,6 +376,7 @@ pub fn Scores.add_reverse_neighbors(self, site: Site, edit stale: Set<Site>) {
   claim starts_with(stale, (old stale).keys())
 
   for link in @graph.listed_by[site] {
+    // A set adds at its end.
     invariant starts_with(stale, (old stale).keys())
 
     if link.distance <= @radii[link.site] { stale.add(link.site) }

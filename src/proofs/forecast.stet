@@ -135,6 +135,7 @@ proof fn a_list_that_admits_it(
   prove every near in list.links {
     near.site == now.graph.next_site() or now.graph.listed(link.site, near.site) is not none
   } by {
+    // What's known of the list is in terms of distance_to.
     prove distance_to(list.links, near.site) is not none
   }
 }
@@ -193,6 +194,7 @@ proof fn any_complete_list_will_do(
     neighborhood.spares_do_not_matter(around, site, list, kept, counts, after.counts, k, smallest)
     neighborhood.there_is_only_one(around, found, site, kept.links, after.counts, k, smallest)
   } else {
+    // This mirrors the case above.
     nearest.a_nearer_horizon_trims(list, kept, k)
     neighborhood.spares_do_not_matter(found, site, kept, list, after.counts, counts, k, smallest)
     neighborhood.there_is_only_one(around, found, site, list.links, counts, k, smallest)
@@ -252,6 +254,8 @@ proof fn sparseness_is_foreseen(draft: Draft, now: Scores, after: Scores, site: 
   definition.equal_reaches(found, around, after.radii, draft.radii.for_proofs, smallest, true)
   if not draft.neighborhoods.has(site) and not draft.stale.has(site) {
     scores.neighbors_are_seen(now, site)
+
+    // The site isn't stale, so none of its neighbors has a new radius.
     prove every near in around.neighbors {
       value_at(now.radii, near.site) == value_at(draft.radii.for_proofs, near.site)
     }

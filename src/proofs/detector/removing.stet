@@ -103,6 +103,7 @@ proof fn the_oldest_have_gone<T: Owned>(
 
   claim now.has_dropped(before, dropped)
 
+  // Each item was either returned or left as it was.
   prove every id: Id {
     if ids.has(id) { dropped.any(gone => gone.id == id) }
   }
