@@ -26,6 +26,11 @@ inline fn Detector.remove_all<T: Owned, E>(
     @sites.remove_items(removal, refills)
   }
 
+  // Either way, the counts are already what the groups are about to have.
+  prove every other, count in old @sites.counts {
+    @sites.counts[other] == count - number_at(other, ids, @site_of)
+  }
+
   dropped = take_all(edit @groups, edit @site_of, ids)
   queue.tidy(edit @by_age, @site_of)
   proof if (old self).is_measured_by(distance) { removing(old self, self, distance) }
