@@ -66,6 +66,13 @@ test "a removed item's id finds nothing, even after its site is reused" {
   expect detector.remove(first, apart) is none and detector.size() == 1
 }
 
+test "a duplicate is only removed once, and its twin stays" {
+  var detector = Detector<F64>.new(1)
+  ids = insert_all(edit detector, [5.0, 5.0, 9.0])
+  expect detector.remove(ids[0], apart) == 5.0 and scores(detector, ids) == [1.0, 1.0]
+  expect detector.remove(ids[0], apart) is none and detector.size() == 2
+}
+
 test "duplicates keep their own contents" {
   var detector = Detector<Text>.new(1)
   ids = ["ant", "bee", "cow"].map(

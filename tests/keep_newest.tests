@@ -44,6 +44,15 @@ test "items that were removed by id don't count" {
   expect ids.filter_map(id => detector.get(id)) == [3.0, 4.0, 6.0, 7.0] and detector.size() == 4
 }
 
+test "the oldest items are dropped, though one between them was removed by id" {
+  var detector = Detector<F64>.new(1)
+  ids = insert_all(edit detector, [7.0, 0.0, 1.0, 3.0, 15.0])
+  expect detector.remove(ids[1], apart) == 0.0
+  expect detector.keep_newest(2, apart)
+    == [Dropped { id: ids[0], item: 7.0 }, Dropped { id: ids[2], item: 1.0 }]
+  expect detector.score(ids[3]) == 1.0 and detector.score(ids[4]) == 1.0
+}
+
 test "keeping as many as there are does nothing, and keeping 0 empties the detector" {
   var detector = Detector<F64>.new(2)
   readings = [0.0, 1.0, 3.0]
