@@ -14,6 +14,9 @@
 
 pub module
 
+// A loop that isn't proved to end would be reported to everyone who adds the package.
+must terminate
+
 // This file has the public types and calls. These parts have the steps that the calls take.
 part src/detector/items, src/detector/measuring, src/detector/removing
 part src/detector/reports, src/detector/screening
