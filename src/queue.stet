@@ -41,6 +41,7 @@ pub fn oldest<K: Key + Ordered + Copy, V>(queue: Deque<K>, map: Map<K, V>, count
   var keys = List<K>(), at = 0
   keys.reserve(count)
   while keys.size < count {
+    decreases queue.size - at
     invariant every key in keys { map.has(key) and queue.items()[..at].has(key) }
     invariant every i in 0..at { keys.has(queue.items()[i]) or not map.has(queue.items()[i]) }
 
