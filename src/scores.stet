@@ -212,9 +212,8 @@ pub fn Scores.remove_items(edit self, removal: Removal, take refills: List<Refil
       @is_untouched(old self, site)
     }
   } by {
-    prove not removal.left.has(site) and not (old @graph).lists_any(site, removal.left.keys())
-    prove not (old @graph).lists_any(site, removal.leaving.keys())
-    prove identical(@graph.nearest[site], (old @graph).nearest[site])
+    // Without this lemma, the search is too long for an importer that claims `terminates`.
+    the_removal_misses(old self, self, removal, site)
   }
 
   proof the_rest_carries_over(old self, self, edited, listers)

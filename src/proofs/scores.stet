@@ -91,6 +91,21 @@ spec fn Scores.is_untouched(self, before: Scores, site: Site) -> Bool {
     }
 }
 
+// A removal doesn't touch a site if neither it nor any site in its list loses an item.
+proof fn the_removal_misses(before: Scores, now: Scores, removal: Removal, site: Site) {
+  require not removal.left.has(site), not before.graph.lists_any(site, removal.left.keys())
+  require site < now.graph.nearest.size == before.graph.nearest.size
+  require removal.leaving.has(site)
+    or before.graph.lists_any(site, removal.leaving.keys())
+    or identical(now.graph.nearest[site], before.graph.nearest[site])
+  require now.counts.size == before.counts.size,
+    every other in 0..now.counts.size {
+      now.counts[other] == (removal.left.get(other) else before.counts[other])
+    }
+
+  claim now.is_untouched(before, site)
+}
+
 proof fn the_rest_carries_over(before: Scores, now: Scores, edited: [Site], listers: [Site]) {
   require now.is_edited_from(before, edited, listers)
 
