@@ -16,6 +16,8 @@ None.
 10. Keeping the newest never measures an item that it drops.
 11. An item whose distance to itself is NaN or infinite never gets into an empty detector.
 12. A detector's speed doesn't depend on how many items it once had.
+13. If my program claims that a call other than `keep_newest` terminates, it releases.
+14. Adding the package reports no loop that may not terminate.
 
 ## Other rules
 - With fewer than k other items, an item's neighbors are all of them. An item that's alone, or has only duplicates, scores 1.

@@ -125,7 +125,7 @@ Your program's first release takes a few minutes, because it proves some of this
 
 ## What's proved
 The proofs hold for any k and any smallest distance, and have these limits:
-- They say what a call does when it succeeds or fails. That it succeeds when its distances are valid, and doesn't panic or hang, is only tested. Indexes, counts and internal lookups are checked as it runs, and a check that failed would panic.
+- They say what a call does when it succeeds or fails. That it succeeds when its distances are valid, and doesn't panic, is only tested. Indexes, counts and internal lookups are checked as it runs, and a check that failed would panic.
 - They use Ints as the items, and a distance function that may give any number or fail.
 - A rule marked † is only proved for a function that always gives the same answer for a pair.
 
@@ -143,6 +143,7 @@ These rules are proved:
 - † **`check` gives exactly the score and neighbors that `explain` gives once the item is inserted.** `check_list` and an offer that's turned away give that same report, and `check_list` ranks as `outliers` does, with the earliest position first among equals.
 - An offer is let in just if its report's score is below the level, and that report is then what `explain` gives.
 - † An empty detector's `insert`, `offer` or `check` fails just if the item has no finite distance to itself.
+- Every loop in the package ends, so a call can only run forever if your distance function does.
 
 ## What's only tested
 The tests compare the detector with a plain calculation that shares no code with it, after each step of many series of edits. They use k from 1 to 5, 10 and 20, six distance functions, and many ties and duplicates. Only tests show these things:
@@ -153,5 +154,6 @@ The tests compare the detector with a plain calculation that shares no code with
 - The distance function gets the older item of a pair first, and never an item that's being removed. Of a group of duplicates, it only gets the oldest that stays.
 - `outliers` gives each item its right neighbors, a group of neighbors is named by its oldest, and `duplicates_of` is right.
 - A monitor behaves as the warnings above say.
+- Your program still releases if it puts `claim terminates` on a function that calls the detector. That's tested for each call but `keep_newest`.
 
-Nothing is proved about time or memory. Tests put limits on both for piles, ties, screening, keeping the newest and a detector that has shrunk, but the times on this page were only measured.
+Nothing is proved about how long a call takes, or about memory. Tests put limits on both for piles, ties, screening, keeping the newest and a detector that has shrunk, but the times on this page were only measured.
