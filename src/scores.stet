@@ -286,6 +286,8 @@ inline fn Scores.repair_neighborhoods(
   for at, site in sites {
     // Each site is repaired once, so a change that made a site stale is never undone.
     invariant @is_in_step_1(stale) and @all_are_affected(stale, before, edited)
+
+    // Just the sites that are done have been mended.
     invariant @has_mended(old self, sites[..at])
 
     spec last = self
